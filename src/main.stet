@@ -1,0 +1,42 @@
+// relay --listen HOST:PORT [--data DIR]
+//
+// A live chat relay that deals out sales leads. README.md describes its protocol and its tokens.
+import cli
+import net
+import system
+import tasks
+import server/listener
+import server/saved_state
+import ./sign_in { Logins }
+import ./state { database }
+import ./talk
+
+data Options is cli.Cli {
+  listen: net.Address,  // where prospects and staff connect
+  data: cli.File?,      // the folder that holds the books (data by default)
+}
+
+// The exit code is 2 for a bad setting, 3 if the data is in use, 4 if it's damaged, and 1 for any
+// other failure.
+fn main() {
+  system.private_file_modes()
+  options = cli.read<Options>("relay")
+  logins = Logins.from_env()
+  data: Path = options.data?.path() else "data"
+  with saved_state.Store = database.open_in(data, saved_state.Options {}) {
+    state.change((edit draft, _) => draft.team.set_roster(logins.salespeople()))
+    database.upkeep().run(() => run_listener(options.listen, logins))
+  }
+}
+
+fn run_listener(address: net.Address, logins: Logins) {
+  has_listened = listener.serve(
+    address.host,
+    address.port,
+    talk.options,
+    port => Console.line("listening on {address.line_with_port(port)}"),
+    connection => talk.handle_connection(edit connection, logins),
+    talk.send_goodbye,
+  )
+  if not has_listened { tasks.quit(1) }
+}

@@ -1,0 +1,6 @@
+// Why a request was refused. The client gets "ERR" and the case's name, and nothing has changed.
+pub type Refusal =
+  | unknown_command  // There's no such command, or it has the wrong number of arguments.
+  | bad_text         // The line isn't UTF-8, or it has a control character.
+  | bad_token        // Nobody has that token.
+  | try_later        // There have been too many tries from that address.
