@@ -4,3 +4,4 @@ pub type Refusal =
   | bad_text         // The line isn't UTF-8, or it has a control character.
   | bad_token        // Nobody has that token.
   | try_later        // There have been too many tries from that address.
+  | no_such_name     // Nobody on the team has that name.
