@@ -5,3 +5,5 @@ pub type Refusal =
   | bad_token        // Nobody has that token.
   | try_later        // There have been too many tries from that address.
   | no_such_name     // Nobody on the team has that name.
+  | bad_domain       // The email domain is malformed.
+  | bad_company      // The company's name is too long, or has no letter or digit.
