@@ -76,7 +76,7 @@ fn name_key(name: Str) -> Text {
       spaced.add(" and ")
     } else if is_in_word(c) {
       spaced.push_char(c)
-    } else if c != '.' and not unicode.is_default_ignorable(c) {  // "S.A." is one word.
+    } else if c is not '.' | '\'' | '’' and not unicode.is_default_ignorable(c) {  // "S.A." is one word.
       spaced.push(' ')
     }
   }

@@ -54,7 +54,13 @@ test "the team follows the tokens, and anyone who has left is on leave" {
   with_server(() => {
     start(["SALES_TOKENS={tokens(["ann", "cy", "di"])}"])
     log_in("meg")
-    expect send("meg", "TEAM") == "OK 4\nann working\nbob on_leave\ncy working\ndi working"
+    expect send("meg", "TEAM") == """
+      OK 4
+      ann working points=0 behind=0.00 cover=-
+      bob on_leave points=0 behind=- cover=-
+      cy working points=0 behind=0.00 cover=-
+      di working points=0 behind=0.00 cover=-
+      """
   })
 }
 

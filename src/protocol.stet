@@ -1,10 +1,22 @@
 // Parses a line into a request. README.md lists the commands.
+import ./accounts { AccountId }
+import ./company { Company }
 import ./refusal { Refusal }
+import ./team { Name }
 
 // The first line of a connection.
 pub type Greeting = login(token: Text)
 
-pub type StaffRequest = team
+pub type StaffRequest = query(Query) | manage(ManagerCommand)
+
+pub type Query = team | accounts(after: AccountId) | find(Company)
+
+pub type ManagerCommand =
+  | set_leave(name: Name, is_on_leave: Bool)
+  | set_cover(name: Name, cover: Name?)
+  | add_account(company: Company, owner: Name)
+  | set_owner(id: AccountId, owner: Name)
+  | set_backup(id: AccountId, backup: Name?)
 
 pub fn parse_greeting(line: [u8]) -> Greeting {
   match printable(line).words().list() {
@@ -14,8 +26,20 @@ pub fn parse_greeting(line: [u8]) -> Greeting {
 }
 
 pub fn parse_staff_request(line: [u8]) -> StaffRequest {
-  match printable(line).words().list() {
-    ["TEAM"] => :team
+  text = printable(line)
+  match text.words().list() {
+    ["TEAM"] => :query(:team)
+    ["ACCOUNTS"] => :query(:accounts(AccountId(0)))
+    ["ACCOUNTS", after] => :query(:accounts(parse_account_id(after)))
+    ["FIND", domain, ..] => :query(:find(Company.parse(domain, after_words(text, 2))))
+    ["LEAVE", name] => :manage(:set_leave(parse_name(name), true))
+    ["RETURN", name] => :manage(:set_leave(parse_name(name), false))
+    ["COVER", name, cover] => :manage(:set_cover(parse_name(name), parse_optional_name(cover)))
+    ["ACCOUNT", owner, domain, ..] =>
+      :manage(:add_account(Company.parse(domain, after_words(text, 3)), parse_name(owner)))
+    ["OWNER", id, owner] => :manage(:set_owner(parse_account_id(id), parse_name(owner)))
+    ["BACKUP", id, backup] =>
+      :manage(:set_backup(parse_account_id(id), parse_optional_name(backup)))
     else => fail Refusal.unknown_command
   }
 }
@@ -28,4 +52,21 @@ fn printable(line: [u8]) -> Str {
   }
 
   text
+}
+
+// The rest of a line, without the spaces around it.
+fn after_words(text: Str, count: Int) -> Str {
+  var rest = text.trim()
+  for _ in 0..count { rest = (rest.cut(' ').1 else "").trim_start() }
+  rest
+}
+
+fn parse_number(word: Str) -> Int { word.parse_digits(10) else fail Refusal.bad_number }
+
+fn parse_account_id(word: Str) -> AccountId { AccountId(parse_number(word)) }
+
+fn parse_name(word: Str) -> Name { Name.of(word) else fail Refusal.no_such_name }
+
+fn parse_optional_name(word: Str) -> Name? {
+  if word == "-" { none } else { parse_name(word) }
 }

@@ -1,14 +1,58 @@
 // The replies to the commands that only read.
+import ./accounts { AccountId }
+import ./matching { Match }
+import ./protocol { Query }
 import ./state { State }
+import ./team { Name, Standing }
 
-pub fn team(state: State) -> Text {
-  listing(state.team.members.all().map(row => {
-    "{row.key()} {if row.value().is_on_leave { "on_leave" } else { "working" }}"
-  }))
+const rows_per_page = 100
+
+pub fn run(state: State, query: Query) -> Text {
+  match query {
+    :team => listing(team_lines(state))
+    :accounts(after) => listing(account_lines(state, after))
+    :find(company) => {
+      found = matching.find(state, company) else return "OK new"
+      "OK known {match_text(found)}"
+    }
+  }
 }
 
 fn listing(lines: [Text]) -> Text {
   var reply = "OK {lines.size}"
   for line in lines { reply.add("\n{line}") }
   reply
+}
+
+fn team_lines(state: State) -> List<Text> {
+  standings = state.team.standings(state.team.working())
+  state.team.members.all().map(row => {
+    (name, member) = (row.key(), row.value())
+    status = if member.is_on_leave { "on_leave" } else { "working" }
+    behind = behind_text(standings, name)
+    "{name} {status} points={member.points} behind={behind} cover={or_dash(member.cover)}"
+  })
+}
+
+// How many points someone is behind their fair share of a group's, if they're in that group.
+fn behind_text(group: [Standing], name: Name) -> Text {
+  standing = group.first_where(it => it.name == name) else return "-"
+  (F64(standing.shortfall) / F64(group.size)).to_fixed(2)
+}
+
+fn account_lines(state: State, after: AccountId) -> List<Text> {
+  state.accounts.rows.all().after(after).limit(rows_per_page).map(row => {
+    account = row.value()
+    people = "owner={account.owner} backup={or_dash(account.backup)}"
+    "{row.key()} {people} {account.company.domain} {account.company.name}"
+  })
+}
+
+fn match_text(found: Match) -> Text {
+  people = "owner={found.owner} backup={or_dash(found.backup)}"
+  "account={found.account} by={found.clue.name} {people}"
+}
+
+fn or_dash(person: Name?) -> Text {
+  if person is some(name) { name } else { "-" }
 }

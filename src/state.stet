@@ -2,10 +2,11 @@
 import server/rules
 import server/saved_state
 import server/store
+import ./accounts { Accounts }
 import ./refusal { Refusal }
 import ./team { Team }
 
-pub data State { team: Team = Team.new() }
+pub data State { team: Team = Team.new(), accounts: Accounts = Accounts.new() }
 
 pub State is store.Tables
 

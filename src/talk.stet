@@ -1,10 +1,12 @@
 // Handles one connection.
+import error
 import net
 import server/listener
 import ./protocol
-import ./reports
-import ./sign_in { Logins }
-import ./state { database }
+import ./refusal { Refusal }
+import ./sign_in { Logins, Staff }
+import ./staff
+import ./state
 
 const max_line_size = 1_024
 
@@ -20,25 +22,35 @@ pub fn handle_connection(edit connection: listener.Connection, logins: Logins) {
   line = connection.read_line(max_line_size)
 
   // A bad first line closes the connection, since the client may be speaking another protocol.
-  staff = match protocol.parse_greeting(line) catch e { return connection.send("ERR {e.name}\n") } {
+  sender = match protocol.parse_greeting(line) catch e {
+    return connection.send("ERR {e.name}\n")
+  } {
     :login(token) => logins.identify(connection.socket, token) catch e {
       return connection.send("ERR {e.name}\n")
     }
   }
 
-  connection.send("OK {staff.role.name} {staff.name}\n")
+  connection.send("OK {sender.role.name} {sender.name}\n")
   connection.idle_timeout = forever  // Staff may only listen. TCP keepalive drops a dead peer.
   loop {
     connection.mark_idle()
     request = connection.read_line(max_line_size)
-    reply = respond(request) catch e { "ERR {e.name}" }
-    connection.send("{reply}\n")
+    connection.send("{respond(sender, request)}\n")
   }
 }
 
-fn respond(line: [u8]) -> Text {
-  match protocol.parse_staff_request(line) {
-    :team => reports.team(database.state())
+fn respond(sender: Staff, line: [u8]) -> Text {
+  {
+    request = protocol.parse_staff_request(line)
+    state.change((edit draft, _) => staff.run(edit draft, sender, request))
+  } catch e {
+    match e {
+      Refusal(reason) => "ERR {reason.name}"
+      error.Error(failure) => {
+        Log.line("can't save a change: {failure}")
+        "ERR down"
+      }
+    }
   }
 }
 

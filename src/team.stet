@@ -24,7 +24,8 @@ pub data Charge { points: Points, colleagues: List<Name> }
 
 pub data Member {
   is_on_leave: Bool = false,
-  points: Total = 0,                        // The cost of all their leads that aren't junk.
+  cover: Name? = none,  // The backup for their accounts that have none of their own.
+  points: Total = 0,  // The cost of all their leads that aren't junk.
   points_beside: Map<Name, Total> = Map(),  // How much of that came while each colleague worked.
 }
 
@@ -94,6 +95,22 @@ pub fn Team.set_leave(edit self, name: Name, is_on_leave: Bool) {
   @members.put(name, Member { ..@member(name), is_on_leave })
 }
 
+pub fn Team.set_cover(edit self, name: Name, cover: Name?) {
+  @members.put(name, Member { ..@member(name), cover })
+}
+
+// Everyone who isn't on leave.
+pub fn Team.working(self) -> List<Name> {
+  claim every name: Name { result.has(name) == @is_working(name) }
+
+  var names = List<Name>()
+  for row in @members.all() {
+    if not row.value().is_on_leave { names.push(row.key()) }
+  }
+
+  names
+}
+
 // ## Charges and refunds
 
 // Charges a salesperson for a lead, and returns what it takes to undo that.
@@ -109,11 +126,7 @@ pub fn Team.charge(edit self, taker: Name, points: Points) -> Charge {
     }
   }
 
-  var colleagues = List<Name>()
-  for row in @members.all() {
-    if not row.value().is_on_leave { colleagues.push(row.key()) }
-  }
-
+  colleagues = @working()
   @move(taker, points, colleagues)
   Charge { points, colleagues }
 }

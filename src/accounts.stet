@@ -1,0 +1,61 @@
+// The known companies, and who owns each.
+import server/store
+import ./company { Company }
+import ./refusal { Refusal }
+import ./team { Name }
+
+pub type AccountId = distinct Int  // They count from 1.
+
+pub data Account { company: Company, owner: Name, backup: Name? = none }
+
+data AccountIndexes { domain: store.Index<Text>, name: store.Index<Text> }
+
+AccountIndexes is store.Indexes<AccountId, Account> {
+  fn add_keys(edit self, _id: AccountId, account: Account) {
+    if account.company.domain_key is some(key) { @domain.add_unique(key) }
+    @name.add(account.company.name_key)
+  }
+}
+
+pub type Accounts {
+  pub readonly rows: store.Table<AccountId, Account, store.InMemory, AccountIndexes> =
+    store.Table(),
+}
+
+pub Accounts is store.Tables
+
+pub fn Accounts.new() -> Accounts { Accounts {} }
+
+pub fn Accounts.get(self, id: AccountId) -> Account {
+  @rows.get(id) else fail Refusal.no_such_account
+}
+
+pub fn Accounts.with_domain(self, key: Text) -> AccountId? {
+  @rows.all_with_key(it => it.domain, key).limit(1).keys().first()
+}
+
+// Two companies can have one name, and then this finds the older.
+pub fn Accounts.with_name(self, key: Text) -> AccountId? {
+  @rows.all_with_key(it => it.name, key).limit(1).keys().first()
+}
+
+pub fn Accounts.add(edit self, take account: Account) -> AccountId {
+  twin = if account.company.domain_key is some(key) {
+    @with_domain(key)
+  } else {
+    @with_name(account.company.name_key)
+  }
+
+  if twin is not none { fail Refusal.exists }
+  id = AccountId(@rows.size() + 1)
+  @rows.insert(id, account)
+  id
+}
+
+pub fn Accounts.set_owner(edit self, id: AccountId, owner: Name) {
+  @rows.put(id, Account { ..@get(id), owner })
+}
+
+pub fn Accounts.set_backup(edit self, id: AccountId, backup: Name?) {
+  @rows.put(id, Account { ..@get(id), backup })
+}
