@@ -6,6 +6,7 @@ import net
 import system
 import tasks
 import server/listener
+import server/rules
 import server/saved_state
 import ./sign_in { Logins }
 import ./state { database }
@@ -24,7 +25,7 @@ fn main() {
   logins = Logins.from_env()
   data: Path = options.data?.path() else "data"
   with saved_state.Store = database.open_in(data, saved_state.Options {}) {
-    state.change((edit draft, _) => draft.team.set_roster(logins.salespeople()))
+    database.change(rules.no_caller(), (state, _) => state.team.set_roster(logins.salespeople()))
     database.upkeep().run(() => run_listener(options.listen, logins))
   }
 }

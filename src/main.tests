@@ -1,5 +1,5 @@
 // These tests run the real main on a simulated network, disk and clock.
-import server/scenarios { checkpoint, send_sigterm, start, write_bytes }
+import server/scenarios { checkpoint, close, send_sigterm, start, write_bytes }
 
 with scenarios
 
@@ -56,11 +56,46 @@ test "the team follows the tokens, and anyone who has left is on leave" {
     log_in("meg")
     expect send("meg", "TEAM") == """
       OK 4
-      ann working points=0 behind=0.00 cover=-
+      ann signed_out points=0 behind=0.00 cover=-
       bob on_leave points=0 behind=- cover=-
-      cy working points=0 behind=0.00 cover=-
-      di working points=0 behind=0.00 cover=-
+      cy signed_out points=0 behind=0.00 cover=-
+      di signed_out points=0 behind=0.00 cover=-
       """
+  })
+}
+
+fn presence_of(name: Str) -> Text {
+  send("meg", "TEAM").lines().first_where(line => line.starts_with("{name} "))?.words().get(1)
+    else ""
+}
+
+test "a salesperson is ready from READY until AWAY, leave or the end of the connection" {
+  with_server(() => {
+    for name in ["ann", "meg"] { log_in(name) }
+    expect presence_of("ann") == "away"
+    expect send("meg", "READY") == "ERR sales_only"
+    for (sender, line, presence) in [
+      ("ann", "READY", "ready"),
+      ("meg", "LEAVE ann", "on_leave"),
+      ("meg", "RETURN ann", "ready"),
+      ("ann", "AWAY", "away"),
+    ] {
+      expect send(sender, line) == "OK"
+      expect presence_of("ann") == presence
+    }
+
+    close("ann")
+    expect receive("meg") == ""
+    expect presence_of("ann") == "signed_out"
+  })
+}
+
+test "a second connection replaces the first, whose end doesn't sign it out" {
+  with_server(() => {
+    for name in ["ann", "meg"] { log_in(name) }
+    expect send("laptop", "LOGIN {token("ann")}\nREADY") == "OK salesperson ann\nOK"
+    expect receive("ann") == "BYE replaced"
+    expect presence_of("ann") == "ready"
   })
 }
 

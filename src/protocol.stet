@@ -7,9 +7,11 @@ import ./team { Name }
 // The first line of a connection.
 pub type Greeting = login(token: Text)
 
-pub type StaffRequest = query(Query) | manage(ManagerCommand)
+pub type StaffRequest = query(Query) | sell(SalesCommand) | manage(ManagerCommand)
 
 pub type Query = team | accounts(after: AccountId) | find(Company)
+
+pub type SalesCommand = set_ready(Bool)
 
 pub type ManagerCommand =
   | set_leave(name: Name, is_on_leave: Bool)
@@ -32,6 +34,8 @@ pub fn parse_staff_request(line: [u8]) -> StaffRequest {
     ["ACCOUNTS"] => :query(:accounts(AccountId(0)))
     ["ACCOUNTS", after] => :query(:accounts(parse_account_id(after)))
     ["FIND", domain, ..] => :query(:find(Company.parse(domain, after_words(text, 2))))
+    ["READY"] => :sell(:set_ready(true))
+    ["AWAY"] => :sell(:set_ready(false))
     ["LEAVE", name] => :manage(:set_leave(parse_name(name), true))
     ["RETURN", name] => :manage(:set_leave(parse_name(name), false))
     ["COVER", name, cover] => :manage(:set_cover(parse_name(name), parse_optional_name(cover)))

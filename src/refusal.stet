@@ -1,4 +1,5 @@
-// Why a request was refused. The client gets "ERR" and the case's name, and nothing has changed.
+// Why a request was refused. The client gets "ERR" and the case's name. Nothing has changed,
+// except perhaps after `down`.
 pub type Refusal =
   | unknown_command  // There's no such command, or it has the wrong number of arguments.
   | bad_text         // The line isn't UTF-8, or it has a control character.
@@ -11,3 +12,5 @@ pub type Refusal =
   | managers_only    // Only a manager may do that.
   | no_such_account  // No account has that number.
   | exists           // That company already has an account.
+  | sales_only       // Only a salesperson may do that, on their latest connection.
+  | down             // The change couldn't be saved, or it isn't known whether it was.

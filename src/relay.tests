@@ -1,9 +1,9 @@
 // A relay with no network or disk, for the tests of its commands.
 import server/saved_state
+import ./events { Event }
+import ./outboxes { SessionId }
 import ./protocol
-import ./refusal { Refusal }
 import ./sign_in { Staff }
-import ./staff
 import ./state { State }
 import ./team { Name }
 
@@ -17,19 +17,23 @@ pub fn Relay.new() -> Relay {
 }
 
 // Makes a change as the store does: a refused one is discarded, and the rules have to hold.
-fn Relay.change(edit self, apply: fn(edit State) -> Text fails Refusal) -> Text {
+fn Relay.handle(edit self, event: Event) -> Text {
   var draft = copy @state, tx = saved_state.fake_tx("", Moment.epoch())
-  reply = apply(edit draft) catch e { return "ERR {e.name}" }
+  reply = events.handle(edit draft, event) catch e { return "ERR {e.name}" }
   saved_state.run_rules(@state, draft, edit tx)
   expect tx.broken_rule is none
   @state = draft
   reply
 }
 
+fn staff(name: Name) -> Staff {
+  Staff { name, role: if name == "meg" { :manager } else { :salesperson } }
+}
+
 // Sends a line from one of the staff, and returns the reply.
 pub fn Relay.send(edit self, name: Name, line: Str) -> Text {
-  sender = Staff { name, role: if name == "meg" { :manager } else { :salesperson } }
-  @change(state => staff.run(edit state, sender, protocol.parse_staff_request(line)))
+  request = protocol.parse_staff_request(line) catch e { return "ERR {e.name}" }
+  @handle(:staff_request(SessionId(name), staff(name), request))
 }
 
 // Sends the manager's lines, which all have to succeed.

@@ -1,5 +1,6 @@
 // The replies to the commands that only read.
 import ./accounts { AccountId }
+import ./desks
 import ./matching { Match }
 import ./protocol { Query }
 import ./state { State }
@@ -28,7 +29,7 @@ fn team_lines(state: State) -> List<Text> {
   standings = state.team.standings(state.team.working())
   state.team.members.all().map(row => {
     (name, member) = (row.key(), row.value())
-    status = if member.is_on_leave { "on_leave" } else { "working" }
+    status = desks.presence(state, name).name
     behind = behind_text(standings, name)
     "{name} {status} points={member.points} behind={behind} cover={or_dash(member.cover)}"
   })

@@ -1,12 +1,16 @@
-// Handles one connection.
+// Handles one connection: it turns each line into an event, and sends the replies and the notices.
+// A reply or a notice goes out only once the change behind it is on disk.
+import codec
 import error
 import net
 import server/listener
+import server/rules
+import ./events { Event }
+import ./outboxes { SessionId }
 import ./protocol
 import ./refusal { Refusal }
 import ./sign_in { Logins, Staff }
-import ./staff
-import ./state
+import ./state { database }
 
 const max_line_size = 1_024
 
@@ -20,38 +24,74 @@ pub const options: listener.Options = listener.Options {
 pub fn handle_connection(edit connection: listener.Connection, logins: Logins) {
   connection.mark_idle()
   line = connection.read_line(max_line_size)
+  session = SessionId(codec.hex(Random.bytes(16)))
 
-  // A bad first line closes the connection, since the client may be speaking another protocol.
-  sender = match protocol.parse_greeting(line) catch e {
-    return connection.send("ERR {e.name}\n")
-  } {
-    :login(token) => logins.identify(connection.socket, token) catch e {
-      return connection.send("ERR {e.name}\n")
-    }
-  }
-
-  connection.send("OK {sender.role.name} {sender.name}\n")
-  connection.idle_timeout = forever  // Staff may only listen. TCP keepalive drops a dead peer.
-  loop {
-    connection.mark_idle()
-    request = connection.read_line(max_line_size)
-    connection.send("{respond(sender, request)}\n")
+  // A refused first line closes the connection, since the client may be speaking another protocol.
+  match protocol.parse_greeting(line) {
+    :login(token) =>
+      serve_staff(edit connection, session, logins.identify(connection.socket, token))
+  } catch Refusal(reason) {
+    connection.send("ERR {reason.name}\n")
   }
 }
 
-fn respond(sender: Staff, line: [u8]) -> Text {
-  {
-    request = protocol.parse_staff_request(line)
-    state.change((edit draft, _) => staff.run(edit draft, sender, request))
-  } catch e {
-    match e {
-      Refusal(reason) => "ERR {reason.name}"
-      error.Error(failure) => {
-        Log.line("can't save a change: {failure}")
-        "ERR down"
-      }
+// However a connection ends, even in a panic, its Farewell is dropped and tells the relay.
+unique type Farewell { event: Event } cleanup submit_or_log(event)
+
+fn serve_staff(edit connection: listener.Connection, session: SessionId, staff: Staff) {
+  _farewell = Farewell { event: :sign_out(session, staff) }
+  connection.send("{submit(:sign_in(session, staff))}\n")
+  connection.idle_timeout = forever  // Staff may only listen. TCP keepalive drops a dead peer.
+  while next_line(edit connection, session) is some(line) {
+    reply = submit(:staff_request(session, staff, protocol.parse_staff_request(line))) catch e {
+      "ERR {e.name}"
     }
+
+    connection.send("{reply}\n")
   }
+}
+
+// Sends notices until a line arrives. Returns none if a notice ended the session.
+fn next_line(edit connection: listener.Connection, session: SessionId) -> List<u8>? {
+  loop {
+    if not send_notices(edit connection, session) { return none }
+    news = database.watch(state => state.outboxes.count(session) > 0) catch _ {
+      fail listener.EndReason.aborted
+    }
+
+    connection.mark_idle()
+    return connection.read_line_or(max_line_size, news.key, () => news.is_due()) else continue
+  }
+}
+
+// Returns whether the session goes on.
+fn send_notices(edit connection: listener.Connection, session: SessionId) -> Bool {
+  if database.state().outboxes.count(session) == 0 { return true }
+  notice = database.change(
+    rules.no_caller(),
+    (state, _) => state.outboxes.collect(session),
+  ) catch e {
+    Log.line("can't collect a connection's notices: {e}")
+    fail listener.EndReason.aborted
+  }
+
+  connection.send(notice.text)
+  not notice.is_last
+}
+
+// Returns the reply, once the event's edits are on disk.
+fn submit(event: Event) -> Text fails Refusal {
+  database.change(
+    rules.no_caller(),
+    (state, _) => events.handle(edit state, event),
+  ) catch error.Error(failure) {
+    Log.line("can't save a change: {failure}")
+    fail Refusal.down
+  }
+}
+
+fn submit_or_log(event: Event) {
+  _ = submit(event) catch e { Log.line("an event was lost: {e.name}") }
 }
 
 pub fn send_goodbye(socket: net.Conn, reason: listener.EndReason) {

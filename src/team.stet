@@ -55,6 +55,10 @@ pub fn Team.known_member(self, name: Name) -> Member {
   @members.get(name) else panic("a member is never removed")
 }
 
+pub fn Team.is_on_leave(self, name: Name) -> Bool {
+  @members.read(name, member => member.is_on_leave) else panic("a member is never removed")
+}
+
 // ## Terms for claims
 
 pub spec fn Team.is_working(self, name: Name) -> Bool { @members.row(name)?.is_on_leave == false }

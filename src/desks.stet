@@ -1,0 +1,38 @@
+// Which salespeople are signed in, and whether they're ready for calls.
+import ./outboxes { SessionId }
+import ./state { State }
+import ./team { Name }
+
+pub data Desk { session: SessionId, is_ready: Bool = false }
+
+pub type Presence = on_leave | signed_out | away | ready
+
+pub fn presence(state: State, name: Name) -> Presence {
+  if state.team.is_on_leave(name) { return :on_leave }
+  desk = state.desks.get(name) else return :signed_out
+  if desk.is_ready { :ready } else { :away }
+}
+
+// A new connection replaces an old one, which may be dead without anybody knowing yet.
+pub fn sign_in(edit state: State, name: Name, session: SessionId) {
+  if state.desks.get(name) is some(desk) {
+    sign_out(edit state, name, desk.session)
+    state.outboxes.dismiss(desk.session, "replaced")
+  }
+
+  state.desks.insert(name, Desk { session })
+}
+
+pub fn sign_out(edit state: State, name: Name, session: SessionId) {
+  if not is_at_desk(state, name, session) { return }
+  state.desks.remove(name)
+}
+
+pub fn is_at_desk(state: State, name: Name, session: SessionId) -> Bool {
+  state.desks.get(name)?.session == some(session)
+}
+
+pub fn set_ready(edit state: State, name: Name, is_ready: Bool) {
+  edit desk = state.desks.get_to_edit(name) else panic("only someone at a desk is ready or away")
+  desk.is_ready = is_ready
+}

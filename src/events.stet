@@ -1,0 +1,41 @@
+// Everything that can happen to the relay. Each event is one change to the State, and nothing in it
+// waits, so two events can never interleave.
+import ./desks
+import ./managing
+import ./outboxes { SessionId }
+import ./protocol { StaffRequest }
+import ./refusal { Refusal }
+import ./reports
+import ./selling
+import ./sign_in { Staff }
+import ./state { State }
+
+pub type Event =
+  | sign_in(session: SessionId, staff: Staff)
+  | staff_request(session: SessionId, staff: Staff, request: StaffRequest)
+  | sign_out(session: SessionId, staff: Staff)
+
+// Returns the reply.
+pub fn handle(edit state: State, event: Event) -> Text {
+  match event {
+    :sign_in(session, staff) => {
+      if staff.role is :salesperson { desks.sign_in(edit state, staff.name, session) }
+      return "OK {staff.role.name} {staff.name}"
+    }
+    :staff_request(_, _, :query(query)) => return reports.run(state, query)
+    :staff_request(_, staff, :manage(command)) => {
+      if staff.role is not :manager { fail Refusal.managers_only }
+      return managing.run(edit state, command)
+    }
+    :staff_request(session, staff, :sell(command)) => {
+      if not desks.is_at_desk(state, staff.name, session) { fail Refusal.sales_only }
+      selling.run(edit state, staff.name, command)
+    }
+    :sign_out(session, staff) => {
+      desks.sign_out(edit state, staff.name, session)
+      _ = state.outboxes.collect(session)
+    }
+  }
+
+  "OK"
+}

@@ -1,0 +1,41 @@
+// The notices that each connection has yet to be sent. Only a connection's own task writes to its
+// socket, so notices stay in order and a slow client delays nobody else.
+import server/store
+
+pub type SessionId = distinct Text  // One for each connection.
+
+// If `is_last` is set, the connection ends after this text.
+pub data Notice { text: Text = "", is_last: Bool = false }
+
+pub type Outboxes { notices: store.Table<(SessionId, Int), Notice, store.Unsaved> = store.Table() }
+
+pub Outboxes is store.Tables
+
+pub fn Outboxes.new() -> Outboxes { Outboxes {} }
+
+pub fn Outboxes.count(self, session: SessionId) -> Int { @notices.count_under(session) }
+
+pub fn Outboxes.tell(edit self, session: SessionId, line: Str) {
+  @push(session, Notice { text: "{line}\n" })
+}
+
+pub fn Outboxes.dismiss(edit self, session: SessionId, reason: Str) {
+  @push(session, Notice { text: "BYE {reason}\n", is_last: true })
+}
+
+// An outbox is always emptied whole, so its size is the next free position.
+fn Outboxes.push(edit self, session: SessionId, take notice: Notice) {
+  @notices.insert((session, @count(session)), notice)
+}
+
+// Empties an outbox, and returns its notices as one.
+pub fn Outboxes.collect(edit self, session: SessionId) -> Notice {
+  var all = Notice {}
+  for (key, notice) in @notices.all().under(session).to_list() {
+    all.text.add(notice.text)
+    if notice.is_last { all.is_last = true }
+    @notices.remove(key)
+  }
+
+  all
+}
