@@ -36,3 +36,8 @@ pub fn set_ready(edit state: State, name: Name, is_ready: Bool) {
   edit desk = state.desks.get_to_edit(name) else panic("only someone at a desk is ready or away")
   desk.is_ready = is_ready
 }
+
+// Sends a notice to a salesperson, if they're signed in.
+pub fn tell(edit state: State, name: Name, line: Str) {
+  if state.desks.get(name) is some(desk) { state.outboxes.tell(desk.session, line) }
+}

@@ -1,8 +1,11 @@
 // Everything that can happen to the relay. Each event is one change to the State, and nothing in it
 // waits, so two events can never interleave.
+import ./calls { Enquiry }
 import ./desks
+import ./dispatch
 import ./managing
 import ./outboxes { SessionId }
+import ./prospects
 import ./protocol { StaffRequest }
 import ./refusal { Refusal }
 import ./reports
@@ -14,9 +17,19 @@ pub type Event =
   | sign_in(session: SessionId, staff: Staff)
   | staff_request(session: SessionId, staff: Staff, request: StaffRequest)
   | sign_out(session: SessionId, staff: Staff)
+  | dial_in(session: SessionId, enquiry: Enquiry)
+  | hang_up(session: SessionId)
 
 // Returns the reply.
-pub fn handle(edit state: State, event: Event) -> Text {
+pub fn handle(edit state: State, event: Event, now: Moment) -> Text {
+  reply = apply(edit state, event, now)
+  if can_move_calls(event) { dispatch.run(edit state, now) }
+  reply
+}
+
+fn can_move_calls(event: Event) -> Bool { event is not :staff_request(_, _, :query(_)) }
+
+fn apply(edit state: State, event: Event, now: Moment) -> Text {
   match event {
     :sign_in(session, staff) => {
       if staff.role is :salesperson { desks.sign_in(edit state, staff.name, session) }
@@ -33,6 +46,14 @@ pub fn handle(edit state: State, event: Event) -> Text {
     }
     :sign_out(session, staff) => {
       desks.sign_out(edit state, staff.name, session)
+      _ = state.outboxes.collect(session)
+    }
+    :dial_in(session, enquiry) => {
+      prospects.dial_in(edit state, session, enquiry, now)
+      return "OK waiting"
+    }
+    :hang_up(session) => {
+      prospects.hang_up(edit state, session)
       _ = state.outboxes.collect(session)
     }
   }

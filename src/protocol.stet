@@ -1,17 +1,19 @@
 // Parses a line into a request. README.md lists the commands.
 import ./accounts { AccountId }
+import ./calls { Enquiry, LeadId }
 import ./company { Company }
 import ./refusal { Refusal }
+import ./scoring { Answers, Count, Timing }
 import ./team { Name }
 
 // The first line of a connection.
-pub type Greeting = login(token: Text)
+pub type Greeting = login(token: Text) | call(Enquiry)
 
 pub type StaffRequest = query(Query) | sell(SalesCommand) | manage(ManagerCommand)
 
 pub type Query = team | accounts(after: AccountId) | find(Company)
 
-pub type SalesCommand = set_ready(Bool)
+pub type SalesCommand = set_ready(Bool) | pass(LeadId)
 
 pub type ManagerCommand =
   | set_leave(name: Name, is_on_leave: Bool)
@@ -21,8 +23,17 @@ pub type ManagerCommand =
   | set_backup(id: AccountId, backup: Name?)
 
 pub fn parse_greeting(line: [u8]) -> Greeting {
-  match printable(line).words().list() {
+  text = printable(line)
+  match text.words().list() {
     ["LOGIN", token] => :login(token)
+    ["CALL", domain, employees, budget, timing, ..] => :call(Enquiry {
+      company: Company.parse(domain, after_words(text, 5)),
+      answers: Answers {
+        employees: parse_number(employees),
+        budget: parse_number(budget),
+        timing: Timing.from_name(timing) else fail Refusal.bad_timing,
+      },
+    })
     else => fail Refusal.unknown_command
   }
 }
@@ -36,6 +47,7 @@ pub fn parse_staff_request(line: [u8]) -> StaffRequest {
     ["FIND", domain, ..] => :query(:find(Company.parse(domain, after_words(text, 2))))
     ["READY"] => :sell(:set_ready(true))
     ["AWAY"] => :sell(:set_ready(false))
+    ["PASS", id] => :sell(:pass(parse_lead_id(id)))
     ["LEAVE", name] => :manage(:set_leave(parse_name(name), true))
     ["RETURN", name] => :manage(:set_leave(parse_name(name), false))
     ["COVER", name, cover] => :manage(:set_cover(parse_name(name), parse_optional_name(cover)))
@@ -65,7 +77,9 @@ fn after_words(text: Str, count: Int) -> Str {
   rest
 }
 
-fn parse_number(word: Str) -> Int { word.parse_digits(10) else fail Refusal.bad_number }
+fn parse_number(word: Str) -> Count { word.parse_digits(10) else fail Refusal.bad_number }
+
+fn parse_lead_id(word: Str) -> LeadId { LeadId(parse_number(word)) }
 
 fn parse_account_id(word: Str) -> AccountId { AccountId(parse_number(word)) }
 

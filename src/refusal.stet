@@ -14,3 +14,6 @@ pub type Refusal =
   | exists           // That company already has an account.
   | sales_only       // Only a salesperson may do that, on their latest connection.
   | down             // The change couldn't be saved, or it isn't known whether it was.
+  | bad_timing       // The timing isn't now, quarter, year or browsing.
+  | line_full        // Too many prospects are waiting.
+  | not_offered      // That lead isn't on offer to that salesperson now.

@@ -7,7 +7,7 @@ import ./sign_in { Staff }
 import ./state { State }
 import ./team { Name }
 
-pub data Relay { state: State }
+pub data Relay { state: State, now: Moment = Moment.epoch() }
 
 // Its salespeople are ann, bob and cy, and its manager is meg.
 pub fn Relay.new() -> Relay {
@@ -18,8 +18,8 @@ pub fn Relay.new() -> Relay {
 
 // Makes a change as the store does: a refused one is discarded, and the rules have to hold.
 fn Relay.handle(edit self, event: Event) -> Text {
-  var draft = copy @state, tx = saved_state.fake_tx("", Moment.epoch())
-  reply = events.handle(edit draft, event) catch e { return "ERR {e.name}" }
+  var draft = copy @state, tx = saved_state.fake_tx("", @now)
+  reply = events.handle(edit draft, event, @now) catch e { return "ERR {e.name}" }
   saved_state.run_rules(@state, draft, edit tx)
   expect tx.broken_rule is none
   @state = draft
@@ -39,4 +39,45 @@ pub fn Relay.send(edit self, name: Name, line: Str) -> Text {
 // Sends the manager's lines, which all have to succeed.
 pub fn Relay.manage(edit self, lines: [Str]) {
   for line in lines { expect @send("meg", line).starts_with("OK") }
+}
+
+pub fn Relay.with_ready(names: [Name]) -> Relay {
+  var relay = Relay()
+  for name in names { relay.make_ready(name) }
+  relay
+}
+
+// A session is named after the person on it.
+pub fn Relay.make_ready(edit self, name: Name) {
+  if not @state.desks.has(name) { _ = @handle(:sign_in(SessionId(name), staff(name))) }
+  expect @send(name, "READY") == "OK"
+}
+
+pub fn Relay.sign_out(edit self, name: Name) {
+  _ = @handle(:sign_out(SessionId(name), staff(name)))
+}
+
+pub fn Relay.dial(edit self, prospect: Str, call: Str) -> Text {
+  greeting = protocol.parse_greeting("CALL {call}") catch e { return "ERR {e.name}" }
+  :call(enquiry) = greeting else panic("CALL is a call")
+  @handle(:dial_in(SessionId(prospect), enquiry))
+}
+
+// Dials in with a lead that's worth 8 points.
+pub fn Relay.dial_small(edit self, prospect: Str, domain: Str, name: Str) {
+  expect @dial(prospect, "{domain} 1 1 now {name}") == "OK waiting"
+}
+
+pub fn Relay.hang_up(edit self, prospect: Str) { _ = @handle(:hang_up(SessionId(prospect))) }
+
+// Returns what someone has been told since the last time.
+pub fn Relay.notices(edit self, person: Str) -> Text {
+  @state.outboxes.collect(SessionId(person)).text.trim_end()
+}
+
+// The open offers, each as its lead and its salesperson.
+pub fn Relay.offers(self) -> List<Text> {
+  @state.calls.waiting.all()
+    .to_list()
+    .filter_map(((id, call)) => { "{id} {(try call.offer).choice.name}" })
 }

@@ -7,5 +7,9 @@ import ./team { Name }
 pub fn run(edit state: State, name: Name, command: SalesCommand) {
   match command {
     :set_ready(is_ready) => desks.set_ready(edit state, name, is_ready)
+    :pass(id) => {
+      _ = state.calls.offer_to(id, name)
+      _ = state.calls.end_offer(id, :passed)
+    }
   }
 }

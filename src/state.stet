@@ -2,6 +2,7 @@
 import server/saved_state
 import server/store
 import ./accounts { Accounts }
+import ./calls { Calls }
 import ./desks { Desk }
 import ./outboxes { Outboxes }
 import ./team { Name, Team }
@@ -9,6 +10,7 @@ import ./team { Name, Team }
 pub data State {
   team: Team = Team.new(),
   accounts: Accounts = Accounts.new(),
+  calls: Calls = Calls.new(),
   desks: store.Table<Name, Desk, store.Unsaved> = store.Table(),
   outboxes: Outboxes = Outboxes.new(),
 }

@@ -5,6 +5,7 @@ import error
 import net
 import server/listener
 import server/rules
+import ./calls { Enquiry }
 import ./events { Event }
 import ./outboxes { SessionId }
 import ./protocol
@@ -13,6 +14,7 @@ import ./sign_in { Logins, Staff }
 import ./state { database }
 
 const max_line_size = 1_024
+const max_prospect_silence = 30m
 
 pub const options: listener.Options = listener.Options {
   idle_timeout: 30s,  // This is for the first line.
@@ -28,6 +30,7 @@ pub fn handle_connection(edit connection: listener.Connection, logins: Logins) {
 
   // A refused first line closes the connection, since the client may be speaking another protocol.
   match protocol.parse_greeting(line) {
+    :call(enquiry) => serve_prospect(edit connection, session, enquiry)
     :login(token) =>
       serve_staff(edit connection, session, logins.identify(connection.socket, token))
   } catch Refusal(reason) {
@@ -49,6 +52,13 @@ fn serve_staff(edit connection: listener.Connection, session: SessionId, staff: 
 
     connection.send("{reply}\n")
   }
+}
+
+fn serve_prospect(edit connection: listener.Connection, session: SessionId, enquiry: Enquiry) {
+  _farewell = Farewell { event: :hang_up(session) }
+  connection.send("{submit(:dial_in(session, enquiry))}\n")
+  connection.idle_timeout = max_prospect_silence
+  while next_line(edit connection, session) is not none { connection.send("ERR unknown_command\n") }
 }
 
 // Sends notices until a line arrives. Returns none if a notice ended the session.
@@ -83,7 +93,7 @@ fn send_notices(edit connection: listener.Connection, session: SessionId) -> Boo
 fn submit(event: Event) -> Text fails Refusal {
   database.change(
     rules.no_caller(),
-    (state, _) => events.handle(edit state, event),
+    (state, tx) => events.handle(edit state, event, tx.now),
   ) catch error.Error(failure) {
     Log.line("can't save a change: {failure}")
     fail Refusal.down

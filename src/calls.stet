@@ -1,0 +1,101 @@
+// The prospects who are on the line now.
+import server/store
+import ./company { Company }
+import ./outboxes { SessionId }
+import ./refusal { Refusal }
+import ./routing { Choice, Status }
+import ./scoring { Answers }
+import ./team { Name }
+
+const max_waiting = 1_000
+
+pub type LeadId = distinct Int  // They count from 1, in the order that prospects called.
+
+// What a prospect says on dialing in.
+pub data Enquiry { company: Company, answers: Answers }
+
+// In the order that CALL has them.
+pub fn Enquiry.text(self) -> Text {
+  answers = "{@answers.employees} {@answers.budget} {@answers.timing.name}"
+  "{@company.domain} {answers} {@company.name}"
+}
+
+// `statuses` has the whole team, as it was when the offer was made.
+pub data Offer { choice: Choice, made_at: Moment, statuses: Map<Name, Status> }
+
+// Why an offer ended without being accepted.
+pub type Ending =
+  | passed
+  | unavailable  // The salesperson went away, signed out or went on leave.
+  | rerouted     // The company's account, owner or backup changed.
+  | hung_up
+
+pub data EndedOffer { made_at: Moment, ending: Ending }
+
+pub data Call {
+  session: SessionId,
+  enquiry: Enquiry,
+  called_at: Moment,
+  offer: Offer? = none,
+  ended_offers: Map<Name, EndedOffer> = Map(),  // The latest for each salesperson.
+}
+
+pub fn Call.was_passed_by(self, name: Name) -> Bool {
+  @ended_offers.get(name)?.ending == some(:passed)
+}
+
+data CallIndexes { session: store.Index<SessionId> }
+
+CallIndexes is store.Indexes<LeadId, Call> {
+  fn add_keys(edit self, _id: LeadId, call: Call) { @session.add_unique(call.session) }
+}
+
+pub type Calls {
+  pub readonly waiting: store.Table<LeadId, Call, store.Unsaved, CallIndexes> = store.Table(),
+
+  // A table and not a number, since a change to any other kind of field wakes every connection.
+  counters: store.Table<Text, Int> = store.Table(),
+}
+
+pub Calls is store.Tables
+
+pub fn Calls.new() -> Calls { Calls {} }
+
+// Puts a call at the back of the line.
+pub fn Calls.add(edit self, take call: Call) {
+  if @waiting.size() >= max_waiting { fail Refusal.line_full }
+  number = (@counters.get("last lead") else 0) + 1
+  @counters.put("last lead", number)
+  @waiting.insert(LeadId(number), call)
+}
+
+pub fn Calls.of_session(self, session: SessionId) -> LeadId? {
+  @waiting.all_with_key(it => it.session, session).keys().first()
+}
+
+pub fn Calls.offer_to(self, id: LeadId, name: Name) -> Offer {
+  offer = @waiting.get(id)?.offer else fail Refusal.not_offered
+  if offer.choice.name != name { fail Refusal.not_offered }
+  offer
+}
+
+pub fn Calls.set_offer(edit self, id: LeadId, offer: Offer) {
+  @waiting.put(id, Call { ..@call(id), offer })
+}
+
+// Returns who had the offer, if there was one.
+pub fn Calls.end_offer(edit self, id: LeadId, ending: Ending) -> Name? {
+  var call = @call(id)
+  offer = try call.offer.take()
+  call.ended_offers[offer.choice.name] = EndedOffer { made_at: offer.made_at, ending }
+  @waiting.put(id, call)
+  offer.choice.name
+}
+
+pub fn Calls.remove(edit self, id: LeadId) -> Call {
+  call = @call(id)
+  @waiting.remove(id)
+  call
+}
+
+fn Calls.call(self, id: LeadId) -> Call { @waiting.get(id) else panic("the call is in the line") }

@@ -1,0 +1,16 @@
+// What happens at the prospect's end of a call.
+import ./calls { Call, Enquiry }
+import ./dispatch
+import ./outboxes { SessionId }
+import ./state { State }
+
+pub fn dial_in(edit state: State, session: SessionId, enquiry: Enquiry, now: Moment) {
+  state.calls.add(Call { session, enquiry, called_at: now })
+}
+
+pub fn hang_up(edit state: State, session: SessionId) {
+  if state.calls.of_session(session) is some(id) {
+    dispatch.withdraw(edit state, id, :hung_up)
+    _ = state.calls.remove(id)
+  }
+}
