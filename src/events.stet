@@ -42,7 +42,7 @@ fn apply(edit state: State, event: Event, now: Moment) -> Text {
     }
     :staff_request(session, staff, :sell(command)) => {
       if not desks.is_at_desk(state, staff.name, session) { fail Refusal.sales_only }
-      selling.run(edit state, staff.name, command)
+      selling.run(edit state, staff.name, command, now)
     }
     :sign_out(session, staff) => {
       desks.sign_out(edit state, staff.name, session)

@@ -9,13 +9,17 @@ pub type Clue = domain | name
 // The account that a company turned out to be, and who may take its calls.
 pub data Match { account: AccountId, clue: Clue, owner: Name, backup: Name? }
 
-// The domain comes first, since a name is more often shared or misspelled.
+// The domain comes first, since a name is more often shared or misspelled. An account is also
+// known by the other domains and names that its accepted leads gave.
 pub fn find(state: State, company: Company) -> Match? {
-  if company.domain_key is some(key) and state.accounts.with_domain(key) is some(id) {
-    return describe(state, id, :domain)
+  if company.domain_key is some(key) {
+    by_domain = state.accounts.with_domain(key) else state.leads.account_with_domain(key)
+    if by_domain is some(id) { return describe(state, id, :domain) }
   }
 
-  describe(state, try state.accounts.with_name(company.name_key), :name)
+  name = company.name_key
+  by_name = state.accounts.with_name(name) else state.leads.account_with_name(name)
+  describe(state, try by_name, :name)
 }
 
 fn describe(state: State, id: AccountId, clue: Clue) -> Match {

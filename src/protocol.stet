@@ -13,7 +13,7 @@ pub type StaffRequest = query(Query) | sell(SalesCommand) | manage(ManagerComman
 
 pub type Query = team | accounts(after: AccountId) | find(Company)
 
-pub type SalesCommand = set_ready(Bool) | pass(LeadId)
+pub type SalesCommand = set_ready(Bool) | accept(LeadId) | pass(LeadId)
 
 pub type ManagerCommand =
   | set_leave(name: Name, is_on_leave: Bool)
@@ -47,6 +47,7 @@ pub fn parse_staff_request(line: [u8]) -> StaffRequest {
     ["FIND", domain, ..] => :query(:find(Company.parse(domain, after_words(text, 2))))
     ["READY"] => :sell(:set_ready(true))
     ["AWAY"] => :sell(:set_ready(false))
+    ["ACCEPT", id] => :sell(:accept(parse_lead_id(id)))
     ["PASS", id] => :sell(:pass(parse_lead_id(id)))
     ["LEAVE", name] => :manage(:set_leave(parse_name(name), true))
     ["RETURN", name] => :manage(:set_leave(parse_name(name), false))

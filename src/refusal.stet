@@ -17,3 +17,4 @@ pub type Refusal =
   | bad_timing       // The timing isn't now, quarter, year or browsing.
   | line_full        // Too many prospects are waiting.
   | not_offered      // That lead isn't on offer to that salesperson now.
+  | no_such_lead     // No lead with that number has been accepted.

@@ -81,3 +81,15 @@ pub fn Relay.offers(self) -> List<Text> {
     .to_list()
     .filter_map(((id, call)) => { "{id} {(try call.offer).choice.name}" })
 }
+
+// Has a prospect dial in while nobody else is waiting, be accepted and hang up. Returns by whom.
+pub fn Relay.deal(edit self, call: Str) -> Text {
+  expect @dial("caller", call) == "OK waiting"
+  [(id, waiting)] = @state.calls.waiting.all().to_list() else panic("others are waiting")
+  taker = (waiting.offer else panic("nobody was offered it")).choice.name
+  expect @send(taker, "ACCEPT {id}") == "OK"
+  @hang_up("caller")
+  taker
+}
+
+pub fn Relay.points(self, name: Name) -> Int { @state.team.known_member(name).points }

@@ -4,12 +4,14 @@ import server/store
 import ./accounts { Accounts }
 import ./calls { Calls }
 import ./desks { Desk }
+import ./leads { Leads }
 import ./outboxes { Outboxes }
 import ./team { Name, Team }
 
 pub data State {
   team: Team = Team.new(),
   accounts: Accounts = Accounts.new(),
+  leads: Leads = Leads.new(),
   calls: Calls = Calls.new(),
   desks: store.Table<Name, Desk, store.Unsaved> = store.Table(),
   outboxes: Outboxes = Outboxes.new(),

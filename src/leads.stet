@@ -1,0 +1,59 @@
+// The leads that have been accepted, and the record of how each was assigned.
+import server/store
+import ./accounts { AccountId }
+import ./calls { EndedOffer, Enquiry, LeadId, Offer }
+import ./refusal { Refusal }
+import ./team { Charge, Name }
+
+pub data Lead {
+  enquiry: Enquiry,
+  account: AccountId,
+  taker: Name,
+  charge: Charge?,  // Only the lead that won its company costs anything.
+}
+
+pub fn Lead.cost(self) -> Int { @charge?.points else 0 }
+
+// The facts as they were at the time, so that an explanation never changes.
+pub data Assignment {
+  called_at: Moment,
+  ended_offers: Map<Name, EndedOffer>,
+  offer: Offer,
+  accepted_at: Moment,
+}
+
+data LeadIndexes { domain: store.Index<Text>, name: store.Index<Text> }
+
+LeadIndexes is store.Indexes<LeadId, Lead> {
+  fn add_keys(edit self, _id: LeadId, lead: Lead) {
+    if lead.enquiry.company.domain_key is some(key) { @domain.add(key) }
+    @name.add(lead.enquiry.company.name_key)
+  }
+}
+
+pub type Leads {
+  pub readonly rows: store.Table<LeadId, Lead, store.InMemory, LeadIndexes> = store.Table(),
+  pub readonly assignments: store.Table<LeadId, Assignment> = store.Table(),
+}
+
+pub Leads is store.Tables
+
+pub fn Leads.new() -> Leads { Leads {} }
+
+pub fn Leads.get(self, id: LeadId) -> Lead { @rows.get(id) else fail Refusal.no_such_lead }
+
+pub fn Leads.add(edit self, id: LeadId, take lead: Lead, take assignment: Assignment) {
+  @rows.insert(id, lead)
+  @assignments.insert(id, assignment)
+}
+
+// The account of the earliest lead that gave this domain.
+pub fn Leads.account_with_domain(self, key: Text) -> AccountId? {
+  @account_of(try @rows.all_with_key(it => it.domain, key).limit(1).keys().first())
+}
+
+pub fn Leads.account_with_name(self, key: Text) -> AccountId? {
+  @account_of(try @rows.all_with_key(it => it.name, key).limit(1).keys().first())
+}
+
+fn Leads.account_of(self, id: LeadId) -> AccountId? { @rows.read(id, lead => lead.account) }
