@@ -1,4 +1,5 @@
 // Which salespeople are signed in, and whether they're ready for calls.
+import ./chats
 import ./outboxes { SessionId }
 import ./state { State }
 import ./team { Name }
@@ -25,6 +26,7 @@ pub fn sign_in(edit state: State, name: Name, session: SessionId) {
 
 pub fn sign_out(edit state: State, name: Name, session: SessionId) {
   if not is_at_desk(state, name, session) { return }
+  chats.drop_all(edit state, name)
   state.desks.remove(name)
 }
 

@@ -1,6 +1,7 @@
 // Everything that can happen to the relay. Each event is one change to the State, and nothing in it
 // waits, so two events can never interleave.
 import ./calls { Enquiry }
+import ./chats
 import ./desks
 import ./dispatch
 import ./managing
@@ -18,6 +19,7 @@ pub type Event =
   | staff_request(session: SessionId, staff: Staff, request: StaffRequest)
   | sign_out(session: SessionId, staff: Staff)
   | dial_in(session: SessionId, enquiry: Enquiry)
+  | prospect_says(session: SessionId, text: Text)
   | hang_up(session: SessionId)
 
 // Returns the reply.
@@ -27,7 +29,9 @@ pub fn handle(edit state: State, event: Event, now: Moment) -> Text {
   reply
 }
 
-fn can_move_calls(event: Event) -> Bool { event is not :staff_request(_, _, :query(_)) }
+fn can_move_calls(event: Event) -> Bool {
+  event is not :prospect_says(_, _) | :staff_request(_, _, :query(_) | :sell(:say(_, _)))
+}
 
 fn apply(edit state: State, event: Event, now: Moment) -> Text {
   match event {
@@ -52,6 +56,7 @@ fn apply(edit state: State, event: Event, now: Moment) -> Text {
       prospects.dial_in(edit state, session, enquiry, now)
       return "OK waiting"
     }
+    :prospect_says(session, text) => chats.say_to_salesperson(edit state, session, text)
     :hang_up(session) => {
       prospects.hang_up(edit state, session)
       _ = state.outboxes.collect(session)

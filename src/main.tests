@@ -1,5 +1,6 @@
 // These tests run the real main on a simulated network, disk and clock.
-import server/scenarios { checkpoint, close, send_sigterm, start, write_bytes }
+import tasks
+import server/scenarios { checkpoint, close, send_sigterm, start, wait, write_bytes }
 
 with scenarios
 
@@ -96,6 +97,82 @@ test "a second connection replaces the first, whose end doesn't sign it out" {
     expect send("laptop", "LOGIN {token("ann")}\nREADY") == "OK salesperson ann\nOK"
     expect receive("ann") == "BYE replaced"
     expect presence_of("ann") == "ready"
+  })
+}
+
+fn make_ready(name: Str) {
+  log_in(name)
+  expect send(name, "READY").starts_with("OK")
+}
+
+// Connects Pat to Ann, on lead 1.
+fn begin_chat() {
+  make_ready("ann")
+  expect send("pat", "CALL acme.com 300 20000 now Acme") == "OK waiting"
+  expect receive("ann") == "OFFER 1 new 52 acme.com 300 20000 now Acme"
+  expect send("ann", "ACCEPT 1") == "OK"
+  expect receive("pat") == "HELLO ann"
+}
+
+test "a chat is carried both ways, and ending it closes the prospect's connection" {
+  with_server(() => {
+    begin_chat()
+    expect send("pat", "SAY How much?") == "OK"
+    expect receive("ann") == "SAID 1 How much?"
+    expect send("pat", "TEAM") == "ERR unknown_command"
+    expect send("ann", "SAY 1 Not much.\nEND 1") == "OK\nOK"
+    last = write_bytes("pat", "", 1s)
+    expect last.bytes() == "SAID ann Not much.\nBYE ended\n" and last.is_closed()
+  })
+}
+
+test "a dropped connection ends the chat for the other side" {
+  with_server(() => {
+    begin_chat()
+    (dropped, other, notice) = each(("pat", "ann", "ENDED 1"), ("ann", "pat", "BYE dropped"))
+    close(dropped)
+    expect receive(other) == notice
+  })
+}
+
+test "a prospect who floods is slowed down, and loses nothing" {
+  with_server(() => {
+    begin_chat()
+    _ = send("pat", "SAY hi\n".repeat(40).trim_end())
+    expect receive("ann").lines().size == 20
+    wait(10s)
+    expect receive("ann").lines().size == 20
+  })
+}
+
+test "callers from one new company who dial in at once get one owner, who pays once" {
+  with_server(() => {
+    for name in ["ann", "bob", "cy"] { make_ready(name) }
+    calls = ["acme.com 1 1 now Acme", "eu.acme.com 1 1 now Acme Europe", "acme.com 1 1 now ACME"]
+    simulate(only: [], () => {
+      _ = tasks.map_index(3, i => send("caller-{i}", "CALL {calls[i]}"))
+
+      // Everyone grabs at every lead.
+      _ = tasks.map(["ann", "bob", "cy"], name => send(name, "ACCEPT 3\nACCEPT 2\nACCEPT 1"))
+      _ = tasks.map(["ann", "bob", "cy"], name => send(name, "ACCEPT 2\nACCEPT 3"))
+    })
+
+    for i in 0..3 { expect receive("caller-{i}") == "HELLO ann" }
+    expect send("bob", "TEAM").contains("ann ready points=8 ")
+  })
+}
+
+test "an acceptance that races with a hang-up is either charged or refused, and never half done" {
+  with_server(() => {
+    make_ready("ann")
+    _ = send("pat", "CALL acme.com 1 1 now Acme")
+    _ = receive("ann")
+    (reply, _) =
+      simulate(only: [], () => tasks.all(() => send("ann", "ACCEPT 1"), () => close("pat")))
+    was_accepted = reply == "OK\nENDED 1"
+    expect was_accepted or reply.lines().sorted() == ["ERR not_offered", "WITHDRAWN 1 hung_up"]
+    expect send("ann", "TEAM").contains("ann ready points={if was_accepted { 8 } else { 0 }} ")
+    expect send("ann", "FIND acme.com Acme").starts_with("OK known") == was_accepted
   })
 }
 

@@ -1,5 +1,6 @@
 // What happens at the prospect's end of a call.
 import ./calls { Call, Enquiry }
+import ./chats
 import ./dispatch
 import ./outboxes { SessionId }
 import ./state { State }
@@ -9,6 +10,7 @@ pub fn dial_in(edit state: State, session: SessionId, enquiry: Enquiry, now: Mom
 }
 
 pub fn hang_up(edit state: State, session: SessionId) {
+  chats.hang_up(edit state, session)
   if state.calls.of_session(session) is some(id) {
     dispatch.withdraw(edit state, id, :hung_up)
     _ = state.calls.remove(id)

@@ -13,7 +13,12 @@ pub type StaffRequest = query(Query) | sell(SalesCommand) | manage(ManagerComman
 
 pub type Query = team | accounts(after: AccountId) | find(Company)
 
-pub type SalesCommand = set_ready(Bool) | accept(LeadId) | pass(LeadId)
+pub type SalesCommand =
+  | set_ready(Bool)
+  | accept(LeadId)
+  | pass(LeadId)
+  | say(id: LeadId, text: Text)
+  | end(LeadId)
 
 pub type ManagerCommand =
   | set_leave(name: Name, is_on_leave: Bool)
@@ -49,6 +54,8 @@ pub fn parse_staff_request(line: [u8]) -> StaffRequest {
     ["AWAY"] => :sell(:set_ready(false))
     ["ACCEPT", id] => :sell(:accept(parse_lead_id(id)))
     ["PASS", id] => :sell(:pass(parse_lead_id(id)))
+    ["SAY", id, _, ..] => :sell(:say(parse_lead_id(id), after_words(text, 2)))
+    ["END", id] => :sell(:end(parse_lead_id(id)))
     ["LEAVE", name] => :manage(:set_leave(parse_name(name), true))
     ["RETURN", name] => :manage(:set_leave(parse_name(name), false))
     ["COVER", name, cover] => :manage(:set_cover(parse_name(name), parse_optional_name(cover)))
@@ -57,6 +64,15 @@ pub fn parse_staff_request(line: [u8]) -> StaffRequest {
     ["OWNER", id, owner] => :manage(:set_owner(parse_account_id(id), parse_name(owner)))
     ["BACKUP", id, backup] =>
       :manage(:set_backup(parse_account_id(id), parse_optional_name(backup)))
+    else => fail Refusal.unknown_command
+  }
+}
+
+// Once they've dialed in, a prospect's only command is SAY.
+pub fn parse_prospect_message(line: [u8]) -> Text {
+  text = printable(line)
+  match text.words().list() {
+    ["SAY", _, ..] => after_words(text, 1)
     else => fail Refusal.unknown_command
   }
 }

@@ -18,3 +18,5 @@ pub type Refusal =
   | line_full        // Too many prospects are waiting.
   | not_offered      // That lead isn't on offer to that salesperson now.
   | no_such_lead     // No lead with that number has been accepted.
+  | not_in_chat      // The sender isn't in that chat, or it hasn't begun or has ended.
+  | backed_up        // The other person isn't reading, so the message wasn't passed on.

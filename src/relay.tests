@@ -68,6 +68,11 @@ pub fn Relay.dial_small(edit self, prospect: Str, domain: Str, name: Str) {
   expect @dial(prospect, "{domain} 1 1 now {name}") == "OK waiting"
 }
 
+pub fn Relay.say(edit self, prospect: Str, text: Str) -> Text {
+  message = protocol.parse_prospect_message("SAY {text}") catch e { return "ERR {e.name}" }
+  @handle(:prospect_says(SessionId(prospect), message))
+}
+
 pub fn Relay.hang_up(edit self, prospect: Str) { _ = @handle(:hang_up(SessionId(prospect))) }
 
 // Returns what someone has been told since the last time.

@@ -1,6 +1,7 @@
 // The commands that a salesperson gives from their desk.
 import ./accounts { Account }
 import ./calls { LeadId }
+import ./chats { Chat }
 import ./desks
 import ./leads { Assignment, Lead }
 import ./protocol { SalesCommand }
@@ -15,6 +16,8 @@ pub fn run(edit state: State, name: Name, command: SalesCommand, now: Moment) {
       _ = state.calls.offer_to(id, name)
       _ = state.calls.end_offer(id, :passed)
     }
+    :say(id, text) => chats.say_to_prospect(edit state, name, id, text)
+    :end(id) => chats.end(edit state, name, id)
   }
 }
 
@@ -36,5 +39,5 @@ fn accept(edit state: State, taker: Name, id: LeadId, now: Moment) {
     accepted_at: now,
   })
 
-  state.outboxes.tell(call.session, "HELLO {taker}")
+  chats.begin(edit state, id, Chat { prospect: call.session, salesperson: taker })
 }

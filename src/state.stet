@@ -3,6 +3,7 @@ import server/saved_state
 import server/store
 import ./accounts { Accounts }
 import ./calls { Calls }
+import ./chats { Chats }
 import ./desks { Desk }
 import ./leads { Leads }
 import ./outboxes { Outboxes }
@@ -13,6 +14,7 @@ pub data State {
   accounts: Accounts = Accounts.new(),
   leads: Leads = Leads.new(),
   calls: Calls = Calls.new(),
+  chats: Chats = Chats.new(),
   desks: store.Table<Name, Desk, store.Unsaved> = store.Table(),
   outboxes: Outboxes = Outboxes.new(),
 }

@@ -3,6 +3,8 @@
 import codec
 import error
 import net
+import rate_limit
+import tasks
 import server/listener
 import server/rules
 import ./calls { Enquiry }
@@ -15,6 +17,9 @@ import ./state { database }
 
 const max_line_size = 1_024
 const max_prospect_silence = 30m
+
+// A prospect who sends lines faster than this is slowed down, so they can't flood a salesperson.
+const prospect_pace = rate_limit.BucketLimit { n: 2, per: 1s, burst: 20 }
 
 pub const options: listener.Options = listener.Options {
   idle_timeout: 30s,  // This is for the first line.
@@ -58,7 +63,19 @@ fn serve_prospect(edit connection: listener.Connection, session: SessionId, enqu
   _farewell = Farewell { event: :hang_up(session) }
   connection.send("{submit(:dial_in(session, enquiry))}\n")
   connection.idle_timeout = max_prospect_silence
-  while next_line(edit connection, session) is not none { connection.send("ERR unknown_command\n") }
+  var allowance = rate_limit.Bucket.full(prospect_pace, Clock.monotonic())
+  while next_line(edit connection, session) is some(line) {
+    while allowance.try_take(prospect_pace, Clock.monotonic()) is :wait(delay) {
+      connection.flush()
+      if tasks.sleep(delay) is not :woke { fail listener.EndReason.aborted }
+    }
+
+    reply = submit(:prospect_says(session, protocol.parse_prospect_message(line))) catch e {
+      "ERR {e.name}"
+    }
+
+    connection.send("{reply}\n")
+  }
 }
 
 // Sends notices until a line arrives. Returns none if a notice ended the session.
