@@ -26,6 +26,7 @@ pub data Offer { choice: Choice, made_at: Moment, statuses: Map<Name, Status> }
 // Why an offer ended without being accepted.
 pub type Ending =
   | passed
+  | no_answer
   | unavailable  // The salesperson went away, signed out or went on leave.
   | rerouted     // The company's account, owner or backup changed.
   | hung_up

@@ -2,6 +2,7 @@
 // waits, so two events can never interleave.
 import ./calls { Enquiry }
 import ./chats
+import ./deadlines
 import ./desks
 import ./dispatch
 import ./managing
@@ -21,6 +22,7 @@ pub type Event =
   | dial_in(session: SessionId, enquiry: Enquiry)
   | prospect_says(session: SessionId, text: Text)
   | hang_up(session: SessionId)
+  | deadline
 
 // Returns the reply.
 pub fn handle(edit state: State, event: Event, now: Moment) -> Text {
@@ -57,6 +59,7 @@ fn apply(edit state: State, event: Event, now: Moment) -> Text {
       return "OK waiting"
     }
     :prospect_says(session, text) => chats.say_to_salesperson(edit state, session, text)
+    :deadline => deadlines.expire(edit state, now)
     :hang_up(session) => {
       prospects.hang_up(edit state, session)
       _ = state.outboxes.collect(session)

@@ -38,6 +38,7 @@ fn run_listener(address: net.Address, logins: Logins) {
     port => Console.line("listening on {address.line_with_port(port)}"),
     connection => talk.handle_connection(edit connection, logins),
     talk.send_goodbye,
+    background: talk.watch_deadlines,
   )
   if not has_listened { tasks.quit(1) }
 }

@@ -176,6 +176,18 @@ test "an acceptance that races with a hang-up is either charged or refused, and 
   })
 }
 
+test "deadlines pass while nobody sends anything" {
+  with_server(() => {
+    make_ready("ann")
+    _ = send("pat", "CALL acme.com 1 1 now Acme")
+    wait(32s)
+    expect receive("ann").ends_with("WITHDRAWN 1 no_answer\nAWAY")
+    wait(270s)
+    last = write_bytes("pat", "", 1s)
+    expect last.bytes() == "BYE nobody_available\n" and last.is_closed()
+  })
+}
+
 test "a shutdown doesn't wait for an idle client" {
   with_server(() => {
     log_in("ann")

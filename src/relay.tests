@@ -1,5 +1,6 @@
 // A relay with no network or disk, for the tests of its commands.
 import server/saved_state
+import ./deadlines
 import ./events { Event }
 import ./outboxes { SessionId }
 import ./protocol
@@ -98,3 +99,8 @@ pub fn Relay.deal(edit self, call: Str) -> Text {
 }
 
 pub fn Relay.points(self, name: Name) -> Int { @state.team.known_member(name).points }
+
+pub fn Relay.wait(edit self, time: Duration) {
+  @now += time
+  if deadlines.any_due(@state, @now) { _ = @handle(:deadline) }
+}

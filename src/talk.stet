@@ -1,13 +1,16 @@
 // Handles one connection: it turns each line into an event, and sends the replies and the notices.
 // A reply or a notice goes out only once the change behind it is on disk.
+import addr
 import codec
 import error
 import net
 import rate_limit
 import tasks
 import server/listener
+import server/rate
 import server/rules
 import ./calls { Enquiry }
+import ./deadlines
 import ./events { Event }
 import ./outboxes { SessionId }
 import ./protocol
@@ -20,6 +23,9 @@ const max_prospect_silence = 30m
 
 // A prospect who sends lines faster than this is slowed down, so they can't flood a salesperson.
 const prospect_pace = rate_limit.BucketLimit { n: 2, per: 1s, burst: 20 }
+
+// This keeps one stranger from filling the line. A gateway on a private network isn't limited.
+const calls_per_address = rate.Rate { name: "calls", n: 30, per: 10m }
 
 pub const options: listener.Options = listener.Options {
   idle_timeout: 30s,  // This is for the first line.
@@ -60,6 +66,7 @@ fn serve_staff(edit connection: listener.Connection, session: SessionId, staff: 
 }
 
 fn serve_prospect(edit connection: listener.Connection, session: SessionId, enquiry: Enquiry) {
+  if not may_call(connection.address(), connection.source()) { fail Refusal.try_later }
   _farewell = Farewell { event: :hang_up(session) }
   connection.send("{submit(:dial_in(session, enquiry))}\n")
   connection.idle_timeout = max_prospect_silence
@@ -76,6 +83,10 @@ fn serve_prospect(edit connection: listener.Connection, session: SessionId, enqu
 
     connection.send("{reply}\n")
   }
+}
+
+fn may_call(address: addr.Addr?, source: u64) -> Bool {
+  address?.scope() != some(:public) or rate.spend(calls_per_address, "{source}", 1)
 }
 
 // Sends notices until a line arrives. Returns none if a notice ended the session.
@@ -104,6 +115,12 @@ fn send_notices(edit connection: listener.Connection, session: SessionId) -> Boo
 
   connection.send(notice.text)
   not notice.is_last
+}
+
+pub fn watch_deadlines() {
+  while tasks.sleep(1s) is :woke {
+    if deadlines.any_due(database.state(), Clock.now()) { submit_or_log(:deadline) }
+  }
 }
 
 // Returns the reply, once the event's edits are on disk.

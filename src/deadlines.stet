@@ -1,0 +1,43 @@
+// Ends the offers that nobody answers, and the calls that nobody takes.
+import ./calls { Call }
+import ./desks
+import ./dispatch
+import ./state { State }
+import ./team { Name }
+
+const offer_time = 30s
+const max_wait = 5m
+
+// A call that has an offer gets that offer's full time, however long it has waited.
+fn is_overdue(call: Call, now: Moment) -> Bool {
+  now
+    >= if call.offer is some(offer) {
+      offer.made_at + offer_time
+    } else {
+      call.called_at + max_wait
+    }
+}
+
+pub fn any_due(state: State, now: Moment) -> Bool {
+  state.calls.waiting.all().any(row => is_overdue(row.value(), now))
+}
+
+pub fn expire(edit state: State, now: Moment) {
+  for (id, call) in state.calls.waiting.all().to_list() {
+    if not is_overdue(call, now) { continue }
+    if call.offer is some(offer) {
+      dispatch.withdraw(edit state, id, :no_answer)
+      mark_away(edit state, offer.choice.name)
+    } else {
+      _ = state.calls.remove(id)
+      state.outboxes.dismiss(call.session, "nobody_available")
+    }
+  }
+}
+
+// Otherwise an empty desk, being ever further behind, would hold up every caller in turn.
+fn mark_away(edit state: State, name: Name) {
+  if desks.presence(state, name) is not :ready { return }
+  desks.set_ready(edit state, name, false)
+  desks.tell(edit state, name, "AWAY")
+}
