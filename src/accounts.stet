@@ -6,12 +6,18 @@ import ./team { Name }
 
 pub type AccountId = distinct Int  // They count from 1.
 
-pub data Account { company: Company, owner: Name, backup: Name? = none }
+pub type Tenure =
+  | given      // A manager chose its owner.
+  | won        // Its owner was dealt its first lead.
+  | forgotten  // It was won, but all of its leads were junk, so nothing matches it any more.
+
+pub data Account { company: Company, owner: Name, backup: Name? = none, tenure: Tenure }
 
 data AccountIndexes { domain: store.Index<Text>, name: store.Index<Text> }
 
 AccountIndexes is store.Indexes<AccountId, Account> {
   fn add_keys(edit self, _id: AccountId, account: Account) {
+    if account.tenure is :forgotten { return }
     if account.company.domain_key is some(key) { @domain.add_unique(key) }
     @name.add(account.company.name_key)
   }
@@ -27,7 +33,9 @@ pub Accounts is store.Tables
 pub fn Accounts.new() -> Accounts { Accounts {} }
 
 pub fn Accounts.get(self, id: AccountId) -> Account {
-  @rows.get(id) else fail Refusal.no_such_account
+  account = @rows.get(id) else fail Refusal.no_such_account
+  if account.tenure is :forgotten { fail Refusal.no_such_account }
+  account
 }
 
 pub fn Accounts.with_domain(self, key: Text) -> AccountId? {
@@ -53,9 +61,14 @@ pub fn Accounts.add(edit self, take account: Account) -> AccountId {
 }
 
 pub fn Accounts.set_owner(edit self, id: AccountId, owner: Name) {
-  @rows.put(id, Account { ..@get(id), owner })
+  @rows.put(id, Account { ..@get(id), owner, tenure: :given })
 }
 
 pub fn Accounts.set_backup(edit self, id: AccountId, backup: Name?) {
   @rows.put(id, Account { ..@get(id), backup })
+}
+
+pub fn Accounts.forget_if_won(edit self, id: AccountId) {
+  account = @get(id)
+  if account.tenure is :won { @rows.put(id, Account { ..account, tenure: :forgotten }) }
 }

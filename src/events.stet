@@ -44,7 +44,7 @@ fn apply(edit state: State, event: Event, now: Moment) -> Text {
     :staff_request(_, _, :query(query)) => return reports.run(state, query)
     :staff_request(_, staff, :manage(command)) => {
       if staff.role is not :manager { fail Refusal.managers_only }
-      return managing.run(edit state, command)
+      return managing.run(edit state, staff.name, command, now)
     }
     :staff_request(session, staff, :sell(command)) => {
       if not desks.is_at_desk(state, staff.name, session) { fail Refusal.sales_only }

@@ -5,11 +5,14 @@ import ./calls { EndedOffer, Enquiry, LeadId, Offer }
 import ./refusal { Refusal }
 import ./team { Charge, Name }
 
+pub data Ruling { manager: Name, at: Moment }
+
 pub data Lead {
   enquiry: Enquiry,
   account: AccountId,
   taker: Name,
   charge: Charge?,  // Only the lead that won its company costs anything.
+  junk: Ruling? = none,
 }
 
 pub fn Lead.cost(self) -> Int { @charge?.points else 0 }
@@ -22,10 +25,16 @@ pub data Assignment {
   accepted_at: Moment,
 }
 
-data LeadIndexes { domain: store.Index<Text>, name: store.Index<Text> }
+data LeadIndexes {
+  domain: store.Index<Text>,
+  name: store.Index<Text>,
+  account: store.Index<AccountId>,
+}
 
 LeadIndexes is store.Indexes<LeadId, Lead> {
   fn add_keys(edit self, _id: LeadId, lead: Lead) {
+    if lead.junk is not none { return }  // A junk lead says nothing about any company.
+    @account.add(lead.account)
     if lead.enquiry.company.domain_key is some(key) { @domain.add(key) }
     @name.add(lead.enquiry.company.name_key)
   }
@@ -45,6 +54,17 @@ pub fn Leads.get(self, id: LeadId) -> Lead { @rows.get(id) else fail Refusal.no_
 pub fn Leads.add(edit self, id: LeadId, take lead: Lead, take assignment: Assignment) {
   @rows.insert(id, lead)
   @assignments.insert(id, assignment)
+}
+
+pub fn Leads.mark_junk(edit self, id: LeadId, ruling: Ruling) -> Lead {
+  lead = @get(id)
+  if lead.junk is not none { fail Refusal.already_junk }
+  @rows.put(id, Lead { ..lead, junk: ruling })
+  lead
+}
+
+pub fn Leads.has_genuine(self, account: AccountId) -> Bool {
+  @rows.count_by(it => it.account, account) > 0
 }
 
 // The account of the earliest lead that gave this domain.

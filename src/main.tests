@@ -176,6 +176,19 @@ test "an acceptance that races with a hang-up is either charged or refused, and 
   })
 }
 
+test "when a lead is ruled junk on several connections at once, it's refunded once" {
+  with_server(() => {
+    begin_chat()
+    for i in 0..3 {
+      expect send("meg-{i}", "LOGIN {token("meg")}") == "OK manager meg"
+    }
+
+    replies = simulate(only: [], () => tasks.map_index(3, i => send("meg-{i}", "JUNK 1")))
+    expect replies.sorted() == ["ERR already_junk", "ERR already_junk", "OK 52"]
+    expect send("ann", "TEAM").contains("ann ready points=0 behind=0.00")
+  })
+}
+
 test "deadlines pass while nobody sends anything" {
   with_server(() => {
     make_ready("ann")

@@ -1,12 +1,14 @@
 // The commands that only a manager may give.
 import ./accounts { Account }
+import ./calls { LeadId }
+import ./leads { Ruling }
 import ./protocol { ManagerCommand }
 import ./refusal { Refusal }
 import ./state { State }
 import ./team { Name }
 
 // Returns the reply.
-pub fn run(edit state: State, command: ManagerCommand) -> Text {
+pub fn run(edit state: State, manager: Name, command: ManagerCommand, now: Moment) -> Text {
   match command {
     :set_leave(name, is_on_leave) => state.team.set_leave(name, is_on_leave)
     :set_cover(name, cover) => {
@@ -15,7 +17,7 @@ pub fn run(edit state: State, command: ManagerCommand) -> Text {
     }
     :add_account(company, owner) => {
       check_on_team(state, owner)
-      return "OK {state.accounts.add(Account { company, owner })}"
+      return "OK {state.accounts.add(Account { company, owner, tenure: :given })}"
     }
     :set_owner(id, owner) => {
       check_on_team(state, owner)
@@ -25,9 +27,18 @@ pub fn run(edit state: State, command: ManagerCommand) -> Text {
       check_on_team(state, backup)
       state.accounts.set_backup(id, backup)
     }
+    :rule_junk(id) => return "OK {rule_junk(edit state, id, Ruling { manager, at: now })}"
   }
 
   "OK"
+}
+
+// Returns the points that were refunded.
+fn rule_junk(edit state: State, id: LeadId, ruling: Ruling) -> Int {
+  lead = state.leads.mark_junk(id, ruling)
+  if lead.charge is some(charge) { state.team.refund(lead.taker, charge) }
+  if not state.leads.has_genuine(lead.account) { state.accounts.forget_if_won(lead.account) }
+  lead.cost()
 }
 
 fn check_on_team(state: State, person: Name?) {

@@ -62,3 +62,44 @@ test "accounts are listed 100 at a time" {
   expect relay.send("bob", "ACCOUNTS").ends_with("\n100 owner=ann backup=- c100.com Company 100")
   expect relay.send("bob", "ACCOUNTS 100") == "OK 1\n101 owner=ann backup=- c101.com Company 101"
 }
+
+test "ruling a lead junk refunds what it cost, once, and only a manager can do it" {
+  var relay = Relay.with_ready(["ann", "bob"])
+  expect relay.deal("a.com 1 1 now A") == "ann" and relay.deal("b.com 1 1 now B") == "bob"
+  before = relay.send("meg", "TEAM")
+  expect relay.deal("junk.com 5000 900000 now Junk") == "ann"
+  expect relay.send("ann", "JUNK 3") == "ERR managers_only"
+  expect relay.send("meg", "JUNK 3") == "OK 100"
+  expect relay.send("meg", "JUNK 3") == "ERR already_junk"
+  expect relay.send("meg", "JUNK 4") == "ERR no_such_lead"
+  expect relay.send("meg", "TEAM") == before
+}
+
+test "the refund goes to whoever paid, though the company has changed hands" {
+  var relay = Relay.with_ready(["ann"])
+  expect relay.deal("acme.com 1 1 now Acme") == "ann"
+  relay.manage(["OWNER 1 bob", "LEAVE ann", "JUNK 1"])
+  expect relay.points("ann") == 0 and relay.points("bob") == 0
+  expect relay.send("meg", "FIND acme.com Acme").contains("owner=bob")
+}
+
+test "a company that was won is forgotten once all of its leads are junk, and is dealt afresh" {
+  var relay = Relay.with_ready(["ann"])
+  for _ in 0..2 { expect relay.deal("acme.com 1 1 now Acme") == "ann" }
+  expect relay.send("meg", "JUNK 1") == "OK 8"
+  expect relay.send("meg", "FIND acme.com Acme").contains("owner=ann")
+  expect relay.send("meg", "JUNK 2") == "OK 0"
+  expect relay.send("meg", "ACCOUNTS") == "OK 0"
+  expect relay.send("meg", "OWNER 1 bob") == "ERR no_such_account"
+  expect relay.deal("acme.com 1 1 year Acme") == "ann" and relay.points("ann") == 4
+}
+
+test "a junk lead's domain no longer points to the account that it named" {
+  var relay = Relay.with_ready(["ann"])
+  relay.manage(["ACCOUNT ann acme.com Acme"])
+  expect relay.deal("globex.com 1 1 now Acme") == "ann"
+  expect relay.send("meg", "FIND globex.com Globex").contains("account=1")
+  expect relay.send("meg", "JUNK 1") == "OK 0"
+  expect relay.send("meg", "FIND globex.com Globex") == "OK new"
+  expect relay.send("meg", "FIND acme.com Acme").contains("account=1")
+}

@@ -26,6 +26,7 @@ pub type ManagerCommand =
   | add_account(company: Company, owner: Name)
   | set_owner(id: AccountId, owner: Name)
   | set_backup(id: AccountId, backup: Name?)
+  | rule_junk(LeadId)
 
 pub fn parse_greeting(line: [u8]) -> Greeting {
   text = printable(line)
@@ -61,6 +62,7 @@ pub fn parse_staff_request(line: [u8]) -> StaffRequest {
     ["COVER", name, cover] => :manage(:set_cover(parse_name(name), parse_optional_name(cover)))
     ["ACCOUNT", owner, domain, ..] =>
       :manage(:add_account(Company.parse(domain, after_words(text, 3)), parse_name(owner)))
+    ["JUNK", id] => :manage(:rule_junk(parse_lead_id(id)))
     ["OWNER", id, owner] => :manage(:set_owner(parse_account_id(id), parse_name(owner)))
     ["BACKUP", id, backup] =>
       :manage(:set_backup(parse_account_id(id), parse_optional_name(backup)))

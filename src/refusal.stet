@@ -20,3 +20,4 @@ pub type Refusal =
   | no_such_lead     // No lead with that number has been accepted.
   | not_in_chat      // The sender isn't in that chat, or it hasn't begun or has ended.
   | backed_up        // The other person isn't reading, so the message wasn't passed on.
+  | already_junk     // That lead has been ruled junk, and refunded, already.

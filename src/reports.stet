@@ -42,11 +42,16 @@ fn behind_text(group: [Standing], name: Name) -> Text {
 }
 
 fn account_lines(state: State, after: AccountId) -> List<Text> {
-  state.accounts.rows.all().after(after).limit(rows_per_page).map(row => {
+  var lines = List<Text>()
+  for row in state.accounts.rows.all().after(after) {
+    if lines.size == rows_per_page { break }
     account = row.value()
+    if account.tenure is :forgotten { continue }
     people = "owner={account.owner} backup={or_dash(account.backup)}"
-    "{row.key()} {people} {account.company.domain} {account.company.name}"
-  })
+    lines.push("{row.key()} {people} {account.company.domain} {account.company.name}")
+  }
+
+  lines
 }
 
 fn match_text(found: Match) -> Text {
