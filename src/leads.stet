@@ -3,6 +3,7 @@ import server/store
 import ./accounts { AccountId }
 import ./calls { EndedOffer, Enquiry, LeadId, Offer }
 import ./refusal { Refusal }
+import ./scoring { Estimate, Points }
 import ./team { Charge, Name }
 
 pub data Ruling { manager: Name, at: Moment }
@@ -20,6 +21,8 @@ pub fn Lead.cost(self) -> Int { @charge?.points else 0 }
 // The facts as they were at the time, so that an explanation never changes.
 pub data Assignment {
   called_at: Moment,
+  score: Points,
+  estimate: Estimate,
   ended_offers: Map<Name, EndedOffer>,
   offer: Offer,
   accepted_at: Moment,

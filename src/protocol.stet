@@ -11,7 +11,12 @@ pub type Greeting = login(token: Text) | call(Enquiry)
 
 pub type StaffRequest = query(Query) | sell(SalesCommand) | manage(ManagerCommand)
 
-pub type Query = team | accounts(after: AccountId) | find(Company)
+pub type Query =
+  | team
+  | accounts(after: AccountId)
+  | find(Company)
+  | leads(after: LeadId)
+  | why(LeadId)
 
 pub type SalesCommand =
   | set_ready(Bool)
@@ -51,6 +56,9 @@ pub fn parse_staff_request(line: [u8]) -> StaffRequest {
     ["ACCOUNTS"] => :query(:accounts(AccountId(0)))
     ["ACCOUNTS", after] => :query(:accounts(parse_account_id(after)))
     ["FIND", domain, ..] => :query(:find(Company.parse(domain, after_words(text, 2))))
+    ["LEADS"] => :query(:leads(LeadId(0)))
+    ["LEADS", after] => :query(:leads(parse_lead_id(after)))
+    ["WHY", id] => :query(:why(parse_lead_id(id)))
     ["READY"] => :sell(:set_ready(true))
     ["AWAY"] => :sell(:set_ready(false))
     ["ACCEPT", id] => :sell(:accept(parse_lead_id(id)))

@@ -1,5 +1,6 @@
 // The replies to the commands that only read.
 import ./accounts { AccountId }
+import ./calls { LeadId }
 import ./desks
 import ./matching { Match }
 import ./protocol { Query }
@@ -16,6 +17,8 @@ pub fn run(state: State, query: Query) -> Text {
       found = matching.find(state, company) else return "OK new"
       "OK known {match_text(found)}"
     }
+    :leads(after) => listing(lead_lines(state, after))
+    :why(id) => listing(explanation(state, id))
   }
 }
 
@@ -49,6 +52,48 @@ fn account_lines(state: State, after: AccountId) -> List<Text> {
     if account.tenure is :forgotten { continue }
     people = "owner={account.owner} backup={or_dash(account.backup)}"
     lines.push("{row.key()} {people} {account.company.domain} {account.company.name}")
+  }
+
+  lines
+}
+
+fn lead_lines(state: State, after: LeadId) -> List<Text> {
+  state.leads.rows.all().after(after).limit(rows_per_page).map(row => {
+    lead = row.value()
+    verdict = if lead.junk is none { "genuine" } else { "junk" }
+    "{row.key()} {lead.taker} cost={lead.cost()} {verdict} {lead.enquiry.text()}"
+  })
+}
+
+fn explanation(state: State, id: LeadId) -> List<Text> {
+  lead = state.leads.get(id)
+  assignment = state.leads.assignments.get(id) else panic("a lead is saved with its assignment")
+  (offer, parts) = (assignment.offer, assignment.estimate)
+  sum = "({parts.size} for size + {parts.budget} for budget) x {parts.timing} for timing"
+  (reason, company, standings): (Str, Text, List<Standing>) = match offer.choice.reason {
+    :owner(found) => ("owner", "known {match_text(found)}", [])
+    :backup(found) => ("backup", "known {match_text(found)}", [])
+    :furthest_behind(group) => ("furthest_behind", "new account={lead.account}", group)
+  }
+
+  var lines: List<Text> = [
+    "lead {id} {lead.enquiry.text()}",
+    "called {assignment.called_at}",
+    "score {assignment.score} = {sum}",
+    "company {company}",
+  ]
+  for ended in assignment.ended_offers.entry_list().sorted_by(entry => entry.value.made_at) {
+    lines.push("offered {ended.key} {ended.value.made_at} {ended.value.ending.name}")
+  }
+
+  lines.push("offered {offer.choice.name} {offer.made_at} {reason}")
+  for name, status in offer.statuses {
+    lines.push("team {name} {status.name} behind={behind_text(standings, name)}")
+  }
+
+  lines.push("accepted {lead.taker} {assignment.accepted_at} cost={lead.cost()}")
+  if lead.junk is some(ruling) {
+    lines.push("junk {ruling.manager} {ruling.at} refund={lead.cost()}")
   }
 
   lines

@@ -15,7 +15,7 @@ pub table Timing | factor: Int {
 
 pub data Answers { employees: Count, budget: Count, timing: Timing }
 
-pub table size_points(employees: Count) -> Int {
+table size_points(employees: Count) -> Int {
   0..=9     => 1
   10..=49   => 2
   50..=249  => 4
@@ -23,7 +23,7 @@ pub table size_points(employees: Count) -> Int {
   else      => 10
 }
 
-pub table budget_points(dollars: Count) -> Int {
+table budget_points(dollars: Count) -> Int {
   0..=999          => 1
   1_000..=9_999    => 3
   10_000..=49_999  => 6
@@ -31,11 +31,19 @@ pub table budget_points(dollars: Count) -> Int {
   else             => 15
 }
 
+// The parts of a score.
+pub data Estimate { size: Int, budget: Int, timing: Int }
+
+pub fn Answers.estimate(self) -> Estimate {
+  Estimate { size: size_points(@employees), budget: budget_points(@budget), timing: @timing.factor }
+}
+
 pub fn Answers.score(self) -> Points {
   // No new company is free.
   claim result > 0
 
-  (size_points(@employees) + budget_points(@budget)) * @timing.factor
+  parts = @estimate()
+  (parts.size + parts.budget) * parts.timing
 }
 
 // More employees, a larger budget or an earlier purchase never makes a lead worth less.

@@ -34,6 +34,8 @@ fn accept(edit state: State, taker: Name, id: LeadId, now: Moment) {
 
   state.leads.add(id, lead, Assignment {
     called_at: call.called_at,
+    score: enquiry.answers.score(),
+    estimate: enquiry.answers.estimate(),
     ended_offers: call.ended_offers,
     offer,
     accepted_at: now,
