@@ -69,6 +69,6 @@ pub fn Accounts.set_backup(edit self, id: AccountId, backup: Name?) {
 }
 
 pub fn Accounts.forget_if_won(edit self, id: AccountId) {
-  account = @get(id)
+  account = @rows.get(id) else panic("an account is never removed")
   if account.tenure is :won { @rows.put(id, Account { ..account, tenure: :forgotten }) }
 }

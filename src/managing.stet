@@ -35,6 +35,20 @@ pub fn run(edit state: State, manager: Name, command: ManagerCommand, now: Momen
 
 // Returns the points that were refunded.
 fn rule_junk(edit state: State, id: LeadId, ruling: Ruling) -> Int {
+  // **Junk.** Whoever paid gets back just what the lead records, and nobody else's points move.
+  claim if succeeds and (old state.leads).rows.row(id) is some(was) {
+    if was.charge is some(charge) {
+      result == charge.points
+        and state.team.has_moved(old state.team, was.taker, -charge.points, charge.colleagues)
+    } else {
+      result == 0 and state.team.has_moved(old state.team, was.taker, 0, [])
+    }
+  }
+
+  // A lead can be ruled junk exactly once.
+  claim succeeds == ((old state.leads).rows.row(id) is some(was) and was.junk is none)
+  claim if succeeds { state.leads.rows.row(id)?.junk == some(ruling) }
+
   lead = state.leads.mark_junk(id, ruling)
   if lead.charge is some(charge) { state.team.refund(lead.taker, charge) }
   if not state.leads.has_genuine(lead.account) { state.accounts.forget_if_won(lead.account) }

@@ -22,6 +22,26 @@ pub fn run(edit state: State, name: Name, command: SalesCommand, now: Moment) {
 }
 
 fn accept(edit state: State, taker: Name, id: LeadId, now: Moment) {
+  // Only whoever has the offer can accept it.
+  claim if succeeds {
+    old state.calls.waiting.row(id)?.offer?.choice.name == some(taker)
+  }
+
+  // The lead records exactly what was charged for it: its score, against those who were working.
+  claim if succeeds {
+    state.leads.rows.row(id) is some(saved)
+      and saved.taker == taker
+      and if saved.charge is some(charge) {
+        charge.points == saved.enquiry.answers.score()
+          and state.team.has_moved(old state.team, taker, charge.points, charge.colleagues)
+          and every name: Name {
+            charge.colleagues.has(name) == (old state.team).is_working(name)
+          }
+      } else {
+        state.team.has_moved(old state.team, taker, 0, [])
+      }
+  }
+
   offer = state.calls.offer_to(id, taker)
   call = state.calls.remove(id)
   enquiry = call.enquiry

@@ -1,0 +1,79 @@
+// These tests break each rule in `State.rules` on purpose, which the commands never do.
+import ./accounts { Account, AccountId }
+import ./calls { LeadId }
+import ./company { Company }
+import ./leads { Ruling }
+import ./refusal { Refusal }
+import ./relay { Relay }
+import ./scoring
+
+// Ann has won Acme with lead 1, and Bob is her cover.
+fn is_allowed(make_edit: fn(edit State) fails Refusal) -> Bool {
+  var relay = Relay.with_ready(["ann"])
+  expect relay.deal("acme.com 1 1 now Acme") == "ann"
+  relay.manage(["COVER ann bob"])
+
+  var after = copy relay.state, tx = saved_state.fake_tx("", Moment.epoch())
+  make_edit(edit after)
+  saved_state.run_rules(relay.state, after, edit tx)
+  tx.broken_rule is none
+}
+
+// Saves another lead like the first, but with these differences.
+fn add_lead(edit state: State, make_edit: fn(edit Lead)) {
+  var lead = Lead { ..state.leads.get(LeadId(1)), charge: none }
+  make_edit(edit lead)
+  assignment = state.leads.assignments.get(LeadId(1)) else panic("lead 1 has one")
+  state.leads.add(LeadId(2), lead, assignment)
+}
+
+fn win(edit state: State, domain: Str, name: Str, taker: Name, owner: Name) {
+  company = Company.parse(domain, name)
+  account = state.accounts.add(Account { company, owner, tenure: :won })
+  charge = state.team.charge(taker, 8)
+  add_lead(edit state, lead => {
+    lead.enquiry.company = company
+    lead = Lead { ..lead, account, taker, charge }
+  })
+}
+
+test "a known company's lead can't go to a third person, or to another account" {
+  expect is_allowed(state => add_lead(edit state, lead => { lead.taker = "ann" }))
+  expect is_allowed(state => add_lead(edit state, lead => { lead.taker = "bob" }))
+  expect not is_allowed(state => add_lead(edit state, lead => { lead.taker = "cy" }))
+  expect not is_allowed(state => add_lead(edit state, lead => { lead.account = AccountId(2) }))
+}
+
+test "a company can't be won twice, or for someone else" {
+  expect is_allowed(state => win(edit state, "globex.com", "Globex", "cy", "cy"))
+  expect not is_allowed(state => win(edit state, "acme.de", "Acme", "cy", "cy"))
+  expect not is_allowed(state => win(edit state, "globex.com", "Globex", "cy", "bob"))
+}
+
+test "someone on leave can't take a lead" {
+  var relay = Relay.with_ready(["ann"]), tx = saved_state.fake_tx("", Moment.epoch())
+  _ = relay.deal("acme.com 1 1 now Acme")
+  relay.manage(["LEAVE ann"])
+  var after = copy relay.state
+  add_lead(edit after, _ => {})
+  saved_state.run_rules(relay.state, after, edit tx)
+  expect tx.broken_rule is not none
+}
+
+fn rule_junk(edit state: State, refund: scoring.Points) {
+  _ = state.leads.mark_junk(LeadId(1), Ruling { manager: "meg", at: Moment.epoch() })
+  state.team.refund("ann", team.Charge { points: refund, colleagues: [] })
+}
+
+test "points can't move without a lead, or by another amount than its cost" {
+  expect not is_allowed(state => { _ = state.team.charge("bob", 8) })
+  expect is_allowed(state => rule_junk(edit state, 8))
+  expect not is_allowed(state => rule_junk(edit state, each(0, 7)))
+}
+
+test "a lead and its explanation can't be lost" {
+  expect not is_allowed(state => {
+    state.leads = Leads.new()
+    state.team.refund("ann", team.Charge { points: 8, colleagues: [] })
+  })
+}
