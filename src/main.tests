@@ -1,6 +1,8 @@
 // These tests run the real main on a simulated network, disk and clock.
 import tasks
-import server/scenarios { checkpoint, close, send_sigterm, start, wait, write_bytes }
+import server/scenarios {
+  checkpoint, close, power_loss, send_sigterm, set_disk_fault, start, wait, write_bytes,
+}
 
 with scenarios
 
@@ -209,5 +211,81 @@ test "a shutdown doesn't wait for an idle client" {
     expect since.exit_codes() == [0]
     expect checkpoint().at - since.at < 1000
     expect receive("ann") == "BYE shutting_down"
+  })
+}
+
+test "the books survive a power failure, and the calls that were live don't" {
+  with_server(() => {
+    begin_chat()
+    log_in("meg")
+    expect send("meg", "LEAVE cy\nBACKUP 1 bob") == "OK\nOK"
+    explanation = send("meg", "WHY 1")
+    expect send("sam", "CALL globex.com 1 1 now Globex") == "OK waiting"
+
+    power_loss()
+    start([])
+    for name in ["ann", "meg"] { close(name) }
+    log_in("meg")
+    expect send("meg", "WHY 1") == explanation
+    expect send("meg", "TEAM") == """
+      OK 3
+      ann signed_out points=52 behind=-26.00 cover=-
+      bob signed_out points=0 behind=26.00 cover=-
+      cy on_leave points=0 behind=- cover=-
+      """
+
+    make_ready("bob")
+    expect send("kim", "CALL acme.com 1 1 now Acme") == "OK waiting"
+    expect receive("bob") == "OFFER 3 backup 8 acme.com 1 1 now Acme"
+    expect send("meg", "JUNK 1") == "OK 52"
+  })
+}
+
+test "while the disk is full, chats go on and no lead is assigned" {
+  with_server(() => {
+    begin_chat()
+    _ = send("sam", "CALL globex.com 1 1 now Globex")
+    _ = receive("ann")
+    set_disk_fault(:full)
+    expect send("ann", "ACCEPT 2") == "ERR down"
+    expect receive("sam") == ""
+    expect send("kim", "CALL initech.com 1 1 now Initech") == "ERR down"
+    expect send("pat", "SAY Hello") == "OK"
+    close("pat")
+    expect receive("ann") == "SAID 1 Hello\nENDED 1"
+
+    set_disk_fault(:ok)
+    expect send("ann", "ACCEPT 2") == "OK"
+    expect send("ann", "TEAM").contains("ann ready points=60 ")
+  })
+}
+
+// This runs many times, with a crash, a power loss or a bad disk at each write and sync in turn.
+test "whatever fails, an assignment is saved whole or not at all, and a confirmed one is kept" {
+  with_server(() => {
+    make_ready("ann")
+    _ = send("pat", "CALL acme.com 1 1 now Acme")
+    _ = receive("ann")
+    (reply, greeting) = simulate(() => (send("ann", "ACCEPT 1"), receive("pat")))
+
+    log_in("meg")
+    was_saved = send("meg", "WHY 1").starts_with("OK ")
+    expect was_saved or not (reply.starts_with("OK") or greeting.contains("HELLO"))
+    expect send("meg", "FIND acme.com Acme").starts_with("OK known") == was_saved
+    expect send("meg", "TEAM").contains("points=8 ") == was_saved
+  })
+}
+
+test "whatever fails, a junk ruling that's sent again is refunded once" {
+  with_server(() => {
+    begin_chat()
+    log_in("meg")
+    first = simulate(() => send("meg", "JUNK 1"))
+
+    close("meg")
+    log_in("meg")
+    second = send("meg", "JUNK 1")
+    expect second == "ERR already_junk" or (second == "OK 52" and first != "OK 52")
+    expect send("meg", "TEAM").count("points=0 behind=0.00") == 3
   })
 }
