@@ -1,0 +1,132 @@
+#!/usr/bin/env python3
+# Runs the built relay at its largest sizes: a team of 200, a full line of 1,000 prospects who
+# all chat, and the longest line. Then checks that the books survive a kill.
+# The test runner sets PROGRAM and PORT.
+import asyncio
+import os
+import resource
+import subprocess
+import time
+
+PORT = int(os.environ["PORT"])
+TEAM = [f"rep{n:03}" for n in range(200)]
+COMPANIES = 500  # Each has two callers.
+MESSAGE = "x" * 1000
+
+
+def token(name):
+    return f"{name}-0123456789abcdef"
+
+
+def start_server():
+    settings = {
+        "SALES_TOKENS": ",".join(f"{name}:{token(name)}" for name in TEAM),
+        "MANAGER_TOKENS": f"meg:{token('meg')}",
+    }
+    command = [os.environ["PROGRAM"], "--listen", f"127.0.0.1:{PORT}"]
+    server = subprocess.Popen(command, env=os.environ | settings, stdout=subprocess.PIPE)
+    assert server.stdout.readline().startswith(b"listening")
+    return server
+
+
+class Client:
+    @classmethod
+    async def open(cls, first_line, expected):
+        client = cls()
+        client.reader, client.writer = await asyncio.open_connection("127.0.0.1", PORT)
+        reply = await client.ask(first_line)
+        assert reply.startswith(expected), reply
+        return client
+
+    def send(self, line):
+        self.writer.write(f"{line}\n".encode())
+
+    async def read(self):
+        line = await self.reader.readline()
+        assert line, "the relay closed the connection"
+        return line.decode().rstrip("\n")
+
+    async def ask(self, line):
+        self.send(line)
+        return await self.read()
+
+    async def listing(self, line):
+        count = int((await self.ask(line)).removeprefix("OK "))
+        return [await self.read() for _ in range(count)]
+
+
+def log_in(name):
+    return Client.open(f"LOGIN {token(name)}", "OK")
+
+
+def dial(company, expected="OK waiting"):
+    return Client.open(f"CALL c{company}.com 300 20000 now Company {company}", expected)
+
+
+# Accepts every offer, and echoes every message.
+async def sell(desk):
+    desk.send("READY")
+    while True:
+        word, *rest = (await desk.read()).split(" ", 2)
+        assert word in ("OK", "OFFER", "SAID", "ENDED"), (word, rest)
+        if word == "OFFER":
+            desk.send(f"ACCEPT {rest[0]}")
+        elif word == "SAID":
+            desk.send(f"SAY {rest[0]} {rest[1]}")
+
+
+# Returns the salesperson's name.
+async def chat(number, prospect):
+    name = (await prospect.read()).removeprefix("HELLO ")
+    assert await prospect.ask(f"SAY {number} {MESSAGE}") == "OK"
+    assert await prospect.read() == f"SAID {name} {number} {MESSAGE}"
+    prospect.writer.close()
+    return name
+
+
+async def books():
+    manager = await log_in("meg")
+    points = [line.split()[2] for line in await manager.listing("TEAM")]
+    return points, await manager.listing("WHY 1")
+
+
+async def busy_day():
+    started = time.monotonic()
+    prospects = [await dial(n // 2) for n in range(2 * COMPANIES)]
+    await dial(COMPANIES, "ERR line_full")
+    print(f"filled the line in {time.monotonic() - started:.1f} s")
+
+    desks = [await log_in(name) for name in TEAM]
+    sellers = asyncio.gather(*map(sell, desks))
+    chats = asyncio.gather(*(chat(n, prospect) for n, prospect in enumerate(prospects)))
+    done, _ = await asyncio.wait([sellers, chats], return_when=asyncio.FIRST_COMPLETED)
+    names = done.pop().result()
+    sellers.cancel()
+    await asyncio.gather(sellers, return_exceptions=True)
+    print(f"served everyone by {time.monotonic() - started:.1f} s")
+
+    assert names[0::2] == names[1::2], "two callers from one company got different owners"
+    points, explanation = await books()
+    assert sum(int(it.removeprefix("points=")) for it in points) == 52 * COMPANIES
+    assert sum(line.startswith("team ") for line in explanation) == len(TEAM)
+    assert await (await log_in("meg")).ask("x" * 1025) == "BYE line_too_long"
+    return points, explanation
+
+
+def run(work):
+    return asyncio.run(asyncio.wait_for(work, 200))
+
+
+_, max_files = resource.getrlimit(resource.RLIMIT_NOFILE)
+resource.setrlimit(resource.RLIMIT_NOFILE, (min(max_files, 8192), max_files))
+server = start_server()
+try:
+    saved = run(busy_day())
+    server.kill()
+    server.wait()
+    server = start_server()
+    assert run(books()) == saved
+    server.terminate()
+    assert server.wait(20) == 0
+finally:
+    server.kill()
