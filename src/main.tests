@@ -128,6 +128,15 @@ test "a chat is carried both ways, and ending it closes the prospect's connectio
   })
 }
 
+test "a line that's too long is refused, and the chat goes on" {
+  with_server(() => {
+    begin_chat()
+    expect send("ann", "SAY 1 {"x".repeat(1_019)}") == "ERR line_too_long"
+    expect send("ann", "SAY 1 {"x".repeat(1_018)}") == "OK"
+    expect receive("pat") == "SAID ann {"x".repeat(1_018)}"
+  })
+}
+
 test "a dropped connection ends the chat for the other side" {
   with_server(() => {
     begin_chat()

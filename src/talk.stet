@@ -98,7 +98,14 @@ fn next_line(edit connection: listener.Connection, session: SessionId) -> List<u
     }
 
     connection.mark_idle()
-    return connection.read_line_or(max_line_size, news.key, () => news.is_due()) else continue
+    line = connection.read_line_or(max_line_size, news.key, () => news.is_due()) catch :too_long {
+      // Ending the session would drop all of a salesperson's chats for one long paste.
+      connection.skip_line()
+      connection.send("ERR line_too_long\n")
+      continue
+    }
+
+    if line is not none { return line }
   }
 }
 
@@ -142,7 +149,7 @@ pub fn send_goodbye(socket: net.Conn, reason: listener.EndReason) {
   match reason {
     :full => _ = Net.write(socket, "BYE full\n")
     :idle => _ = Net.write(socket, "BYE idle\n")
-    :too_long => _ = Net.write(socket, "BYE line_too_long\n")
+    :too_long => _ = Net.write(socket, "ERR line_too_long\n")
     :draining => _ = Net.write(socket, "BYE shutting_down\n")
     :stopped(_) | :closed | :aborted => {}
   }

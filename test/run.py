@@ -109,7 +109,7 @@ async def busy_day():
     points, explanation = await books()
     assert sum(int(it.removeprefix("points=")) for it in points) == 52 * COMPANIES
     assert sum(line.startswith("team ") for line in explanation) == len(TEAM)
-    assert await (await log_in("meg")).ask("x" * 1025) == "BYE line_too_long"
+    assert await (await log_in("meg")).ask("x" * 1025) == "ERR line_too_long"
     return points, explanation
 
 
