@@ -12,6 +12,11 @@ const legal_forms: List<Text> = [
   "kg", "limited", "llc", "llp", "lp", "ltd", "nv", "oy", "plc", "pty", "sa", "sarl", "srl",
 ]
 
+// Unrelated callers give these for a name, and would be taken for one company.
+const placeholder_names: List<Text> = [
+  "freelance", "freelancer", "na", "none", "notapplicable", "self", "selfemployed", "unknown",
+]
+
 // Anybody can get an address at these, so they don't say where a caller works.
 const personal_domains: List<Text> = [
   "126.com", "163.com", "att.net", "btinternet.com", "comcast.net", "fastmail.com", "free.fr",
@@ -41,7 +46,7 @@ pub fn Company.parse(domain: Str, name: Str) -> Company {
   if name.size > max_name_size { fail Refusal.bad_company }
 
   key = name_key(name)
-  if key.is_empty() { fail Refusal.bad_company }
+  if key.is_empty() or placeholder_names.has(key) { fail Refusal.bad_company }
   Company { name, domain: lower_domain, name_key: key, domain_key: domain_key(lower_domain) }
 }
 

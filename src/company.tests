@@ -44,6 +44,10 @@ test "a name needs a letter or a digit, and both parts have a limit" {
   expect Company.parse("{"a".repeat(250)}.com", "Acme") fails :bad_domain
 }
 
+test "a placeholder isn't a company's name" {
+  expect Company.parse("acme.com", each("N/A", "none", "Self-employed")) fails :bad_company
+}
+
 test "any text is either refused or given keys" (domain: Text, name: Text) {
   company = Company.parse("{domain}.com", name) catch _ { return }
   expect not company.name_key.is_empty()
