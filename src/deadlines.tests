@@ -38,3 +38,14 @@ test "an offer made at the last moment can still be accepted" {
   relay.wait(1h)
   expect relay.notices("pat") == "HELLO ann"
 }
+
+test "someone who misses two offers is marked away once, and later offers keep their time" {
+  var relay = Relay.with_ready(["ann", "bob"])
+  relay.manage(["ACCOUNT ann acme.com Acme", "ACCOUNT bob globex.com Globex"])
+  for name in ["pat", "sam"] { relay.dial_small(name, "acme.com", "Acme") }
+  relay.wait(10s)
+  relay.dial_small("kim", "globex.com", "Globex")
+  relay.wait(20s)
+  expect relay.notices("ann").ends_with("\nWITHDRAWN 1 no_answer\nAWAY\nWITHDRAWN 2 no_answer")
+  expect relay.offers() == ["3 bob"]
+}

@@ -132,10 +132,11 @@ pub fn watch_deadlines() {
 
 // Returns the reply, once the event's edits are on disk.
 fn submit(event: Event) -> Text fails Refusal {
-  database.change(
-    rules.no_caller(),
-    (state, tx) => events.handle(edit state, event, tx.now),
-  ) catch error.Error(failure) {
+  database.change(rules.no_caller(), (state, tx) => {
+    // An ending adds a notice or two, but refusing it would leave a dead call or desk behind.
+    if event is :sign_out(_, _) | :hang_up(_) | :deadline { tx.allow_when_full() }
+    events.handle(edit state, event, tx.now)
+  }) catch error.Error(failure) {
     Log.line("can't save a change: {failure}")
     fail Refusal.down
   }
