@@ -19,7 +19,7 @@ fn is_name(text: Str) -> Bool {
 // This is far more than any team will reach. The bound lets proofs add totals up.
 type Total = Int where 0 <= it <= 1 << 50
 
-// What a lead cost the salesperson who took it, and who else was working at the time.
+// What a lead cost the salesperson who took it, and everyone who was working at the time.
 pub data Charge { points: Points, colleagues: List<Name> }
 
 pub data Member {

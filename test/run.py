@@ -1,6 +1,7 @@
 #!/usr/bin/env python3
 # Runs the built relay at its largest sizes: a team of 200, a full line of 1,000 prospects who
-# all chat, and the longest line. Then checks that the books survive a kill.
+# all chat, and the longest line. Then checks that the books survive a kill. It also
+# tries the settings that the relay has to refuse.
 # The test runner sets PROGRAM and PORT.
 import asyncio
 import os
@@ -18,13 +19,25 @@ def token(name):
     return f"{name}-0123456789abcdef"
 
 
-def start_server():
+def launch(manager_tokens):
     settings = {
         "SALES_TOKENS": ",".join(f"{name}:{token(name)}" for name in TEAM),
-        "MANAGER_TOKENS": f"meg:{token('meg')}",
+        "MANAGER_TOKENS": manager_tokens,
     }
     command = [os.environ["PROGRAM"], "--listen", f"127.0.0.1:{PORT}"]
-    server = subprocess.Popen(command, env=os.environ | settings, stdout=subprocess.PIPE)
+    return subprocess.Popen(command, env=os.environ | settings, stdout=subprocess.PIPE)
+
+
+def check_refused(manager_tokens):
+    server = launch(manager_tokens)
+    try:
+        assert server.wait(20) == 2, manager_tokens
+    finally:
+        server.kill()
+
+
+def start_server():
+    server = launch(f"meg:{token('meg')}")
     assert server.stdout.readline().startswith(b"listening")
     return server
 
@@ -119,6 +132,8 @@ def run(work):
 
 _, max_files = resource.getrlimit(resource.RLIMIT_NOFILE)
 resource.setrlimit(resource.RLIMIT_NOFILE, (min(max_files, 8192), max_files))
+check_refused(f"meg:{token(TEAM[0])}")  # A salesperson has that token too.
+check_refused(f"Meg:{token('meg')}")
 server = start_server()
 try:
     saved = run(busy_day())
