@@ -19,3 +19,41 @@
 5. Ruling a lead junk refunds exactly the points it cost, and only once.
 6. Every assignment can be explained, and none that was confirmed is lost or rewritten.
 7. What's said in a chat reaches the other person in that chat, and nobody else.
+
+## Other rules
+**Matching**
+- A caller is matched by email domain first, and then by company name. Either is enough.
+- A subdomain counts as its company's domain. A personal one, such as gmail.com, matches nothing.
+  Both go by short lists in src/company.stet, and not by the public suffix list.
+- Names are compared without case, accents, spaces, punctuation, "The" or a legal form such as "Inc".
+  A placeholder such as "N/A" is refused.
+- An account is also known by each domain and name that its accepted leads gave, unless they're junk.
+  If that joins two companies wrongly, ACCOUNT with one's domain splits it off.
+- Nothing that a prospect says is verified.
+
+**Offers**
+- A salesperson is available when signed in, READY and not on leave, however many chats they have.
+  A backup gets a call only if the owner isn't available or has passed it.
+- Each salesperson is offered one new company at a time. A tie goes to the name that sorts first.
+- A new company's caller waits while someone with the same domain or name is being placed.
+- An offer lasts 30 seconds, and missing it marks the salesperson away. It isn't withdrawn just
+  because the owner, or someone further behind, becomes available.
+- Passing is free and final for that call, and WHY shows it.
+- A prospect who has waited five minutes and has no offer is told that nobody is available. A call
+  that nobody accepted leaves no record.
+
+**The books**
+- Only managers record leave and rule leads junk, and a ruling can't be undone. All staff can read
+  the books.
+- A new hire starts level with everyone. Someone whose token is removed is put on leave at the next
+  start, and keeps their companies until a manager moves them.
+- Moving a company moves no points. A company that a manager added or moved is never forgotten.
+
+**Connections**
+- A salesperson starts out away. A second sign-in replaces their first, and when their connection
+  ends, so do their chats. Leave and AWAY don't end a chat.
+- What's said isn't saved, and a restart ends every call.
+- A refused first line closes the connection. A line with a control character, even a tab, is refused.
+- At most 1,000 prospects wait at once, and a public address may make 30 calls in ten minutes.
+- After 20 quick lines, a prospect is slowed to two a second. Half an hour of silence ends their call.
+- A message to someone who has 256 notices unsent is refused.

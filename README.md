@@ -1,4 +1,111 @@
 # Fair Dealing of Leads
 
-A live chat relay that sends prospects to the salesperson who already owns their company, and deals
-out the rest fairly by estimated value. SPEC.md has the brief, and NOTES.md the rules.
+A live chat relay over TCP. It sends a prospect to the salesperson who owns their company, offers a
+new company to whoever is furthest behind their fair share, carries the chat, and can explain every
+assignment. NOTES.md has the open questions and the finer rules.
+
+## Running it
+
+    stet build
+    export SALES_TOKENS=ann:ann-0123456789abcdef,bob:bob-0123456789abcdef
+    export MANAGER_TOKENS=meg:meg-0123456789abcdef
+    tmp/main --listen 127.0.0.1:7000 --data data
+
+The names in SALES_TOKENS are the team. For real use, make each token from 16 random bytes, and put
+the relay behind TLS, since it speaks plain text. The books are saved in the data folder and held in
+memory, at about 200 bytes a lead for each member of the team.
+
+Now connect twice, as with `nc 127.0.0.1 7000`. The lines marked `>` are the ones that you type.
+
+    Ann                                           A prospect
+    > LOGIN ann-0123456789abcdef
+    OK salesperson ann
+    > READY
+    OK                                            > CALL acme.com 300 20000 now Acme, Inc.
+                                                  OK waiting
+    OFFER 1 new 52 acme.com 300 20000 now Acme, Inc.
+    > ACCEPT 1
+    OK                                            HELLO ann
+                                                  > SAY How much is it?
+    SAID 1 How much is it?                        OK
+    > SAY 1 Less than you think.
+    OK                                            SAID ann Less than you think.
+    > WHY 1
+    OK 8
+    lead 1 acme.com 300 20000 now Acme, Inc.
+    called 2027-01-07T20:15:02.113Z
+    score 52 = (7 for size + 6 for budget) x 4 for timing
+    company new account=1
+    offered ann 2027-01-07T20:15:02.113Z furthest_behind
+    team ann available behind=0.00
+    team bob signed_out behind=-
+    accepted ann 2027-01-07T20:15:06.870Z cost=52
+
+## The protocol
+
+A request is one line of UTF-8, of up to 1,024 bytes. Its reply is `OK …` or `ERR word`, and
+src/refusal.stet explains each word but `line_too_long`. A listing is `OK n` and then n lines.
+Notices arrive between replies. `BYE reason` is the last line of a connection that the relay ends.
+
+| Who | Request | What it does |
+|-|-|-|
+| A prospect | `CALL domain employees budget timing company name` | Dials in, as the first line. The budget is in dollars, and the timing is `now`, `quarter`, `year` or `browsing` |
+| | `SAY text` | Chats, after `HELLO`. To hang up, close the connection |
+| Staff | `LOGIN token` | Signs in, as the first line |
+| | `TEAM` | Lists everyone's points, and how far behind they are among those not on leave |
+| | `ACCOUNTS [after]`, `LEADS [after]` | List 100 known companies, or accepted leads, after that number |
+| | `FIND domain company name` | Says which account such a caller would match |
+| | `WHY lead` | Explains an assignment, with the facts as they were |
+| A salesperson | `READY`, `AWAY` | Start and stop offers |
+| | `ACCEPT lead`, `PASS lead` | Answer an offer |
+| | `SAY lead text`, `END lead` | Chat, and end a chat |
+| A manager | `ACCOUNT owner domain company name` | Adds a known company |
+| | `OWNER account name` | Gives a company to someone |
+| | `BACKUP account name`, `COVER owner name` | Name the backup for one company, or for all of an owner's. `-` names nobody |
+| | `LEAVE name`, `RETURN name` | Begin and end leave |
+| | `JUNK lead` | Rules a lead junk, and replies with the points refunded |
+
+| To | Notice |
+|-|-|
+| A prospect | `HELLO name`, `SAID name text` |
+| A salesperson | `OFFER lead new\|owner\|backup score domain employees budget timing company name`, `WITHDRAWN lead reason`, `SAID lead text`, `ENDED lead`, and `AWAY` after a missed offer |
+
+## What's fair
+
+A lead scores from 2 to 100 points, by the bands in src/scoring.stet. Accepting a new company costs
+its score, and makes you its owner. Your fair share is the average of those who are available for
+the lead, so if nobody has had leave, it goes to whoever has the fewest points. Any two people are
+compared only on the leads that were dealt while both were on the team and neither was on leave.
+
+## What's proved, checked and tested
+
+**Proved**
+- Given who is available and which account matched, the choice for a known company is its owner, or
+  else the backup, or else nobody. For a new one, someone is chosen whenever anyone is available, and
+  none of them is further behind. Working out who is available, matching, and sending the offer to
+  whoever was chosen are only tested.
+- Going on leave, coming back, and leads that others take meanwhile don't move a person's standing
+  against any colleague.
+- Only whoever has an offer can accept it. That charges them the lead's score or nothing, charges
+  nobody else, and records the charge on the lead.
+- An accepted lead can be ruled junk exactly once. That gives whoever paid exactly the recorded
+  charge, in their total and against each colleague, and changes nobody else's points.
+- A lead's score is above 0 and at most 100, and better answers never lower it.
+
+**Checked on every change,** which isn't saved if one is broken
+- A company that matches an account is taken only by its owner or backup, at no cost, so it's never
+  won twice. One that matches none is paid for, and then belongs to its taker.
+- Nobody takes a lead while on leave.
+- Everyone's points are the cost of their leads that aren't junk.
+- A lead is saved with its explanation, and only a junk ruling changes it.
+
+**Only tested** is the rest. That includes holding a second caller until the first has an owner, the
+chat, who may give which command, deadlines, the wording of explanations, and surviving crashes and
+a full disk. src/events.tests compares offers and charges with a plain model, src/main.tests has
+the races and faults, and test/run.py runs a team of 200 against 1,000 waiting prospects.
+
+## How it's built
+
+talk.stet turns each line into an event, which events.stet carries out as one change to the tables
+in state.stet. After it, dispatch.stet brings the offers up to date, using matching.stet to find the
+account and routing.stet to choose the salesperson. team.stet keeps the books.
