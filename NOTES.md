@@ -10,6 +10,10 @@
   once all of its leads are junk. Otherwise its owner would have both the refund and the company.
 - **Is the backup named for a company or for a salesperson?** Here a manager can do either, and the
   company's own backup comes first.
+- **Who counts as "one new company"?** Here it's the waiting callers who share a domain or a name,
+  directly or through other waiting callers. So a caller who links two of them holds one back, even
+  if it had an offer, and a prank call can do that too. Companies that already have different owners
+  aren't merged: a caller who is linked to both goes by their domain.
 
 ## Rules that must always hold
 1. A known company's call goes to its owner or the named backup, and never to anyone else.
@@ -35,7 +39,9 @@
 - A salesperson is available when signed in, READY and not on leave, however many chats they have.
   A backup gets a call only if the owner isn't available or has passed it.
 - Each salesperson is offered one new company at a time. A tie goes to the name that sorts first.
-- A new company's caller waits while someone with the same domain or name is being placed.
+- A new company's caller waits while a caller who is linked to them has an offer or matches an
+  account. If a new call makes such a link, their offer is withdrawn as `rerouted`. Of two offers of
+  new companies, the earlier caller's stands.
 - An offer lasts 30 seconds, and missing it marks the salesperson away. It isn't withdrawn just
   because the owner, or someone further behind, becomes available.
 - Passing is free and final for that call, and WHY shows it.

@@ -28,7 +28,7 @@ pub type Ending =
   | passed
   | no_answer
   | unavailable  // The salesperson went away, signed out or went on leave.
-  | rerouted     // The company's account, owner or backup changed.
+  | rerouted     // Its account, owner or backup changed, or it was linked to another caller.
   | hung_up
 
 pub data EndedOffer { made_at: Moment, ending: Ending }

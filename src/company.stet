@@ -50,11 +50,6 @@ pub fn Company.parse(domain: Str, name: Str) -> Company {
   Company { name, domain: lower_domain, name_key: key, domain_key: domain_key(lower_domain) }
 }
 
-// Only a domain's key has a dot, so the two kinds can share a set.
-pub fn Company.keys(self) -> List<Text> {
-  if @domain_key is some(key) { [key, @name_key] } else { [@name_key] }
-}
-
 fn is_domain(text: Str) -> Bool {
   text.size <= max_domain_size and text.has('.') and text.split('.').all(is_label)
 }

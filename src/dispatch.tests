@@ -1,3 +1,4 @@
+import sim
 import ./relay { Relay }
 
 test "a call is offered to one salesperson at a time, until each has passed" {
@@ -73,6 +74,81 @@ test "callers from one new company are held while one has an offer, but not once
   expect relay.offers() == ["1 ann"]
   for name in ["ann", "bob"] { expect relay.send(name, "PASS 1") == "OK" }
   expect relay.offers() == ["2 ann"]
+}
+
+// The first two have nothing in common, but the third has the name of one and the other's domain.
+const acme_callers: List<Text> = [
+  "gmail.com 1 1 now Acme",
+  "acme.com 1 1 now Acme Europe",
+  "acme.com 1 1 now Acme",
+]
+
+fn dial_acme(edit relay: Relay, caller: Int) {
+  expect relay.dial("caller-{caller}", acme_callers[caller]) == "OK waiting"
+}
+
+test "callers who are linked only through a later one get one owner, who pays once" {
+  var relay = Relay()
+  for caller in 0..3 { dial_acme(edit relay, caller) }
+  for name in ["ann", "bob"] { relay.make_ready(name) }
+  for id in [1, 3, 2] {
+    expect relay.offers() == ["{id} ann"]
+    expect relay.send("ann", "ACCEPT {id}") == "OK"
+  }
+
+  expect relay.points("ann") == 8 and relay.points("bob") == 0
+}
+
+test "when a caller links two open offers, the later one is withdrawn until the link is gone" {
+  var relay = Relay.with_ready(["ann", "bob"])
+  for caller in 0..2 { dial_acme(edit relay, caller) }
+  expect relay.offers() == ["1 ann", "2 bob"]
+  dial_acme(edit relay, 2)
+  expect relay.notices("bob").ends_with("WITHDRAWN 2 rerouted")
+  expect relay.send("bob", "ACCEPT 2") == "ERR not_offered"
+  relay.hang_up("caller-2")
+  expect relay.offers() == ["1 ann", "2 bob"]
+}
+
+test "an offer of a new company is withdrawn when a caller links it to a known one" {
+  var relay = Relay.with_ready(["ann", "bob"])
+  for caller in 0..2 { dial_acme(edit relay, caller) }
+  expect relay.send("ann", "ACCEPT 1") == "OK"
+  dial_acme(edit relay, 2)
+  expect relay.offers() == ["3 ann"]
+  expect relay.send("ann", "ACCEPT 3") == "OK"
+  expect relay.offers() == ["2 ann"]
+}
+
+type Domain = gmail | red | green | blue
+type Firm = oak | elm | ash | fir
+type Crowd = List<(Domain, Firm)> where it.size <= 7
+
+test "whoever calls together, and in any order, callers with one domain or name get one owner" (
+  crowd: Crowd,
+  is_team_early: Bool,
+) {
+  team: List<Name> = ["ann", "bob", "cy"]
+  var relay = Relay.with_ready(if is_team_early { team } else { [] })
+  for i, (domain, firm) in crowd {
+    relay.dial_small("caller-{i}", "{domain.name}.com", firm.name)
+  }
+
+  for name in team { relay.make_ready(name) }
+  for _ in crowd {
+    offers = relay.offers()
+    [id, name] = offers[Sim.below(offers.size)].words().list() else panic("an offer is two words")
+    expect relay.send(name, "ACCEPT {id}") == "OK"
+  }
+
+  greetings = List.filled_by(crowd.size, i => relay.notices("caller-{i}"))
+  for i, (domain, firm) in crowd {
+    expect greetings[i].starts_with("HELLO ")
+    for j, other in crowd {
+      is_colleague = firm == other.1 or (domain == other.0 and domain is not :gmail)
+      if is_colleague { expect greetings[i] == greetings[j] }
+    }
+  }
 }
 
 test "a malformed call is refused" {

@@ -1,0 +1,30 @@
+// Sorts the waiting callers into groups, each of which may be one company. Two callers are linked
+// if they share a domain or a name, or if both are linked to a third.
+import ./company { Company }
+
+pub type Group = distinct Int
+
+// Only a domain's key has a dot, so domains and names can share a map.
+pub type Links { groups: Map<Text, Group> = Map() }
+
+pub fn Links.new() -> Links { Links {} }
+
+pub fn Links.add(edit self, company: Company) {
+  domain_key = company.domain_key else company.name_key
+  (by_name, by_domain) = (@groups.get(company.name_key), @groups.get(domain_key))
+  group = by_name else by_domain else Group(@groups.size)
+  if by_domain is some(other) and other != group { @merge(other, group) }
+  @groups[company.name_key] = group
+  @groups[domain_key] = group
+}
+
+fn Links.merge(edit self, from: Group, into: Group) {
+  for _, edit group in @groups {
+    if group == from { group = into }
+  }
+}
+
+// A later `add` may change this, so add every caller first.
+pub fn Links.group(self, company: Company) -> Group {
+  @groups.get(company.name_key) else panic("the caller was added")
+}
