@@ -1,0 +1,173 @@
+// A plain model of SPEC.md and NOTES.md, which events.tests compares the relay with. It shares no
+// code with the relay, and has no indexes or running totals, so it searches its history each time.
+
+pub const people: List<Text> = ["ann", "bob", "cy"]
+
+// A company's domain and name, each as a number. A personal domain is none.
+pub data Firm { domain: Int?, name: Int }
+
+pub data Account {
+  firm: Firm,
+  owner: Text,
+  backup: Text? = none,
+  is_given: Bool,
+  is_forgotten: Bool = false,
+}
+
+pub data Deal {
+  id: Int,
+  firm: Firm,
+  account: Int,
+  taker: Text,
+  cost: Int,
+  on_leave: Set<Text>,
+  is_junk: Bool = false,
+}
+
+pub type Role = new | owner | backup
+pub data Offer { to: Text, role: Role, account: Int? }
+
+pub data Caller {
+  id: Int,
+  firm: Firm,
+  points: Int,
+  offer: Offer? = none,
+  passed: Set<Text> = Set(),
+}
+
+pub data Model {
+  ready: Set<Text> = Set(),
+  on_leave: Set<Text> = Set(),
+  covers: Map<Text, Text> = Map(),
+  accounts: List<Account> = [],  // The relay's numbers for them are 1 higher.
+  deals: List<Deal> = [],
+  line: List<Caller> = [],
+  call_count: Int = 0,
+}
+
+// What `name` has had while `colleague` wasn't on leave.
+pub fn Model.had(self, name: Text, colleague: Text) -> Int {
+  @deals
+    .filter(deal => deal.taker == name and not deal.is_junk and not deal.on_leave.has(colleague))
+    .sum(deal => deal.cost)
+}
+
+// ## Matching
+
+fn Firm.has_domain_of(self, other: Firm) -> Bool { @domain is not none and @domain == other.domain }
+
+pub fn Model.account_of(self, firm: Firm) -> Int? {
+  @known_by(it => it.has_domain_of(firm)) else @known_by(it => it.name == firm.name)
+}
+
+fn Model.known_by(self, fits: fn(Firm) -> Bool) -> Int? {
+  @accounts.find_where(it => not it.is_forgotten and fits(it.firm))
+    else @deals
+      .filter(deal => not deal.is_junk and fits(deal.firm))
+      .min_by(deal => deal.id)?.account
+}
+
+// Whether a manager is refused an account for this company.
+pub fn Model.has_twin(self, firm: Firm) -> Bool {
+  @accounts.any(it => {
+    is_same = if firm.domain is none {
+      it.firm.name == firm.name
+    } else {
+      it.firm.has_domain_of(firm)
+    }
+
+    is_same and not it.is_forgotten
+  })
+}
+
+pub fn Model.backup_of(self, account: Int) -> Text? {
+  @accounts[account].backup else @covers.get(@accounts[account].owner)
+}
+
+// The positions of the callers who are linked to this one, and then to those, and so on.
+fn Model.colleagues_of(self, start: Int) -> List<Int> {
+  var found: List<Int> = [start], searched = 0
+  while searched < found.size {
+    firm = @line[found[searched]].firm
+    for at, other in @line {
+      if other.firm.name == firm.name or other.firm.has_domain_of(firm) { found.push_unique(at) }
+    }
+
+    searched += 1
+  }
+
+  found.filter(at => at != start)
+}
+
+// ## Offers
+
+fn Model.is_present(self, name: Text) -> Bool { @ready.has(name) and not @on_leave.has(name) }
+
+fn Model.offers_for_account(self, account: Int) -> List<Offer> {
+  var offers: List<Offer> = [Offer { to: @accounts[account].owner, role: :owner, account }]
+  if @backup_of(account) is some(to) { offers.push(Offer { to, role: :backup, account }) }
+  offers
+}
+
+// Whether a colleague has an account, or one of the first `count` in the line has an offer.
+fn Model.is_held(self, at: Int, count: Int) -> Bool {
+  @colleagues_of(at).any(other => {
+    (other < count and @line[other].offer is not none) or @account_of(@line[other].firm) is not none
+  })
+}
+
+fn Model.is_current(self, at: Int, offer: Offer) -> Bool {
+  if @account_of(@line[at].firm) is some(account) { return @offers_for_account(account).has(offer) }
+  offer.role is :new and not @is_held(at, count: at)
+}
+
+fn Model.next_offer(self, at: Int) -> Offer? {
+  willing = people.filter(name => @is_present(name) and not @line[at].passed.has(name))
+  if willing.is_empty() { return none }
+  if @account_of(@line[at].firm) is some(account) {
+    return @offers_for_account(account).first_where(offer => willing.has(offer.to))
+  }
+
+  free = willing.filter(name => {
+    not @line.any(other => other.offer is some(offer) and offer.to == name and offer.role is :new)
+  })
+
+  if free.is_empty() or @is_held(at, count: @line.size) { return none }
+  to = try free.min_by(name => free.sum(other => @had(name, other) - @had(other, name)))
+  Offer { to, role: :new, account: none }
+}
+
+// Brings the offers up to date after a step.
+pub fn Model.settle(edit self) {
+  for at in 0..@line.size {
+    offer = @line[at].offer else continue
+    if not (@is_present(offer.to) and @is_current(at, offer)) { @line[at].offer = none }
+  }
+
+  for at in 0..@line.size {
+    if @line[at].offer is none { @line[at].offer = @next_offer(at) }
+  }
+}
+
+// ## The books
+
+// Returns the cost.
+pub fn Model.accept(edit self, at: Int, taker: Text) -> Int {
+  caller = @line.remove(at)
+  known = @account_of(caller.firm)
+  if known is none {
+    @accounts.push(Account { firm: caller.firm, owner: taker, is_given: false })
+  }
+
+  cost = if known is none { caller.points } else { 0 }
+  account = known else (@accounts.size - 1)
+  @deals.push(Deal { id: caller.id, firm: caller.firm, account, taker, cost, on_leave: @on_leave })
+  cost
+}
+
+pub fn Model.rule_junk(edit self, at: Int) {
+  @deals[at].is_junk = true
+  account = @deals[at].account
+  is_all_junk = @deals.all(deal => deal.account != account or deal.is_junk)
+  if is_all_junk and not @accounts[account].is_given { @accounts[account].is_forgotten = true }
+}
