@@ -1,6 +1,6 @@
 // Takes random steps on both the relay and the plain model in model.tests, and compares them.
 import sim
-import ./model { Account, Caller, Firm, Model, people }
+import ./model { Account, Caller, Firm, Model, people, prospect }
 import ./relay { Relay }
 import ./scoring
 
@@ -36,8 +36,9 @@ fn dial(edit relay: Relay, edit model: Model) {
   (domain, name) = spell(firm)
   (answers, points) = sim.one_of([("1 1 year", 4), ("1 1 now", 8), ("300 20000 now", 52)])
   model.call_count += 1
-  expect relay.dial("caller-{model.call_count}", "{domain} {answers} {name}") == "OK waiting"
-  model.line.push(Caller { id: model.call_count, firm, points })
+  expect relay.dial(prospect(model.call_count), "{domain} {answers} {name}") == "OK waiting"
+  words = "{domain.lower_ascii()} {answers} {name}"
+  model.line.push(Caller { id: model.call_count, firm, points, words })
 }
 
 fn answer_offer(edit relay: Relay, edit model: Model, name: Text, accepts: Bool) {
@@ -64,6 +65,64 @@ fn find(edit relay: Relay, model: Model, asker: Text) {
     )
   } else {
     expect reply == "OK new"
+  }
+}
+
+// ## Chats, and people who try what they may not
+
+// It's one of the latest calls, which may be waiting, chatting or over.
+fn draw_lead(model: Model) -> Int { max(model.call_count - Sim.below(8), 0) }
+
+fn refusal_for(model: Model, name: Text, reason: Str) -> Text {
+  if model.signed_in.has(name) { "ERR {reason}" } else { "ERR sales_only" }
+}
+
+fn speak_as_prospect(edit relay: Relay, edit model: Model, id: Int) {
+  reply = relay.say(prospect(id), "How much?")
+  expect reply == if model.chats.has(id) { "OK" } else { "ERR not_in_chat" }
+  if model.chats.get(id) is some(name) { model.tell(name, "SAID {id} How much?") }
+}
+
+fn speak_as_staff(edit relay: Relay, edit model: Model, name: Text, id: Int, ends: Bool) {
+  reply = relay.send(name, if ends { "END {id}" } else { "SAY {id} Not much." })
+  if model.chats.get(id) != some(name) {
+    expect reply == refusal_for(model, name, "not_in_chat")
+    return
+  }
+
+  expect reply == "OK"
+  if ends { model.end_chat(id, "ended") } else { model.tell(prospect(id), "SAID {name} Not much.") }
+}
+
+fn grab_offer(edit relay: Relay, model: Model, name: Text, id: Int) {
+  if model.line.any(caller => caller.id == id and caller.offer?.to == some(name)) { return }
+  reply = relay.send(name, "{sim.one_of(["ACCEPT", "PASS"])} {id}")
+  expect reply == refusal_for(model, name, "not_offered")
+}
+
+fn pose_as_manager(edit relay: Relay, name: Text, id: Int) {
+  other = draw_person()
+  lines: List<Text> = [
+    "JUNK {id}",
+    "LEAVE {other}",
+    "RETURN {other}",
+    "COVER {other} {name}",
+    "OWNER 1 {name}",
+    "BACKUP 1 {name}",
+    "ACCOUNT {name} c{id}.com Firm {id}",
+  ]
+  expect relay.send(name, lines[Sim.below(lines.size)]) == "ERR managers_only"
+}
+
+fn talk_or_meddle(edit relay: Relay, edit model: Model, name: Text) {
+  id = draw_lead(model)
+  sender: Text = if Sim.below(6) == 0 { "meg" } else { name }
+  match Sim.below(8) {
+    0 | 1 => speak_as_prospect(edit relay, edit model, id)
+    2..=4 => speak_as_staff(edit relay, edit model, sender, id, ends: false)
+    5 => speak_as_staff(edit relay, edit model, sender, id, ends: true)
+    6 => grab_offer(edit relay, model, sender, id)
+    else => pose_as_manager(edit relay, name, id)
   }
 }
 
@@ -132,35 +191,53 @@ fn manage(edit relay: Relay, edit model: Model, name: Text) {
 
 fn take_random_step(edit relay: Relay, edit model: Model) {
   name = draw_person()
-  match Sim.below(28) {
+  match Sim.below(29) {
     0..=5 => dial(edit relay, edit model)
     6..=12 => answer_offer(edit relay, edit model, name, accepts: true)
     13 => answer_offer(edit relay, edit model, name, accepts: false)
     14..=17 => {
       relay.make_ready(name)
+      model.signed_in.add(name)
       model.ready.add(name)
     }
     18 => {
       relay.sign_out(name)
+      model.sign_out(name)
+    }
+    19 => {
+      reply = relay.send(name, "AWAY")
+      expect reply == if model.signed_in.has(name) { "OK" } else { "ERR sales_only" }
       model.ready.swap_remove(name)
     }
-    19..=25 => manage(edit relay, edit model, name)
-    26 => find(edit relay, model, name)
-    else => if not model.line.is_empty() {
-      relay.hang_up("caller-{model.line.remove(Sim.below(model.line.size)).id}")
+    20..=26 => manage(edit relay, edit model, name)
+    27 => find(edit relay, model, name)
+    else => {
+      is_waiting = not model.line.is_empty() and Sim.below(3) > 0
+      id = if is_waiting { model.line[Sim.below(model.line.size)].id } else { draw_lead(model) }
+      relay.hang_up(prospect(id))
+      model.hang_up(id)
     }
   }
 }
 
-test "the relay makes the same offers and charges as a plain model" {
+fn compare(edit relay: Relay, edit model: Model) {
+  model.settle()
+  expect relay.offers() == model.line.filter_map(it => "{it.id} {(try it.offer).to}")
+  expect relay.all_notices() == replace(edit model.told, Map())
+  for name in people { expect relay.points(name) == model.had(name, name) }
+}
+
+test "the relay makes the same offers, charges and notices as a plain model" {
   set_time_limit(120s)
   simulate(() => {
     var relay = Relay(), model = Model {}
     for _ in 0..150 {
       take_random_step(edit relay, edit model)
-      model.settle()
-      expect relay.offers() == model.line.filter_map(it => "{it.id} {(try it.offer).to}")
-      for name in people { expect relay.points(name) == model.had(name, name) }
+      compare(edit relay, edit model)
+      if Sim.below(2) == 0 {
+        talk_or_meddle(edit relay, edit model, draw_person())
+        compare(edit relay, edit model)
+      }
     }
   })
 }

@@ -31,11 +31,15 @@ pub data Caller {
   id: Int,
   firm: Firm,
   points: Int,
+  words: Text,  // What followed CALL.
   offer: Offer? = none,
   passed: Set<Text> = Set(),
 }
 
+pub fn prospect(id: Int) -> Text { "caller-{id}" }
+
 pub data Model {
+  signed_in: Set<Text> = Set(),
   ready: Set<Text> = Set(),
   on_leave: Set<Text> = Set(),
   covers: Map<Text, Text> = Map(),
@@ -43,6 +47,12 @@ pub data Model {
   deals: List<Deal> = [],
   line: List<Caller> = [],
   call_count: Int = 0,
+  chats: Map<Int, Text> = Map(),        // The salesperson in each.
+  told: Map<Text, List<Text>> = Map(),  // Everyone's notices from the latest step.
+}
+
+pub fn Model.tell(edit self, person: Text, line: Text) {
+  @told.get_or_insert(person, []).push(line)
 }
 
 // What `name` has had while `colleague` wasn't on leave.
@@ -137,15 +147,51 @@ fn Model.next_offer(self, at: Int) -> Offer? {
   Offer { to, role: :new, account: none }
 }
 
+fn Model.withdraw(edit self, at: Int, reason: Str) {
+  offer = @line[at].offer.take() else return
+  if @signed_in.has(offer.to) { @tell(offer.to, "WITHDRAWN {@line[at].id} {reason}") }
+}
+
 // Brings the offers up to date after a step.
 pub fn Model.settle(edit self) {
   for at in 0..@line.size {
     offer = @line[at].offer else continue
-    if not (@is_present(offer.to) and @is_current(at, offer)) { @line[at].offer = none }
+    if not @is_present(offer.to) {
+      @withdraw(at, "unavailable")
+    } else if not @is_current(at, offer) {
+      @withdraw(at, "rerouted")
+    }
   }
 
   for at in 0..@line.size {
-    if @line[at].offer is none { @line[at].offer = @next_offer(at) }
+    if @line[at].offer is not none { continue }
+    offer = @next_offer(at) else continue
+    @line[at].offer = offer
+    caller = @line[at]
+    @tell(offer.to, "OFFER {caller.id} {offer.role.name} {caller.points} {caller.words}")
+  }
+}
+
+// ## Endings
+
+pub fn Model.end_chat(edit self, id: Int, reason: Str) {
+  _ = @chats.swap_remove(id)
+  @tell(prospect(id), "BYE {reason}")
+}
+
+pub fn Model.hang_up(edit self, id: Int) {
+  if @chats.swap_remove(id) is some(name) { @tell(name, "ENDED {id}") }
+  if @line.find_where(caller => caller.id == id) is some(at) {
+    @withdraw(at, "hung_up")
+    _ = @line.remove(at)
+  }
+}
+
+pub fn Model.sign_out(edit self, name: Text) {
+  @signed_in.swap_remove(name)
+  @ready.swap_remove(name)
+  for id in @chats.keys() {
+    if @chats.get(id) == some(name) { @end_chat(id, "dropped") }
   }
 }
 
@@ -154,6 +200,8 @@ pub fn Model.settle(edit self) {
 // Returns the cost.
 pub fn Model.accept(edit self, at: Int, taker: Text) -> Int {
   caller = @line.remove(at)
+  @chats[caller.id] = taker
+  @tell(prospect(caller.id), "HELLO {taker}")
   known = @account_of(caller.firm)
   if known is none {
     @accounts.push(Account { firm: caller.firm, owner: taker, is_given: false })

@@ -7,7 +7,9 @@ pub type SessionId = distinct Text  // One for each connection.
 // If `is_last` is set, the connection ends after this text.
 pub data Notice { text: Text = "", is_last: Bool = false }
 
-pub type Outboxes { notices: store.Table<(SessionId, Int), Notice, store.Unsaved> = store.Table() }
+pub type Outboxes {
+  pub readonly notices: store.Table<(SessionId, Int), Notice, store.Unsaved> = store.Table(),
+}
 
 pub Outboxes is store.Tables
 

@@ -81,6 +81,18 @@ pub fn Relay.notices(edit self, person: Str) -> Text {
   @state.outboxes.collect(SessionId(person)).text.trim_end()
 }
 
+// Returns the lines that each person has been told since the last time.
+pub fn Relay.all_notices(edit self) -> Map<Text, List<Text>> {
+  var told = Map<Text, List<Text>>()
+  for (session, position) in @state.outboxes.notices.all().keys() {
+    if position == 0 {
+      told["{session}"] = @notices("{session}").lines().map(line => copy line)
+    }
+  }
+
+  told
+}
+
 // The open offers, each as its lead and its salesperson.
 pub fn Relay.offers(self) -> List<Text> {
   @state.calls.waiting.all()
