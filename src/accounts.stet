@@ -13,7 +13,7 @@ pub type Tenure =
 
 pub data Account { company: Company, owner: Name, backup: Name? = none, tenure: Tenure }
 
-data AccountIndexes { domain: store.Index<Text>, name: store.Index<Text> }
+pub data AccountIndexes { domain: store.Index<Text>, name: store.Index<Text> }
 
 AccountIndexes is store.Indexes<AccountId, Account> {
   fn add_keys(edit self, _id: AccountId, account: Account) {

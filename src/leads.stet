@@ -28,7 +28,7 @@ pub data Assignment {
   accepted_at: Moment,
 }
 
-data LeadIndexes {
+pub data LeadIndexes {
   domain: store.Index<Text>,
   name: store.Index<Text>,
   account: store.Index<AccountId>,

@@ -1,6 +1,8 @@
 // Matches a caller's company against the known accounts.
-import ./accounts { AccountId }
+import ./accounts { AccountId, Accounts }
+import ./calls { LeadId }
 import ./company { Company }
+import ./leads { Leads }
 import ./state { State }
 import ./team { Name }
 
@@ -9,9 +11,78 @@ pub type Clue = domain | name
 // The account that a company turned out to be, and who may take its calls.
 pub data Match { account: AccountId, clue: Clue, owner: Name, backup: Name? }
 
+// ## The rule, in terms of the rows and not their indexes
+
+pub spec fn is_alike(a: Company, b: Company, clue: Clue) -> Bool {
+  match clue {
+    :domain => a.domain_key is not none and a.domain_key == b.domain_key
+    :name => a.name_key == b.name_key
+  }
+}
+
+spec fn account_fits(accounts: Accounts, id: AccountId, company: Company, clue: Clue) -> Bool {
+  accounts.rows.row(id) is some(account)
+    and account.tenure is not :forgotten
+    and is_alike(account.company, company, clue)
+}
+
+spec fn lead_fits(leads: Leads, id: LeadId, company: Company, clue: Clue) -> Bool {
+  leads.rows.row(id) is some(lead)
+    and lead.junk is none
+    and is_alike(lead.enquiry.company, company, clue)
+}
+
+spec fn is_known_by(accounts: Accounts, leads: Leads, company: Company, clue: Clue) -> Bool {
+  (any id: AccountId { account_fits(accounts, id, company, clue) })
+    or (any id: LeadId { lead_fits(leads, id, company, clue) })
+}
+
+// It's the oldest account that fits, or if none does, the account of the earliest lead that fits.
+spec fn points_to(
+  accounts: Accounts,
+  leads: Leads,
+  company: Company,
+  clue: Clue,
+  found: AccountId,
+) -> Bool {
+  if any id: AccountId { account_fits(accounts, id, company, clue) } {
+    account_fits(accounts, found, company, clue) and every id: AccountId {
+      if account_fits(accounts, id, company, clue) { found <= id }
+    }
+  } else {
+    any first: LeadId {
+      lead_fits(leads, first, company, clue)
+        and leads.rows.row(first)?.account == some(found)
+        and every id: LeadId {
+          if lead_fits(leads, id, company, clue) { first <= id }
+        }
+    }
+  }
+}
+
+pub spec fn is_known(accounts: Accounts, leads: Leads, company: Company) -> Bool {
+  is_known_by(accounts, leads, company, :domain) or is_known_by(accounts, leads, company, :name)
+}
+
+// ## Finding the account
+
 // The domain comes first, since a name is more often shared or misspelled. An account is also
 // known by the other domains and names that its accepted leads gave.
 pub fn find(state: State, company: Company) -> Match? {
+  // **Matching.** No known company is taken for a new one, and no new one for a known one.
+  claim (result is not none) == is_known(state.accounts, state.leads, company)
+  claim if result is some(found) {
+    (found.clue is :domain) == is_known_by(state.accounts, state.leads, company, :domain)
+      and points_to(state.accounts, state.leads, company, found.clue, found.account)
+  }
+
+  // It names that account's owner, and its backup or else its owner's cover.
+  claim if result is some(found) {
+    state.accounts.rows.row(found.account) is some(account)
+      and found.owner == account.owner
+      and found.backup == (account.backup else state.team.members.row(account.owner)?.cover)
+  }
+
   if company.domain_key is some(key) {
     by_domain = state.accounts.with_domain(key) else state.leads.account_with_domain(key)
     if by_domain is some(id) { return describe(state, id, :domain) }

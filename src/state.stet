@@ -1,12 +1,12 @@
 // All that the relay knows. Whatever belongs to a connection is unsaved, since a restart ends it.
 import server/saved_state
 import server/store
-import ./accounts { Accounts }
+import ./accounts { AccountId, Accounts }
 import ./calls { Calls }
 import ./chats { Chats }
+import ./company { Company }
 import ./desks { Desk }
 import ./leads { Lead, Leads }
-import ./matching
 import ./outboxes { Outboxes }
 import ./team { Name, Team }
 
@@ -70,11 +70,29 @@ fn all_new_leads(before: State, after: State, rule: fn(Lead) -> Bool) -> Bool {
 
 // This matches the company afresh, so it doesn't rely on the offer having been kept up to date.
 fn is_rightly_routed(before: State, after: State, lead: Lead) -> Bool {
-  if matching.find(before, lead.enquiry.company) is some(known) {
-    may_take = lead.taker == known.owner or some(lead.taker) == known.backup
-    return may_take and lead.account == known.account and lead.charge is none
+  if known_account(before, lead.enquiry.company) is some(id) {
+    account = before.accounts.rows.get(id) else return false
+    backup = account.backup else before.team.members.get(account.owner)?.cover
+    may_take = lead.taker == account.owner or some(lead.taker) == backup
+    return may_take and lead.account == id and lead.charge is none
   }
 
-  won = matching.find(after, lead.enquiry.company) else return false
-  won.owner == lead.taker and won.account == lead.account and lead.charge is not none
+  known_account(after, lead.enquiry.company) == some(lead.account)
+    and not before.accounts.rows.has(lead.account)
+    and after.accounts.rows.get(lead.account)?.owner == some(lead.taker)
+    and lead.charge is not none
+}
+
+// This repeats matching.stet on purpose, and calls none of its helpers. Otherwise a slip there
+// would be in the check too.
+fn known_account(state: State, company: Company) -> AccountId? {
+  (accounts, leads) = (state.accounts.rows, state.leads.rows)
+  if company.domain_key is some(key) {
+    for row in accounts.all_with_key(it => it.domain, key) { return row.key() }
+    for row in leads.all_with_key(it => it.domain, key) { return row.value().account }
+  }
+
+  for row in accounts.all_with_key(it => it.name, company.name_key) { return row.key() }
+  for row in leads.all_with_key(it => it.name, company.name_key) { return row.value().account }
+  none
 }

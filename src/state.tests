@@ -1,7 +1,6 @@
 // These tests break each rule in `State.rules` on purpose, which the commands never do.
-import ./accounts { Account, AccountId }
+import ./accounts { Account }
 import ./calls { LeadId }
-import ./company { Company }
 import ./leads { Ruling }
 import ./refusal { Refusal }
 import ./relay { Relay }
@@ -24,7 +23,7 @@ fn add_lead(edit state: State, make_edit: fn(edit Lead)) {
   var lead = Lead { ..state.leads.get(LeadId(1)), charge: none }
   make_edit(edit lead)
   assignment = state.leads.assignments.get(LeadId(1)) else panic("lead 1 has one")
-  state.leads.add(LeadId(2), lead, assignment)
+  state.leads.add(LeadId(state.leads.rows.size() + 1), lead, assignment)
 }
 
 fn win(edit state: State, domain: Str, name: Str, taker: Name, owner: Name) {
@@ -48,6 +47,36 @@ test "a company can't be won twice, or for someone else" {
   expect is_allowed(state => win(edit state, "globex.com", "Globex", "cy", "cy"))
   expect not is_allowed(state => win(edit state, "acme.de", "Acme", "cy", "cy"))
   expect not is_allowed(state => win(edit state, "globex.com", "Globex", "cy", "bob"))
+}
+
+// Bob has Globex, with Cy for its backup. Ann's Acme is also known as acme.de and Roadrunner.
+fn may_take(domain: Str, name: Str, account: Int, taker: Name) -> Bool {
+  var relay = Relay.with_ready(["ann"]), tx = saved_state.fake_tx("", Moment.epoch())
+  for call in ["acme.com 1 1 now Acme", "acme.de 1 1 now Acme", "acme.de 1 1 now Roadrunner"] {
+    expect relay.deal(call) == "ann"
+  }
+
+  relay.manage(["ACCOUNT bob globex.com Globex", "BACKUP 2 cy", "COVER bob ann"])
+  var after = copy relay.state
+  add_lead(edit after, lead => {
+    lead.enquiry.company = Company.parse(domain, name)
+    lead = Lead { ..lead, account: AccountId(account), taker }
+  })
+
+  saved_state.run_rules(relay.state, after, edit tx)
+  tx.broken_rule is none
+}
+
+test may_take {
+  "acme.com", "Globex", 1, "ann"      => true
+  "acme.com", "Globex", 2, "bob"      => false
+  "acme.de", "Globex", 1, "ann"       => true
+  "acme.de", "Globex", 2, "bob"       => false
+  "gmail.com", "Roadrunner", 1, "ann" => true
+  "gmail.com", "Roadrunner", 1, "bob" => false
+  "gmail.com", "Globex", 2, "cy"      => true
+  "gmail.com", "Globex", 2, "ann"     => false
+  "gmail.com", "Initech", 1, "ann"    => false
 }
 
 test "someone on leave can't take a lead" {
