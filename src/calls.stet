@@ -99,4 +99,6 @@ pub fn Calls.remove(edit self, id: LeadId) -> Call {
   call
 }
 
-fn Calls.call(self, id: LeadId) -> Call { @waiting.get(id) else panic("the call is in the line") }
+pub fn Calls.call(self, id: LeadId) -> Call {
+  @waiting.get(id) else panic("the call is in the line")
+}

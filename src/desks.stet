@@ -1,5 +1,6 @@
 // Which salespeople are signed in, and whether they're ready for calls.
 import ./chats
+import ./fairness
 import ./outboxes { SessionId }
 import ./state { State }
 import ./team { Name }
@@ -12,6 +13,18 @@ pub fn presence(state: State, name: Name) -> Presence {
   if state.team.is_on_leave(name) { return :on_leave }
   desk = state.desks.get(name) else return :signed_out
   if desk.is_ready { :ready } else { :away }
+}
+
+// It's in the order of their names.
+pub fn everyone_ready(state: State) -> Set<Name> {
+  claim every name: Name { result.has(name) == fairness.is_ready(state, name) }
+
+  var names = Set<Name>()
+  for name in state.team.working() {
+    if presence(state, name) is :ready { names.add(name) }
+  }
+
+  names
 }
 
 // A new connection replaces an old one, which may be dead without anybody knowing yet.

@@ -8,9 +8,14 @@ import tasks
 import server/listener
 import server/rules
 import server/saved_state
+import ./calls
+import ./dispatch
 import ./sign_in { Logins }
 import ./state { database }
 import ./talk
+
+// There's no other way to make an offer than the one that's proved fair.
+claim never uses calls.Calls.set_offer except [dispatch.send_offer]
 
 data Options is cli.Cli {
   listen: net.Address,  // where prospects and staff connect

@@ -4,7 +4,7 @@ import ./calls { LeadId }
 import ./company { Company }
 import ./leads { Leads }
 import ./state { State }
-import ./team { Name }
+import ./team { Name, Team }
 
 pub type Clue = domain | name
 
@@ -61,7 +61,24 @@ spec fn points_to(
 }
 
 pub spec fn is_known(accounts: Accounts, leads: Leads, company: Company) -> Bool {
+  opaque
   is_known_by(accounts, leads, company, :domain) or is_known_by(accounts, leads, company, :name)
+}
+
+// It's the right account, with its owner, and its backup or else its owner's cover.
+pub spec fn is_match(
+  accounts: Accounts,
+  leads: Leads,
+  team: Team,
+  company: Company,
+  found: Match,
+) -> Bool {
+  opaque
+  (found.clue is :domain) == is_known_by(accounts, leads, company, :domain)
+    and points_to(accounts, leads, company, found.clue, found.account)
+    and accounts.rows.row(found.account) is some(account)
+    and found.owner == account.owner
+    and found.backup == (account.backup else team.members.row(account.owner)?.cover)
 }
 
 // ## Finding the account
@@ -72,15 +89,7 @@ pub fn find(state: State, company: Company) -> Match? {
   // **Matching.** No known company is taken for a new one, and no new one for a known one.
   claim (result is not none) == is_known(state.accounts, state.leads, company)
   claim if result is some(found) {
-    (found.clue is :domain) == is_known_by(state.accounts, state.leads, company, :domain)
-      and points_to(state.accounts, state.leads, company, found.clue, found.account)
-  }
-
-  // It names that account's owner, and its backup or else its owner's cover.
-  claim if result is some(found) {
-    state.accounts.rows.row(found.account) is some(account)
-      and found.owner == account.owner
-      and found.backup == (account.backup else state.team.members.row(account.owner)?.cover)
+    is_match(state.accounts, state.leads, state.team, company, found)
   }
 
   if company.domain_key is some(key) {

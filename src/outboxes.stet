@@ -17,7 +17,19 @@ pub fn Outboxes.new() -> Outboxes { Outboxes {} }
 
 pub fn Outboxes.count(self, session: SessionId) -> Int { @notices.count_under(session) }
 
+// That line was added to the end of that connection's outbox, and no other outbox changed.
+pub spec fn Outboxes.has_told(self, was: Outboxes, session: SessionId, line: Str) -> Bool {
+  key = (session, was.count(session))
+  @notices.differs_only_at(was.notices, key)
+    and was.notices.row(key) is none
+    and @notices.row(key) is some(notice)
+    and notice.text.bytes == line.bytes + ['\n']
+    and not notice.is_last
+}
+
 pub fn Outboxes.tell(edit self, session: SessionId, line: Str) {
+  claim @has_told(old self, session, line)
+
   @push(session, Notice { text: "{line}\n" })
 }
 

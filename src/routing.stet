@@ -48,6 +48,15 @@ pub fn choose(team: Team, available: [Name], account: Match?) -> Choice? {
     }
   }
 
+  // The reason that it gives is the true one.
+  claim if result is some(choice) {
+    match choice.reason {
+      :owner(found) => choice.name == found.owner
+      :backup(found) => found.backup == some(choice.name) and not available.has(found.owner)
+      :furthest_behind(standings) => standings.map(it => it.name) == available
+    }
+  }
+
   if account is some(found) {
     if available.has(found.owner) { return Choice { name: found.owner, reason: :owner(found) } }
     backup = try found.backup
