@@ -1,6 +1,8 @@
 // Offers the waiting calls to salespeople. `run` follows every event that could change who should
 // get a call, so an offer that's open is always one that may be accepted.
-import ./calls { Call, Ending, LeadId, Offer }
+part proofs/dispatch
+
+import ./calls { Call, Calls, Ending, LeadId, Offer }
 import ./desks { Presence }
 import ./fairness
 import ./links { Group, Links }
@@ -17,35 +19,58 @@ type Line = Map<LeadId, Entry>  // It's in the order that they called.
 pub fn run(edit state: State, now: Moment) {
   claim only_offers_changed(state, old state)
 
+  // **Known companies.** No offer is left open that the wrong person could accept.
+  claim fairness.offers_are_current(state)
+
+  // **One owner.** A new company is never on offer through two of its callers at once.
+  claim fairness.colleagues_are_held(state)
+
   var line = read_line(state)
   if line.is_empty() { return }
-  spoken_for = withdraw_stale_offers(edit state, edit line)
-  make_offers(edit state, line, spoken_for, now)
-}
+  withdraw_all(edit state, edit line, stale_offers(state, line))
+  make_offers(edit state, line, now)
 
-spec fn only_offers_changed(state: State, was: State) -> Bool {
-  identical(state, State { ..was, calls: state.calls, outboxes: state.outboxes })
-}
-
-spec fn is_matched(state: State, entry: Entry) -> Bool {
-  (entry.account is not none) == fairness.is_known(state, entry.call)
-    and if entry.account is some(found) { fairness.is_match(state, entry.call, found) }
-}
-
-spec fn is_copy_of(line: Line, state: State) -> Bool {
-  every id: LeadId {
-    identical(line.get(id)?.call, state.calls.waiting.row(id))
-      and if line.get(id) is some(entry) { is_matched(state, entry) }
+  // The loops keep each group to one offer, and a chain of callers never leaves its group.
+  prove every chain: List<LeadId> {
+    if chain.size > 0 and fairness.is_chain(state.calls, chain) {
+      line.get(chain[0])?.group == line.get(chain[chain.size - 1])?.group
+    }
+  } by {
+    chain_is_one_group(state.calls, line, chain)
   }
 }
 
-fn read_line(state: State) -> Line {
-  claim is_copy_of(result, state)
+pub spec fn only_offers_changed(state: State, was: State) -> Bool {
+  identical(state, State { ..was, calls: state.calls, outboxes: state.outboxes })
+    and every id: LeadId {
+      state.calls.waiting.row(id)?.enquiry == was.calls.waiting.row(id)?.enquiry
+    }
+}
 
-  waiting = state.calls.waiting.all().to_map()
+fn read_line(state: State) -> Line {
+  claim is_copy_of(result, state) and is_grouped(result)
+
+  waiting = state.calls.waiting.all().to_list()
+  spec rows = waiting
   var links = Links(), line = Line()
-  for _, call in waiting { links.add(call.enquiry.company) }
-  for id, call in take waiting {
+  for done, (_, call) in waiting {
+    invariant every i in 0..done { links.has(waiting[i].1.enquiry.company) }
+
+    links.add(call.enquiry.company)
+  }
+
+  for done, (id, call) in take waiting {
+    invariant every i in 0..done { line.has(rows[i].0) }
+    invariant every other: LeadId {
+      if line.get(other) is some(entry) {
+        identical(state.calls.waiting.row(other), some(entry.call)) and is_matched(state, entry)
+      }
+    }
+
+    invariant every other: LeadId {
+      if line.get(other) is some(entry) { links.puts_in(entry.call.enquiry.company, entry.group) }
+    }
+
     company = call.enquiry.company
     line[id] = Entry { account: matching.find(state, company), group: links.group(company), call }
   }
@@ -53,31 +78,81 @@ fn read_line(state: State) -> Line {
   line
 }
 
-// Returns the groups that are spoken for, by an account or by an offer that stands. A new company's
-// caller in one of those is held back, so that they get the same owner and it's paid for once.
-fn withdraw_stale_offers(edit state: State, edit line: Line) -> Set<Group> {
+// A group is spoken for by an account, or by the first of its offers that stands.
+fn stale_offers(state: State, line: Line) -> Map<LeadId, Ending> {
   proved require is_copy_of(line, state)
-  claim is_copy_of(line, state) and only_offers_changed(state, old state)
+  claim the_rest_may_stand(state, line, result)
 
-  var spoken_for = Set<Group>()
+  var spoken_for = Set<Group>(), stale = Map<LeadId, Ending>()
   for _, entry in line {
+    invariant every id: LeadId {
+      if not _rest.has(id) and line.get(id) is some(done) and done.account is not none {
+        spoken_for.has(done.group)
+      }
+    }
+
     if entry.account is not none { spoken_for.add(entry.group) }
   }
 
-  for id in line.keys() {
-    invariant is_copy_of(line, state) and only_offers_changed(state, old state)
+  for id, entry in line {
+    invariant every other: LeadId {
+      if stale.has(other) { line.has(other) and not _rest.has(other) }
+    }
 
-    edit entry = line[id]
+    invariant every other: LeadId {
+      if line.get(other) is some(it)
+          and (it.account is not none or (not _rest.has(other) and stands(line, stale, other))) {
+        spoken_for.has(it.group)
+      }
+    }
+
+    invariant every other: LeadId {
+      if not _rest.has(other) and stands(line, stale, other) {
+        fairness.is_current(state, line.get(other)?.call)
+      }
+    }
+
+    invariant every a: LeadId, b: LeadId {
+      if are_in_one_group(line, a, b)
+          and not _rest.has(a)
+          and stands(line, stale, a)
+          and fairness.decider(line.get(a)?.call) is not none {
+        line.get(b)?.account is none and (_rest.has(b) or not stands(line, stale, b))
+      }
+    }
+
     offer = entry.call.offer else continue
     if why_stale(state, offer.choice, entry.account, spoken_for.has(entry.group)) is some(ending) {
-      withdraw(edit state, id, ending)
-      entry.call = state.calls.call(id)
+      stale[id] = ending
     } else {
       spoken_for.add(entry.group)
     }
   }
 
-  spoken_for
+  stale
+}
+
+fn withdraw_all(edit state: State, edit line: Line, stale: Map<LeadId, Ending>) {
+  proved require is_copy_of(line, state)
+    and is_grouped(line)
+    and the_rest_may_stand(state, line, stale)
+  claim is_copy_of(line, state) and is_grouped(line) and only_offers_changed(state, old state)
+  claim fairness.offers_are_current(state) and groups_are_held(state, line)
+
+  for id, ending in stale {
+    invariant is_copy_of(line, state) and only_offers_changed(state, old state)
+    invariant every other: LeadId { line.get(other)?.group == (old line).get(other)?.group }
+    invariant every other: LeadId {
+      if stale.has(other) and not _rest.has(other) {
+        line.get(other)?.call.offer is none
+      } else {
+        identical(line.get(other), (old line).get(other))
+      }
+    }
+
+    withdraw(edit state, id, ending)
+    line[id].call = state.calls.call(id)
+  }
 }
 
 pub fn withdraw(edit state: State, id: LeadId, ending: Ending) {
@@ -99,13 +174,24 @@ fn why_stale(state: State, choice: Choice, account: Match?, is_spoken_for: Bool)
   if is_current { none } else { :rerouted }
 }
 
-fn make_offers(edit state: State, line: Line, take spoken_for: Set<Group>, now: Moment) {
+// A new company's caller is held back while their group is spoken for. They then get the same
+// owner, and the company is paid for once.
+fn make_offers(edit state: State, line: Line, now: Moment) {
   proved require is_copy_of(line, state)
+  proved require fairness.offers_are_current(state) and groups_are_held(state, line)
   claim only_offers_changed(state, old state)
+  claim fairness.offers_are_current(state) and groups_are_held(state, line)
 
   ready = desks.everyone_ready(state)
-  var busy = deciders(line)
+  var busy = deciders(line), spoken_for = groups_spoken_for(line)
   for id, entry in line {
+    invariant fairness.offers_are_current(state) and groups_are_held(state, line)
+    invariant every other: LeadId {
+      if fairness.is_spoken_for(state, other) {
+        line.get(other) is some(it) and spoken_for.has(it.group)
+      }
+    }
+
     invariant only_offers_changed(state, old state)
     invariant every other: LeadId {
       if _rest.has(other) {
@@ -122,6 +208,19 @@ fn make_offers(edit state: State, line: Line, take spoken_for: Set<Group>, now: 
     spoken_for.add(entry.group)
     if entry.account is none { busy.add(offer.choice.name) }
   }
+}
+
+fn groups_spoken_for(line: Line) -> Set<Group> {
+  claim every _, entry in line {
+    if entry.account is not none or entry.call.offer is not none { result.has(entry.group) }
+  }
+
+  var groups = Set<Group>()
+  for _, entry in line {
+    if entry.account is not none or entry.call.offer is not none { groups.add(entry.group) }
+  }
+
+  groups
 }
 
 // Whoever has an offer of a new company.

@@ -5,6 +5,7 @@ import ./chats
 import ./deadlines
 import ./desks
 import ./dispatch
+import ./fairness
 import ./managing
 import ./outboxes { SessionId }
 import ./prospects
@@ -26,6 +27,15 @@ pub type Event =
 
 // Returns the reply.
 pub fn handle(edit state: State, event: Event, now: Moment) -> Text {
+  // No event leaves an offer open that shouldn't be. The line is empty when the relay starts.
+  claim if succeeds and fairness.offers_are_current(old state) {
+    fairness.offers_are_current(state)
+  }
+
+  claim if succeeds and fairness.colleagues_are_held(old state) {
+    fairness.colleagues_are_held(state)
+  }
+
   reply = apply(edit state, event, now)
   if can_move_calls(event) { dispatch.run(edit state, now) }
   reply

@@ -62,3 +62,56 @@ spec fn is_furthest_behind(state: State, call: Call, name: Name, group: [Name]) 
 pub spec fn is_distinct(names: [Name]) -> Bool {
   every i in 0..names.size, j in 0..i { names[i] != names[j] }
 }
+
+// ## What's true of the open offers between events
+
+// Whoever has an offer is ready. It's for a new company, or for one that they own or back up now.
+pub spec fn offers_are_current(state: State) -> Bool {
+  every id: LeadId { is_current(state, state.calls.waiting.row(id)) }
+}
+
+pub spec fn is_current(state: State, waiting: Call?) -> Bool {
+  if waiting is some(call) and call.offer is some(offer) {
+    is_ready(state, offer.choice.name) and is_entitled(state, call, offer.choice)
+  }
+}
+
+pub spec fn is_entitled(state: State, call: Call, choice: Choice) -> Bool {
+  match choice.reason {
+    :furthest_behind(_) => not is_known(state, call)
+    :owner(was) | :backup(was) => is_known(state, call) and any found: Match {
+      is_match(state, call, found)
+        and found.account == was.account
+        and (found.owner == choice.name or found.backup == some(choice.name))
+    }
+  }
+}
+
+pub spec fn are_colleagues(a: Call?, b: Call?) -> Bool {
+  a?.enquiry.company is some(one)
+    and b?.enquiry.company is some(other)
+    and (matching.is_alike(one, other, :domain) or matching.is_alike(one, other, :name))
+}
+
+// Each caller in it shares a domain or a name with the one before.
+pub spec fn is_chain(calls: Calls, chain: [LeadId]) -> Bool {
+  every i in 1..chain.size {
+    are_colleagues(calls.waiting.row(chain[i - 1]), calls.waiting.row(chain[i]))
+  }
+}
+
+pub spec fn is_spoken_for(state: State, id: LeadId) -> Bool {
+  state.calls.waiting.row(id) is some(call) and (call.offer is not none or is_known(state, call))
+}
+
+// While a company is on offer as new, no caller who is linked to it has an offer or an account.
+pub spec fn colleagues_are_held(state: State) -> Bool {
+  every chain: List<LeadId> {
+    if chain.first() is some(first)
+        and chain.last() is some(last)
+        and first != last
+        and is_chain(state.calls, chain) {
+      decider(state.calls.waiting.row(first)) is none or not is_spoken_for(state, last)
+    }
+  }
+}
