@@ -25,6 +25,9 @@ pub fn run(edit state: State, now: Moment) {
   // **One owner.** A new company is never on offer through two of its callers at once.
   claim fairness.colleagues_are_held(state)
 
+  // Making no offers would keep both of those.
+  claim fairness.nobody_is_overlooked(state)
+
   var line = read_line(state)
   if line.is_empty() { return }
   withdraw_all(edit state, edit line, stale_offers(state, line))
@@ -181,6 +184,7 @@ fn make_offers(edit state: State, line: Line, now: Moment) {
   proved require fairness.offers_are_current(state) and groups_are_held(state, line)
   claim only_offers_changed(state, old state)
   claim fairness.offers_are_current(state) and groups_are_held(state, line)
+  claim fairness.nobody_is_overlooked(state)
 
   ready = desks.everyone_ready(state)
   var busy = deciders(line), spoken_for = groups_spoken_for(line)
@@ -201,6 +205,16 @@ fn make_offers(edit state: State, line: Line, now: Moment) {
 
     invariant every name: Name { busy.has(name) == fairness.is_deciding(state.calls, name) }
 
+    invariant spoken_for.is_empty() or any other: LeadId { fairness.is_spoken_for(state, other) }
+    invariant every other: LeadId {
+      if not _rest.has(other)
+          and state.calls.waiting.row(other) is some(call)
+          and call.offer is none {
+        fairness.has_no_taker(state, call)
+          or not (fairness.is_known(state, call) or spoken_for.is_empty())
+      }
+    }
+
     if entry.call.offer is not none { continue }
     if entry.account is none and spoken_for.has(entry.group) { continue }
     offer = next_offer(state, entry, ready, busy, now) else continue
@@ -213,6 +227,10 @@ fn make_offers(edit state: State, line: Line, now: Moment) {
 fn groups_spoken_for(line: Line) -> Set<Group> {
   claim every _, entry in line {
     if entry.account is not none or entry.call.offer is not none { result.has(entry.group) }
+  }
+
+  claim result.is_empty() or any id: LeadId {
+    line.get(id) is some(entry) and (entry.account is not none or entry.call.offer is not none)
   }
 
   var groups = Set<Group>()
@@ -263,6 +281,8 @@ fn next_offer(
   claim if result is some(offer) {
     fairness.is_due(state, entry.call, offer.choice) and offer.choice.account() == entry.account
   }
+
+  claim if result is none { fairness.has_no_taker(state, entry.call) }
 
   var available = List<Name>()
   for name in ready {

@@ -36,6 +36,10 @@ pub fn handle(edit state: State, event: Event, now: Moment) -> Text {
     fairness.colleagues_are_held(state)
   }
 
+  claim if succeeds and fairness.nobody_is_overlooked(old state) {
+    fairness.nobody_is_overlooked(state)
+  }
+
   reply = apply(edit state, event, now)
   if can_move_calls(event) { dispatch.run(edit state, now) }
   reply

@@ -115,3 +115,26 @@ pub spec fn colleagues_are_held(state: State) -> Bool {
     }
   }
 }
+
+// A call has no offer only if nobody who may take it is available, or else it's a new company's and
+// may be waiting for another call. That the two are really linked is left to the tests.
+pub spec fn nobody_is_overlooked(state: State) -> Bool {
+  every id: LeadId {
+    if state.calls.waiting.row(id) is some(call) and call.offer is none {
+      has_no_taker(state, call)
+        or (not is_known(state, call) and any other: LeadId { is_spoken_for(state, other) })
+    }
+  }
+}
+
+pub spec fn has_no_taker(state: State, call: Call) -> Bool {
+  if is_known(state, call) {
+    any found: Match {
+      is_match(state, call, found)
+        and not is_available(state, found.owner, call)
+        and if found.backup is some(backup) { not is_available(state, backup, call) }
+    }
+  } else {
+    every name: Name { not is_available(state, name, call) }
+  }
+}
