@@ -1,6 +1,7 @@
 // Everything that can happen to the relay. Each event is one change to the State, and nothing in it
 // waits, so two events can never interleave.
-import ./calls { Enquiry }
+import ./accounts { AccountId }
+import ./calls { Enquiry, LeadId }
 import ./chats
 import ./deadlines
 import ./desks
@@ -15,6 +16,7 @@ import ./reports
 import ./selling
 import ./sign_in { Staff }
 import ./state { State }
+import ./team { Name }
 
 pub type Event =
   | sign_in(session: SessionId, staff: Staff)
@@ -40,9 +42,44 @@ pub fn handle(edit state: State, event: Event, now: Moment) -> Text {
     fairness.nobody_is_overlooked(state)
   }
 
+  // **Managers.** Nobody else can rule junk, record leave, or name an owner or a backup.
+  claim if not is_from_manager(event) { keeps_managers_decisions(state, old state) }
+
+  // **Leave.** Only a junk ruling can move someone who is on leave against any colleague.
+  claim if event is not :staff_request(_, _, :manage(:rule_junk(_)))
+      and fairness.offers_are_current(old state) {
+    every absent: Name, other: Name {
+      if not (old state).team.is_working(absent) {
+        state.team.gap(absent, other) == (old state).team.gap(absent, other)
+      }
+    }
+  }
+
   reply = apply(edit state, event, now)
   if can_move_calls(event) { dispatch.run(edit state, now) }
   reply
+}
+
+spec fn is_from_manager(event: Event) -> Bool {
+  event is :staff_request(_, staff, _) and staff.role is :manager
+}
+
+// The only accounts that may be added are those that were won, which have no backup.
+spec fn keeps_managers_decisions(state: State, was: State) -> Bool {
+  (every id: LeadId {
+    state.leads.rows.row(id)?.junk == was.leads.rows.row(id)?.junk
+  })
+    and (every name: Name {
+      state.team.is_working(name) == was.team.is_working(name)
+        and state.team.members.row(name)?.cover == was.team.members.row(name)?.cover
+        and state.team.points_of(name) >= was.team.points_of(name)
+    })
+    and every id: AccountId {
+      match (was.accounts.rows.row(id), state.accounts.rows.row(id)) {
+        (none, some(added)) => added.tenure is :won and added.backup is none
+        (before, after) => before == after
+      }
+    }
 }
 
 fn can_move_calls(event: Event) -> Bool {

@@ -36,6 +36,9 @@ fn main() {
 }
 
 fn run_listener(address: net.Address, logins: Logins) {
+  // Once it's serving, every change is an event, or takes a connection's notices from its outbox.
+  claim never uses saved_state.Database.change except [talk.submit, talk.send_notices]
+
   has_listened = listener.serve(
     address.host,
     address.port,

@@ -137,6 +137,36 @@ test "a line that's too long is refused, and the chat goes on" {
   })
 }
 
+test "it's the token that makes a manager, and not the name or any other kind of connection" {
+  with_server(() => {
+    start(["MANAGER_TOKENS=ann:{token("boss")}"])
+    begin_chat()
+    expect send("boss", "LOGIN {token("boss")}") == "OK manager ann"
+    for line in [
+      "LEAVE bob",
+      "RETURN bob",
+      "COVER ann bob",
+      "BACKUP 1 bob",
+      "OWNER 1 bob",
+      "JUNK 1",
+      "ACCOUNT bob globex.com Globex",
+    ] {
+      books = send("boss", "TEAM\nACCOUNTS\nLEADS")
+      expect send("ann", line) == "ERR managers_only"
+      expect send("pat", line) == "ERR unknown_command"
+      expect send("stranger", line) == "ERR unknown_command"
+      expect send("boss", "TEAM\nACCOUNTS\nLEADS") == books
+      expect send("boss", line).starts_with("OK")
+      expect send("boss", "TEAM\nACCOUNTS\nLEADS") != books
+    }
+
+    // Nor does sharing a name give the manager that salesperson's desk.
+    expect send("boss", "SAY 1 Hello") == "ERR sales_only"
+    close("boss")
+    expect send("pat", "SAY Hello") == "OK" and receive("ann") == "SAID 1 Hello"
+  })
+}
+
 test "a dropped connection ends the chat for the other side" {
   with_server(() => {
     begin_chat()
