@@ -22,7 +22,9 @@ ChatIndexes is store.Indexes<LeadId, Chat> {
   }
 }
 
-pub type Chats { rows: store.Table<LeadId, Chat, store.Unsaved, ChatIndexes> = store.Table() }
+pub type Chats {
+  pub readonly rows: store.Table<LeadId, Chat, store.Unsaved, ChatIndexes> = store.Table(),
+}
 
 pub Chats is store.Tables
 
@@ -31,6 +33,48 @@ pub fn Chats.new() -> Chats { Chats {} }
 pub fn begin(edit state: State, id: LeadId, chat: Chat) {
   state.chats.rows.insert(id, chat)
   state.outboxes.tell(chat.prospect, "HELLO {chat.salesperson}")
+}
+
+// ## Terms for claims
+
+// Each chat's salesperson is signed in. There are no chats when the relay starts.
+pub spec fn are_staffed(state: State) -> Bool {
+  every id: LeadId {
+    if state.chats.rows.row(id) is some(chat) { state.desks.row(chat.salesperson) is not none }
+  }
+}
+
+spec fn has_only_told(state: State, was: State, listener: SessionId, line: Str) -> Bool {
+  state.outboxes.has_told(was.outboxes, listener, line)
+    and identical(state, State { ..was, outboxes: state.outboxes })
+}
+
+pub spec fn has_relayed_from_prospect(
+  state: State,
+  was: State,
+  speaker: SessionId,
+  text: Str,
+) -> Bool {
+  any id: LeadId {
+    was.chats.rows.row(id) is some(chat)
+      and chat.prospect == speaker
+      and was.desks.row(chat.salesperson) is some(desk)
+      and has_only_told(state, was, desk.session, "SAID {id} {text}")
+  }
+}
+
+pub spec fn has_relayed_from_desk(
+  state: State,
+  was: State,
+  speaker: SessionId,
+  name: Name,
+  id: LeadId,
+  text: Str,
+) -> Bool {
+  was.chats.rows.row(id) is some(chat)
+    and chat.salesperson == name
+    and was.desks.row(name)?.session == some(speaker)
+    and has_only_told(state, was, chat.prospect, "SAID {name} {text}")
 }
 
 // ## The salesperson's end
@@ -45,6 +89,14 @@ pub fn end(edit state: State, name: Name, id: LeadId) {
 
 // Ends all the chats of a salesperson whose connection has ended.
 pub fn drop_all(edit state: State, name: Name) {
+  claim if succeeds {
+    every id: LeadId {
+      state.chats.rows.row(id) is none
+        or (state.chats.rows.row(id) == (old state).chats.rows.row(id)
+          and state.chats.rows.row(id)?.salesperson != some(name))
+    }
+  }
+
   for id in state.chats.rows.all_with_key(it => it.salesperson, name).keys() {
     dismiss_prospect(edit state, name, id, "dropped")
   }

@@ -23,6 +23,11 @@ pub fn any_due(state: State, now: Moment) -> Bool {
 }
 
 pub fn expire(edit state: State, now: Moment) {
+  // It signs nobody out.
+  claim every name: Name {
+    state.desks.row(name)?.session == (old state).desks.row(name)?.session
+  }
+
   for (id, call) in state.calls.waiting.all().to_list() {
     if not is_overdue(call, now) { continue }
     if call.offer is some(offer) {

@@ -48,8 +48,8 @@ pub fn is_at_desk(state: State, name: Name, session: SessionId) -> Bool {
 }
 
 pub fn set_ready(edit state: State, name: Name, is_ready: Bool) {
-  edit desk = state.desks.get_to_edit(name) else panic("only someone at a desk is ready or away")
-  desk.is_ready = is_ready
+  desk = state.desks.get(name) else panic("only someone at a desk is ready or away")
+  state.desks.put(name, Desk { ..desk, is_ready })
 }
 
 // Sends a notice to a salesperson, if they're signed in.

@@ -2,7 +2,7 @@
 // waits, so two events can never interleave.
 import ./accounts { AccountId }
 import ./calls { Enquiry, LeadId }
-import ./chats
+import ./chats { Chat }
 import ./deadlines
 import ./desks
 import ./dispatch
@@ -55,6 +55,26 @@ pub fn handle(edit state: State, event: Event, now: Moment) -> Text {
     }
   }
 
+  // **Chats.** What's said goes to the other person in the chat, and changes nothing else.
+  claim if event is :prospect_says(session, text) and succeeds {
+    result == "OK" and chats.has_relayed_from_prospect(state, old state, session, text)
+  }
+
+  claim if event is :staff_request(session, staff, :sell(:say(id, text))) and succeeds {
+    result == "OK" and chats.has_relayed_from_desk(state, old state, session, staff.name, id, text)
+  }
+
+  // A chat is between a caller and whoever accepted their offer, on the same two connections for as
+  // long as it lasts.
+  claim if succeeds and chats.are_staffed(old state) { chats.are_staffed(state) }
+  claim every id: LeadId {
+    if succeeds and chats.are_staffed(old state) and state.chats.rows.row(id) is some(chat) {
+      state.desks.row(chat.salesperson)?.session == (old state).desks.row(chat.salesperson)?.session
+        and ((old state).chats.rows.row(id) == some(chat)
+          or begins_chat(event, old state, id, chat))
+    }
+  }
+
   reply = apply(edit state, event, now)
   if can_move_calls(event) { dispatch.run(edit state, now) }
   reply
@@ -82,6 +102,16 @@ spec fn keeps_managers_decisions(state: State, was: State) -> Bool {
     }
 }
 
+spec fn begins_chat(event: Event, was: State, id: LeadId, chat: Chat) -> Bool {
+  event is :staff_request(session, staff, :sell(:accept(accepted)))
+    and accepted == id
+    and chat.salesperson == staff.name
+    and was.desks.row(staff.name)?.session == some(session)
+    and was.calls.waiting.row(id) is some(call)
+    and call.session == chat.prospect
+    and call.offer?.choice.name == some(staff.name)
+}
+
 fn can_move_calls(event: Event) -> Bool {
   event is not :prospect_says(_, _) | :staff_request(_, _, :query(_) | :sell(:say(_, _)))
 }
@@ -103,7 +133,7 @@ fn apply(edit state: State, event: Event, now: Moment) -> Text {
     }
     :sign_out(session, staff) => {
       desks.sign_out(edit state, staff.name, session)
-      _ = state.outboxes.collect(session)
+      state.outboxes.discard(session)
     }
     :dial_in(session, enquiry) => {
       prospects.dial_in(edit state, session, enquiry, now)
@@ -113,7 +143,7 @@ fn apply(edit state: State, event: Event, now: Moment) -> Text {
     :deadline => deadlines.expire(edit state, now)
     :hang_up(session) => {
       prospects.hang_up(edit state, session)
-      _ = state.outboxes.collect(session)
+      state.outboxes.discard(session)
     }
   }
 

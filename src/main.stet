@@ -10,12 +10,16 @@ import server/rules
 import server/saved_state
 import ./calls
 import ./dispatch
+import ./outboxes
 import ./sign_in { Logins }
 import ./state { database }
 import ./talk
 
 // There's no other way to make an offer than the one that's proved fair.
 claim never uses calls.Calls.set_offer except [dispatch.send_offer]
+
+// A notice's text is read only to send it, so no reply or report can show what was said in a chat.
+claim never uses outboxes.Outboxes.collect except [talk.send_notices, outboxes.Outboxes.discard]
 
 data Options is cli.Cli {
   listen: net.Address,  // where prospects and staff connect

@@ -7,9 +7,7 @@ pub type SessionId = distinct Text  // One for each connection.
 // If `is_last` is set, the connection ends after this text.
 pub data Notice { text: Text = "", is_last: Bool = false }
 
-pub type Outboxes {
-  pub readonly notices: store.Table<(SessionId, Int), Notice, store.Unsaved> = store.Table(),
-}
+pub type Outboxes { notices: store.Table<(SessionId, Int), Notice, store.Unsaved> = store.Table() }
 
 pub Outboxes is store.Tables
 
@@ -44,8 +42,26 @@ fn Outboxes.push(edit self, session: SessionId, take notice: Notice) {
 
 // Empties an outbox, and returns its notices as one.
 pub fn Outboxes.collect(edit self, session: SessionId) -> Notice {
+  // It's made of that connection's notices alone, and the other outboxes stay as they were.
+  claim any own: List<((SessionId, Int), Notice)> {
+    result.text.bytes == own.flat_map(row => row.1.text.bytes) and every (key, notice) in own {
+      key.0 == session and (old @notices).row(key) == some(notice)
+    }
+  }
+
+  claim every key: (SessionId, Int) {
+    key.0 == session or @notices.row(key) == (old @notices).row(key)
+  }
+
   var all = Notice {}
-  for (key, notice) in @notices.all().under(session).to_list() {
+  own = @notices.all().under(session).to_list()
+  for done, (key, notice) in own {
+    invariant every other: (SessionId, Int) {
+      other.0 == session or @notices.row(other) == (old @notices).row(other)
+    }
+
+    invariant all.text.bytes == own[..done].flat_map(row => row.1.text.bytes)
+
     all.text.add(notice.text)
     if notice.is_last { all.is_last = true }
     @notices.remove(key)
@@ -53,3 +69,5 @@ pub fn Outboxes.collect(edit self, session: SessionId) -> Notice {
 
   all
 }
+
+pub fn Outboxes.discard(edit self, session: SessionId) { _ = @collect(session) }

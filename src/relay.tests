@@ -8,7 +8,11 @@ import ./sign_in { Staff }
 import ./state { State }
 import ./team { Name }
 
-pub data Relay { state: State, now: Moment = Moment.epoch() }
+pub data Relay {
+  state: State,
+  now: Moment = Moment.epoch(),
+  people: Set<Text> = Set.of(["ann", "bob", "cy", "meg"]),  // And everyone who has dialed in.
+}
 
 // Its salespeople are ann, bob and cy, and its manager is meg.
 pub fn Relay.new() -> Relay {
@@ -61,6 +65,7 @@ pub fn Relay.sign_out(edit self, name: Name) {
 pub fn Relay.dial(edit self, prospect: Str, call: Str) -> Text {
   greeting = protocol.parse_greeting("CALL {call}") catch e { return "ERR {e.name}" }
   :call(enquiry) = greeting else panic("CALL is a call")
+  @people.add(prospect)
   @handle(:dial_in(SessionId(prospect), enquiry))
 }
 
@@ -84,10 +89,9 @@ pub fn Relay.notices(edit self, person: Str) -> Text {
 // Returns the lines that each person has been told since the last time.
 pub fn Relay.all_notices(edit self) -> Map<Text, List<Text>> {
   var told = Map<Text, List<Text>>()
-  for (session, position) in @state.outboxes.notices.all().keys() {
-    if position == 0 {
-      told["{session}"] = @notices("{session}").lines().map(line => copy line)
-    }
+  for person in copy @people {
+    if @state.outboxes.count(SessionId(person)) == 0 { continue }
+    told[person] = @notices(person).lines().map(line => copy line)
   }
 
   told
