@@ -1,7 +1,8 @@
 // These tests run the real main on a simulated network, disk and clock.
 import tasks
 import server/scenarios {
-  checkpoint, close, power_loss, send_sigterm, set_disk_fault, start, wait, write_bytes,
+  checkpoint, close, count_writes_containing, power_loss, send_sigterm, set_disk_fault, start, wait,
+  write_bytes,
 }
 
 with scenarios
@@ -125,6 +126,64 @@ test "a chat is carried both ways, and ending it closes the prospect's connectio
     expect send("ann", "SAY 1 Not much.\nEND 1") == "OK\nOK"
     last = write_bytes("pat", "", 1s)
     expect last.bytes() == "SAID ann Not much.\nBYE ended\n" and last.is_closed()
+  })
+}
+
+test "when everyone talks at once, each line reaches its own chat, and no log, file or report" {
+  with_server(() => {
+    for name in ["ann", "bob"] { make_ready(name) }
+    for name in ["cy", "meg"] { log_in(name) }
+    for (prospect, company, name, id) in [
+      ("pat", "acme", "ann", 1),
+      ("sam", "acme", "ann", 2),
+      ("kim", "globex", "bob", 3),
+    ] {
+      expect send(prospect, "CALL {company}.com 1 1 now {company}") == "OK waiting"
+      expect receive(name).starts_with("OFFER {id} ") and send(name, "ACCEPT {id}") == "OK"
+      expect receive(prospect) == "HELLO {name}"
+    }
+
+    expect send("lee", "CALL acme.com 1 1 now acme") == "OK waiting"
+    expect receive("ann").starts_with("OFFER 4 ")
+
+    since = checkpoint()
+    people = ["ann", "bob", "cy", "meg", "pat", "sam", "kim", "lee"]
+    heard = simulate(only: [], () => tasks.map_index(people.size, i => {
+      name = people[i]
+      targets = if i < 4 { ["SAY 1", "SAY 2", "SAY 3", "SAY 4"] } else { ["SAY"] }
+      lines = targets.map(it => "{it} whisper from {name}")
+      all = "{send(name, lines.join("\n"))}\n{receive(name)}"
+      all.lines().filter(line => line.contains("whisper")).sorted().join("; ")
+    }))
+
+    expect heard == [
+      "SAID 1 whisper from pat; SAID 2 whisper from sam",
+      "SAID 3 whisper from kim",
+      "",
+      "",
+      "SAID ann whisper from ann",
+      "SAID ann whisper from ann",
+      "SAID bob whisper from bob",
+      "",
+    ]
+    expect not send("meg", "TEAM\nACCOUNTS\nLEADS\nWHY 1\nWHY 2\nWHY 3").contains("whisper")
+    expect since.places_reached("whisper").is_empty()
+    expect count_writes_containing("whisper") == 0 and count_writes_containing("globex") > 0
+  })
+}
+
+test "a chat doesn't follow a salesperson to a new connection" {
+  with_server(() => {
+    begin_chat()
+    (_, laptop) = simulate(
+      only: [],
+      () => tasks.all(
+        () => send("pat", "SAY whisper"),
+        () => send("laptop", "LOGIN {token("ann")}\nSAY 1 Hello"),
+      ),
+    )
+
+    expect laptop == "OK salesperson ann\nERR not_in_chat" and receive("laptop") == ""
   })
 }
 
