@@ -60,6 +60,8 @@
   ends, so do their chats. Leave and AWAY don't end a chat.
 - What's said isn't saved, and a restart ends every call.
 - A refused first line closes the connection. A line with a control character, even a tab, is refused.
+- A public address may try 30 wrong tokens, and then one every two seconds. A token of 16 bytes or
+  more is always checked, so guessing can't lock its owner out.
 - At most 1,000 prospects wait at once, and a public address may make 30 calls in ten minutes.
 - After 20 quick lines, a prospect is slowed to two a second. Half an hour of silence ends their call.
 - A message to someone who has 256 notices unsent is refused.

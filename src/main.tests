@@ -1,4 +1,6 @@
 // These tests run the real main on a simulated network, disk and clock.
+import fake_net
+import net
 import tasks
 import server/scenarios {
   checkpoint, close, count_writes_containing, power_loss, send_sigterm, set_disk_fault, start, wait,
@@ -385,5 +387,72 @@ test "whatever fails, a junk ruling that's sent again is refunded once" {
     second = send("meg", "JUNK 1")
     expect second == "ERR already_junk" or (second == "OK 52" and first != "OK 52")
     expect send("meg", "TEAM").count("points=0 behind=0.00") == 3
+  })
+}
+
+// ## Limits on one address
+
+const stranger = "8.8.8.8"
+
+// Sends a first line on a new connection from that address. A scene's own are all from 127.0.0.1.
+fn greet_from(address: Str, line: Str) -> Text {
+  fake_net.at(address)
+  :ok(socket) = Net.connect("127.0.0.1", 8090) else panic("the relay is listening")
+  expect Net.write(socket, "{line}\n") is :sent
+  var reply = List<u8>()
+  while not reply.has('\n') { expect Net.read(socket, edit reply, 100) is :ok(_) }
+  reply.utf8_lossy().trim_end()
+}
+
+// Makes that many tries at one moment, and returns how many got this reply.
+fn count_replies(address: Str, line: Str, tries: Int, reply: Str) -> Int {
+  replies = tasks.map_index(tries, _ => greet_from(address, line))
+  expect replies.all(it => it == reply or it == "ERR try_later")
+  replies.count(it => it == reply)
+}
+
+test "a public address gets 30 wrong tokens, and then one every two seconds" {
+  with_server(() => {
+    expect count_replies(stranger, "LOGIN guess", 40, "ERR bad_token") == 30
+    expect greet_from("1.1.1.1", "LOGIN guess") == "ERR bad_token"
+    wait(4s)
+    expect count_replies(stranger, "LOGIN guess", 10, "ERR bad_token") == 2
+    expect count_replies("10.0.0.9", "LOGIN guess", 40, "ERR bad_token") == 40
+  })
+}
+
+test "a guesser can't find a short token once out of tries, or lock out a long one" {
+  with_server(() => {
+    start(["SALES_TOKENS={tokens(["ann"])},bob:bob1", "MANAGER_TOKENS={tokens(["meg"])},max:max1"])
+    _ = count_replies(stranger, "LOGIN guess", 40, "ERR bad_token")
+    for short in ["bob1", "max1"] {
+      expect greet_from(stranger, "LOGIN {short}") == "ERR try_later"
+    }
+
+    expect greet_from(stranger, "LOGIN {token("ann")}") == "OK salesperson ann"
+    expect greet_from(stranger, "LOGIN {token("meg")}") == "OK manager meg"
+    expect greet_from("1.1.1.1", "LOGIN max1") == "OK manager max"
+  })
+}
+
+test "a right token uses up no tries" {
+  with_server(() => {
+    start(["MANAGER_TOKENS={tokens(["meg"])},max:max1"])
+    for _ in 0..40 {
+      for secret in ["max1", token("meg"), token("ann")] {
+        expect greet_from(stranger, "LOGIN {secret}").starts_with("OK ")
+      }
+    }
+
+    expect count_replies(stranger, "LOGIN guess", 40, "ERR bad_token") == 30
+  })
+}
+
+test "a public address can't make more than 30 calls at once" {
+  with_server(() => {
+    call = "CALL acme.com 1 1 now Acme"
+    expect count_replies(stranger, call, 40, "OK waiting") == 30
+    expect greet_from("1.1.1.1", call) == "OK waiting"
+    expect count_replies("10.0.0.9", call, 40, "OK waiting") == 40
   })
 }

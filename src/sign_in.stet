@@ -1,5 +1,6 @@
 // Tells from a token which of the staff is on a connection.
 import net
+import server/auth
 import server/auth_throttle
 import server/config
 import ./refusal { Refusal }
@@ -28,17 +29,25 @@ pub fn Logins.from_env() -> Logins {
 
 pub fn Logins.salespeople(self) -> List<Name> { @sales.names().map(checked_name) }
 
+// Both tables are searched in one try. With a try for each, a manager's token would count as a
+// wrong guess at a salesperson's.
 pub fn Logins.identify(self, socket: net.Conn, token: Str) -> Staff {
-  if owner_of(socket, token, @sales) is some(name) { return Staff { name, role: :salesperson } }
-  Staff { name: owner_of(socket, token, @managers) else fail Refusal.bad_token, role: :manager }
-}
-
-fn owner_of(socket: net.Conn, token: Str, tokens: config.Tokens) -> Name? {
-  match auth_throttle.verify_token_text(socket, token, tokens) {
-    :valid(name) => checked_name(name)
-    :invalid => none
+  source = auth_throttle.from_conn(socket).unless_long_token_text(token)
+  match auth_throttle.attempt(source, () => @owner_of(token)) {
+    :valid(staff) => staff
+    :invalid => fail Refusal.bad_token
     :try_later => fail Refusal.try_later
   }
+}
+
+// Nothing here slows down guessing, so call it only inside an attempt.
+fn Logins.owner_of(self, token: Str) -> Staff? {
+  if name_for(token, @sales) is some(name) { return Staff { name, role: :salesperson } }
+  Staff { name: try name_for(token, @managers), role: :manager }
+}
+
+fn name_for(token: Str, tokens: config.Tokens) -> Name? {
+  checked_name((try auth.verify_token_text(token, tokens)).subject)
 }
 
 fn checked_name(text: Str) -> Name { Name.of(text) else panic("from_env checked every name") }

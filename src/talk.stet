@@ -1,6 +1,5 @@
 // Handles one connection: it turns each line into an event, and sends the replies and the notices.
 // A reply or a notice goes out only once the change behind it is on disk.
-import addr
 import codec
 import error
 import net
@@ -66,7 +65,7 @@ fn serve_staff(edit connection: listener.Connection, session: SessionId, staff: 
 }
 
 fn serve_prospect(edit connection: listener.Connection, session: SessionId, enquiry: Enquiry) {
-  if not may_call(connection.address(), connection.source()) { fail Refusal.try_later }
+  if not may_call(Net.peer_key(connection.socket)) { fail Refusal.try_later }
   _farewell = Farewell { event: :hang_up(session) }
   connection.send("{submit(:dial_in(session, enquiry))}\n")
   connection.idle_timeout = max_prospect_silence
@@ -85,8 +84,9 @@ fn serve_prospect(edit connection: listener.Connection, session: SessionId, enqu
   }
 }
 
-fn may_call(address: addr.Addr?, source: u64) -> Bool {
-  address?.scope() != some(:public) or rate.spend(calls_per_address, "{source}", 1)
+fn may_call(peer: net.PeerKey?) -> Bool {
+  key = peer else return true
+  not key.is_public or rate.spend(calls_per_address, "{key.network}", 1)
 }
 
 // Sends notices until a line arrives. Returns none if a notice ended the session.
