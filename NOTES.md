@@ -64,4 +64,6 @@
   more is always checked, so guessing can't lock its owner out.
 - At most 1,000 prospects wait at once, and a public address may make 30 calls in ten minutes.
 - After 20 quick lines, a prospect is slowed to two a second. Half an hour of silence ends their call.
+- When memory is short, new calls and acceptances get `ERR down`, but calls and chats still end. If
+  it's too short even to move a missed offer on, that prospect is told that nobody is available.
 - A message to someone who has 256 notices unsent is refused.

@@ -22,7 +22,8 @@ pub fn any_due(state: State, now: Moment) -> Bool {
   state.calls.waiting.all().any(row => is_overdue(row.value(), now))
 }
 
-pub fn expire(edit state: State, now: Moment) {
+// With `gives_up`, an overdue offer ends its call too, and isn't made to anyone else.
+pub fn expire(edit state: State, now: Moment, gives_up: Bool) {
   // It signs nobody out.
   claim every name: Name {
     state.desks.row(name)?.session == (old state).desks.row(name)?.session
@@ -33,7 +34,9 @@ pub fn expire(edit state: State, now: Moment) {
     if call.offer is some(offer) {
       dispatch.withdraw(edit state, id, :no_answer)
       mark_away(edit state, offer.choice.name)
-    } else {
+    }
+
+    if call.offer is none or gives_up {
       _ = state.calls.remove(id)
       state.outboxes.dismiss(call.session, "nobody_available")
     }

@@ -25,7 +25,7 @@ pub type Event =
   | dial_in(session: SessionId, enquiry: Enquiry)
   | prospect_says(session: SessionId, text: Text)
   | hang_up(session: SessionId)
-  | deadline
+  | deadline(gives_up: Bool)
 
 // Returns the reply.
 pub fn handle(edit state: State, event: Event, now: Moment) -> Text {
@@ -140,7 +140,7 @@ fn apply(edit state: State, event: Event, now: Moment) -> Text {
       return "OK waiting"
     }
     :prospect_says(session, text) => chats.say_to_salesperson(edit state, session, text)
-    :deadline => deadlines.expire(edit state, now)
+    :deadline(gives_up) => deadlines.expire(edit state, now, gives_up)
     :hang_up(session) => {
       prospects.hang_up(edit state, session)
       state.outboxes.discard(session)

@@ -1,6 +1,7 @@
 // These tests run the real main on a simulated network, disk and clock.
 import fake_net
 import net
+import runtime
 import tasks
 import server/scenarios {
   checkpoint, close, count_writes_containing, power_loss, send_sigterm, set_disk_fault, start, wait,
@@ -454,5 +455,77 @@ test "a public address can't make more than 30 calls at once" {
     expect count_replies(stranger, call, 40, "OK waiting") == 30
     expect greet_from("1.1.1.1", call) == "OK waiting"
     expect count_replies("10.0.0.9", call, 40, "OK waiting") == 40
+  })
+}
+
+// ## Short of memory
+// This shortage is past the store's reserve. test/low_memory.py has one that isn't.
+
+// Pat is chatting with Ann on lead 1, Ann has Sam's offer, and Bob is ready too.
+fn run_short_of_memory() {
+  begin_chat()
+  expect send("sam", "CALL globex.com 1 1 now Globex") == "OK waiting"
+  expect receive("ann").starts_with("OFFER 2 ")
+  make_ready("bob")
+  log_in("meg")
+  runtime.simulate_memory_shortage(true)
+  expect send("kim", "CALL initech.com 1 1 now Initech") == "ERR down"
+  expect send("ann", "ACCEPT 2") == "ERR down"
+}
+
+const sams_offer = "OFFER 2 new 8 globex.com 1 1 now Globex"
+
+test "when memory is short, a prospect who hangs up is gone" {
+  with_server(() => {
+    run_short_of_memory()
+    (prospect, notice) = each(("pat", "ENDED 1"), ("sam", "WITHDRAWN 2 hung_up"))
+    close(prospect)
+    expect receive("ann") == notice
+  })
+}
+
+test "when memory is short, a salesperson who drops leaves no chat or offer behind" {
+  with_server(() => {
+    run_short_of_memory()
+    close("ann")
+    expect receive("pat") == "BYE dropped" and receive("bob") == sams_offer
+    expect presence_of("ann") == "signed_out"
+  })
+}
+
+test "when memory is too short to move an offer on, its call is ended and not left hanging" {
+  with_server(() => {
+    run_short_of_memory()
+    wait(32s)
+    expect receive("ann") == "WITHDRAWN 2 no_answer\nAWAY" and receive("bob") == ""
+    expect receive("sam") == "BYE nobody_available"
+  })
+}
+
+test "when memory is short, a call that nobody takes still ends after five minutes" {
+  with_server(() => {
+    expect send("pat", "CALL acme.com 1 1 now Acme") == "OK waiting"
+    runtime.simulate_memory_shortage(true)
+    wait(295s)
+    expect receive("pat") == ""
+    wait(7s)
+    expect receive("pat") == "BYE nobody_available"
+  })
+}
+
+test "when memory is short, a salesperson can end a chat" {
+  with_server(() => {
+    run_short_of_memory()
+    expect send("ann", "END 1") == "OK"
+    expect receive("pat") == "BYE ended"
+  })
+}
+
+test "once there's memory again, the lead that was refused can be accepted, and is paid for once" {
+  with_server(() => {
+    run_short_of_memory()
+    runtime.simulate_memory_shortage(false)
+    expect send("ann", "ACCEPT 2") == "OK" and receive("sam") == "HELLO ann"
+    expect send("meg", "TEAM").contains("ann ready points=60 ")
   })
 }

@@ -126,7 +126,11 @@ fn send_notices(edit connection: listener.Connection, session: SessionId) -> Boo
 
 pub fn watch_deadlines() {
   while tasks.sleep(1s) is :woke {
-    if deadlines.any_due(database.state(), Clock.now()) { submit_or_log(:deadline) }
+    if not deadlines.any_due(database.state(), Clock.now()) { continue }
+
+    // Once its reserve of memory is gone, the store only lets removals through. Nobody could accept
+    // a call then, so it's better ended than left with an offer that never runs out.
+    _ = submit(:deadline(gives_up: false)) catch _ { submit_or_log(:deadline(gives_up: true)) }
   }
 }
 
@@ -134,7 +138,7 @@ pub fn watch_deadlines() {
 fn submit(event: Event) -> Text fails Refusal {
   database.change(rules.no_caller(), (state, tx) => {
     // An ending adds a notice or two, but refusing it would leave a dead call or desk behind.
-    if event is :sign_out(_, _) | :hang_up(_) | :deadline { tx.allow_when_full() }
+    if event is :sign_out(_, _) | :hang_up(_) | :deadline(_) { tx.allow_when_full() }
     events.handle(edit state, event, tx.now)
   }) catch error.Error(failure) {
     Log.line("can't save a change: {failure}")

@@ -1,0 +1,86 @@
+#!/usr/bin/env python3
+# Fills the built relay's memory until it refuses additions, and keeps it that full. An offer that
+# nobody answers then has to move on, and calls have to end. A scene can't show this, since its
+# shortage is past the small reserve that these changes draw on.
+# The test runner sets PROGRAM and PORT.
+import itertools
+import os
+import select
+import socket
+import subprocess
+import time
+
+PORT = int(os.environ["PORT"])
+account_numbers = itertools.count()
+
+
+def token(name):
+    return f"{name}-0123456789abcdef"
+
+
+class Client:
+    def __init__(self, first_line):
+        self.socket = socket.create_connection(("127.0.0.1", PORT), timeout=60)
+        self.lines = self.socket.makefile("rb", buffering=0)
+        assert self.ask(first_line).startswith("OK")
+
+    def read(self):
+        return self.lines.readline().decode().rstrip("\n")
+
+    def ask(self, line):
+        self.socket.sendall(f"{line}\n".encode())
+        return self.read()
+
+    def has_news(self, seconds):
+        return bool(select.select([self.socket], [], [], seconds)[0])
+
+    def close(self):
+        self.lines.close()
+        self.socket.close()
+
+
+def fill_memory(manager):
+    for n in itertools.islice(account_numbers, 100_000):
+        reply = manager.ask(f"ACCOUNT ann {'d' * 230}{n}.com {'n' * 180}{n}")
+        if reply == "ERR down":
+            return
+        assert reply.startswith("OK"), reply
+    raise AssertionError("memory never filled")
+
+
+def check_endings():
+    meg, ann, bob = (Client(f"LOGIN {token(name)}") for name in ["meg", "ann", "bob"])
+    assert ann.ask("READY") == "OK"
+    pat = Client("CALL acme.com 1 1 now Acme")
+    assert ann.read().startswith("OFFER 1 ") and ann.ask("ACCEPT 1") == "OK"
+    assert pat.read() == "HELLO ann" and bob.ask("READY") == "OK"
+    sam = Client("CALL globex.com 1 1 now Globex")
+    assert bob.read().startswith("OFFER 2 ")
+
+    # The store frees some memory after it first fills, so keep topping it up.
+    fill_memory(meg)
+    give_up_at = time.monotonic() + 40
+    while not bob.has_news(0.1):
+        assert time.monotonic() < give_up_at, "the offer never ended"
+        fill_memory(meg)
+
+    assert [bob.read(), bob.read()] == ["WITHDRAWN 2 no_answer", "AWAY"]
+    assert ann.read().startswith("OFFER 2 ")
+    sam.close()
+    assert ann.read() == "WITHDRAWN 2 hung_up"
+    ann.close()
+    assert pat.read() == "BYE dropped"
+
+
+settings = {
+    "STET_MEMORY": "32M",
+    "SALES_TOKENS": f"ann:{token('ann')},bob:{token('bob')}",
+    "MANAGER_TOKENS": f"meg:{token('meg')}",
+}
+command = [os.environ["PROGRAM"], "--listen", f"127.0.0.1:{PORT}"]
+server = subprocess.Popen(command, env=os.environ | settings, stdout=subprocess.PIPE)
+try:
+    assert server.stdout.readline().startswith(b"listening")
+    check_endings()
+finally:
+    server.kill()
