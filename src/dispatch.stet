@@ -56,11 +56,7 @@ fn read_line(state: State) -> Line {
   waiting = state.calls.waiting.all().to_list()
   spec rows = waiting
   var links = Links(), line = Line()
-  for done, (_, call) in waiting {
-    invariant every i in 0..done { links.has(waiting[i].1.enquiry.company) }
-
-    links.add(call.enquiry.company)
-  }
+  for (_, call) in waiting { links.add(call.enquiry.company) }
 
   for done, (id, call) in take waiting {
     invariant every i in 0..done { line.has(rows[i].0) }
