@@ -64,6 +64,8 @@ pub fn Calls.new() -> Calls { Calls {} }
 
 // Puts a call at the back of the line.
 pub fn Calls.add(edit self, take call: Call) {
+  proved require call.offer is none  // Only dispatch.stet makes offers.
+
   if @waiting.size() >= max_waiting { fail Refusal.line_full }
   number = (@counters.get("last lead") else 0) + 1
   @counters.put("last lead", number)

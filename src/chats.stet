@@ -37,7 +37,7 @@ pub fn begin(edit state: State, id: LeadId, chat: Chat) {
 
 // ## Terms for claims
 
-// Each chat's salesperson is signed in. There are no chats when the relay starts.
+// Each chat's salesperson is signed in.
 pub spec fn are_staffed(state: State) -> Bool {
   every id: LeadId {
     if state.chats.rows.row(id) is some(chat) { state.desks.row(chat.salesperson) is not none }

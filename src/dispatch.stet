@@ -33,7 +33,7 @@ pub fn run(edit state: State, now: Moment) {
   withdraw_all(edit state, edit line, stale_offers(state, line))
   make_offers(edit state, line, now)
 
-  // The loops keep each group to one offer, and a chain of callers never leaves its group.
+  // So far that's known of each group, and a chain of callers never leaves its group.
   prove every chain: List<LeadId> {
     if chain.size > 0 and fairness.is_chain(state.calls, chain) {
       line.get(chain[0])?.group == line.get(chain[chain.size - 1])?.group
@@ -47,6 +47,7 @@ pub spec fn only_offers_changed(state: State, was: State) -> Bool {
   identical(state, State { ..was, calls: state.calls, outboxes: state.outboxes })
     and every id: LeadId {
       state.calls.waiting.row(id)?.enquiry == was.calls.waiting.row(id)?.enquiry
+        and state.calls.waiting.row(id)?.session == was.calls.waiting.row(id)?.session
     }
 }
 
@@ -200,7 +201,6 @@ fn make_offers(edit state: State, line: Line, now: Moment) {
     }
 
     invariant every name: Name { busy.has(name) == fairness.is_deciding(state.calls, name) }
-
     invariant spoken_for.is_empty() or any other: LeadId { fairness.is_spoken_for(state, other) }
     invariant every other: LeadId {
       if not _rest.has(other)

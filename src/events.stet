@@ -1,6 +1,5 @@
 // Everything that can happen to the relay. Each event is one change to the State, and nothing in it
 // waits, so two events can never interleave.
-import ./accounts { AccountId }
 import ./calls { Enquiry, LeadId }
 import ./chats { Chat }
 import ./deadlines
@@ -29,7 +28,7 @@ pub type Event =
 
 // Returns the reply.
 pub fn handle(edit state: State, event: Event, now: Moment) -> Text {
-  // No event leaves an offer open that shouldn't be. The line is empty when the relay starts.
+  // No event leaves an offer open that shouldn't be, or a call without one that it should have.
   claim if succeeds and fairness.offers_are_current(old state) {
     fairness.offers_are_current(state)
   }
@@ -43,7 +42,7 @@ pub fn handle(edit state: State, event: Event, now: Moment) -> Text {
   }
 
   // **Managers.** Nobody else can rule junk, record leave, or name an owner or a backup.
-  claim if not is_from_manager(event) { keeps_managers_decisions(state, old state) }
+  claim if not is_from_manager(event) { managing.decisions_stand(state, old state) }
 
   // **Leave.** Only a junk ruling can move someone who is on leave against any colleague.
   claim if event is not :staff_request(_, _, :manage(:rule_junk(_)))
@@ -75,31 +74,38 @@ pub fn handle(edit state: State, event: Event, now: Moment) -> Text {
     }
   }
 
+  // A call stays with the connection that dialed, and a desk with the one that signed in.
+  claim every id: LeadId {
+    if state.calls.waiting.row(id) is some(call) {
+      (old state).calls.waiting.row(id)?.session == some(call.session)
+        or (event is :dial_in(session, _) and session == call.session)
+    }
+  }
+
+  claim every name: Name {
+    if state.desks.row(name) is some(desk) {
+      (old state).desks.row(name)?.session == some(desk.session)
+        or event == :sign_in(desk.session, Staff { name, role: :salesperson })
+    }
+  }
+
   reply = apply(edit state, event, now)
   if can_move_calls(event) { dispatch.run(edit state, now) }
   reply
 }
 
-spec fn is_from_manager(event: Event) -> Bool {
-  event is :staff_request(_, staff, _) and staff.role is :manager
+// What `handle` keeps true is true to begin with, since a restart leaves no calls and no chats.
+pub proof fn a_start_is_sound(state: State) {
+  require every id: LeadId {
+    state.calls.waiting.row(id) is none and state.chats.rows.row(id) is none
+  }
+
+  claim fairness.offers_are_current(state) and fairness.colleagues_are_held(state)
+  claim fairness.nobody_is_overlooked(state) and chats.are_staffed(state)
 }
 
-// The only accounts that may be added are those that were won, which have no backup.
-spec fn keeps_managers_decisions(state: State, was: State) -> Bool {
-  (every id: LeadId {
-    state.leads.rows.row(id)?.junk == was.leads.rows.row(id)?.junk
-  })
-    and (every name: Name {
-      state.team.is_working(name) == was.team.is_working(name)
-        and state.team.members.row(name)?.cover == was.team.members.row(name)?.cover
-        and state.team.points_of(name) >= was.team.points_of(name)
-    })
-    and every id: AccountId {
-      match (was.accounts.rows.row(id), state.accounts.rows.row(id)) {
-        (none, some(added)) => added.tenure is :won and added.backup is none
-        (before, after) => before == after
-      }
-    }
+spec fn is_from_manager(event: Event) -> Bool {
+  event is :staff_request(_, staff, _) and staff.role is :manager
 }
 
 spec fn begins_chat(event: Event, was: State, id: LeadId, chat: Chat) -> Bool {

@@ -1,11 +1,29 @@
 // The commands that only a manager may give.
-import ./accounts { Account }
+import ./accounts { Account, AccountId }
 import ./calls { LeadId }
 import ./leads { Ruling }
 import ./protocol { ManagerCommand }
 import ./refusal { Refusal }
 import ./state { State }
 import ./team { Name }
+
+// Nothing has changed that's a manager's to decide. An account may have been won, with no backup.
+pub spec fn decisions_stand(state: State, was: State) -> Bool {
+  (every id: LeadId {
+    state.leads.rows.row(id)?.junk == was.leads.rows.row(id)?.junk
+  })
+    and (every name: Name {
+      state.team.is_working(name) == was.team.is_working(name)
+        and state.team.members.row(name)?.cover == was.team.members.row(name)?.cover
+        and state.team.points_of(name) >= was.team.points_of(name)
+    })
+    and every id: AccountId {
+      match (was.accounts.rows.row(id), state.accounts.rows.row(id)) {
+        (none, some(added)) => added.tenure is :won and added.backup is none
+        (before, after) => before == after
+      }
+    }
+}
 
 // Returns the reply.
 pub fn run(edit state: State, manager: Name, command: ManagerCommand, now: Moment) -> Text {

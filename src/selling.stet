@@ -4,6 +4,7 @@ import ./calls { LeadId }
 import ./chats { Chat }
 import ./desks
 import ./leads { Assignment, Lead }
+import ./managing
 import ./protocol { SalesCommand }
 import ./state { State }
 import ./team { Name }
@@ -41,6 +42,20 @@ fn accept(edit state: State, taker: Name, id: LeadId, now: Moment) {
         state.team.has_moved(old state.team, taker, 0, [])
       }
   }
+
+  // It takes that caller out of the line and into a chat with the taker, and touches no other.
+  claim every other: LeadId {
+    state.calls.waiting.row(other) is none
+      or identical(state.calls.waiting.row(other), (old state).calls.waiting.row(other))
+  }
+
+  claim if succeeds {
+    (old state).calls.waiting.row(id) is some(call)
+      and state.chats.rows.row(id) == some(Chat { prospect: call.session, salesperson: taker })
+      and state.chats.rows.differs_only_at((old state).chats.rows, id)
+  }
+
+  claim managing.decisions_stand(state, old state)
 
   offer = state.calls.offer_to(id, taker)
   call = state.calls.remove(id)
