@@ -23,6 +23,7 @@
 5. Ruling a lead junk refunds exactly the points it cost, and only once.
 6. Every assignment can be explained, and none that was confirmed is lost or rewritten.
 7. What's said in a chat reaches the other person in that chat, and nobody else.
+8. Only a manager can rule a lead junk, record leave, move a company or name a backup.
 
 ## Other rules
 **Matching**
@@ -49,8 +50,7 @@
   that nobody accepted leaves no record.
 
 **The books**
-- Only managers record leave and rule leads junk, and a ruling can't be undone. All staff can read
-  the books.
+- A junk ruling can't be undone. All staff can read the books.
 - A new hire starts level with everyone. Someone whose token is removed is put on leave at the next
   start, and keeps their companies until a manager moves them.
 - Moving a company moves no points. A company that a manager added or moved is never forgotten.

@@ -79,33 +79,56 @@ compared only on the leads that were dealt while both were on the team and neith
 
 ## What's proved, checked and tested
 
-**Proved**
-- Given who is available and which account matched, the choice for a known company is its owner, or
-  else the backup, or else nobody. For a new one, someone is chosen whenever anyone is available, and
-  none of them is further behind. Working out who is available, matching, and sending the offer to
-  whoever was chosen are only tested.
-- Going on leave, coming back, and leads that others take meanwhile don't move a person's standing
-  against any colleague.
-- Only whoever has an offer can accept it. That charges them the lead's score or nothing, charges
-  nobody else, and records the charge on the lead.
-- An accepted lead can be ruled junk exactly once. That gives whoever paid exactly the recorded
-  charge, in their total and against each colleague, and changes nobody else's points.
+**Proved,** for requests that finish, and taking the store's word for what its tables do. The proofs
+begin at a parsed request and end at the tables and each connection's outbox.
+- *Matching.* A caller is known just when an account that isn't forgotten, or a lead that isn't
+  junk, has their domain or name. The domain comes first, then accounts before leads, then the
+  oldest. Reducing a domain or a name to the key that's compared is only tested.
+- *Offers.* A known company is offered to its owner if they're available, and otherwise only to the
+  backup. A new one is offered to whoever is furthest behind among all who are available: signed in,
+  READY, not on leave, not deciding on another new company, and not having passed this call. That
+  person alone is sent the offer. Its wording, ties, the order of the line and remembering a pass
+  are only tested.
+- After every event, whoever has an offer is still ready, and it's for a company that's still new or
+  that they own or back up. A known company's call always has an offer if its owner or backup is
+  available.
+- *One owner.* While a company is on offer as new, no waiting caller who is linked to it, through
+  any chain of shared domains and names, has an offer or matches an account. Once it's won, the
+  first check below sends those who match it to its owner. That a new company's caller never waits
+  for an unrelated one is only tested.
+- *Leave.* No event but a junk ruling moves the standing of someone on leave against any colleague.
+  Nor does going on leave, or coming back.
+- *Charges.* Only whoever has an offer can accept it. That charges them the lead's score or nothing,
+  charges nobody else, and records the charge on the lead.
+- *Junk.* An accepted lead can be ruled junk exactly once. That gives whoever paid exactly the
+  recorded charge, in their total and against each colleague, and changes nobody else's points.
+- *Managers.* No event but a manager's request rules a lead junk, lowers anyone's points, begins or
+  ends leave, names a backup or changes an account. A start also puts those who have left on leave.
+  Telling a manager by their token is only tested.
+- *Chats.* A chat joins the connection that dialed to the one that accepted its offer, for as long
+  as it lasts. A message that's taken goes into the other one's outbox, and changes nothing else. An
+  outbox's text is read only to send it, and has no other connection's notices. That each connection
+  uses its own outbox, and that no message is logged, are only tested.
 - A lead's score is above 0 and at most 100, and better answers never lower it.
 
 **Checked on every change,** which isn't saved if one is broken
 - A company that matches an account is taken only by its owner or backup, at no cost, so it's never
-  won twice. One that matches none is paid for, and then belongs to its taker.
+  won twice. One that matches none is paid for, and then belongs to its taker. This check looks the
+  company up for itself, though by the same keys and indexes.
 - Nobody takes a lead while on leave.
 - Everyone's points are the cost of their leads that aren't junk.
 - A lead is saved with its explanation, and only a junk ruling changes it.
 
-**Only tested** is the rest. That includes holding a second caller until the first has an owner, the
-chat, who may give which command, deadlines, the wording of explanations, and surviving crashes and
-a full disk. src/events.tests compares offers and charges with a plain model, src/main.tests has
-the races and faults, and test/run.py runs a team of 200 against 1,000 waiting prospects.
+**Only tested** is the rest. That includes that a fair request is accepted, parsing, deadlines, the
+limits on sign-ins and calls, what WHY says, and surviving crashes, a full disk and a lack of memory.
+src/events.tests compares offers, charges and every notice with the plain model in src/model.tests,
+and src/main.tests has the races and faults. test/run.py runs a team of 200 against 1,000 waiting
+prospects, and test/low_memory.py fills the relay's memory.
 
 ## How it's built
 
 talk.stet turns each line into an event, which events.stet carries out as one change to the tables
 in state.stet. After it, dispatch.stet brings the offers up to date, using matching.stet to find the
-account and routing.stet to choose the salesperson. team.stet keeps the books.
+account, links.stet to group the callers and routing.stet to choose the salesperson. team.stet keeps
+the books. The claims about every event are on `events.handle`, and fairness.stet defines their
+terms.
