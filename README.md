@@ -120,7 +120,7 @@ begin at a parsed request and end at the tables and each connection's outbox.
 - A lead is saved with its explanation, and only a junk ruling changes it.
 
 **Only tested** is the rest. That includes that a fair request is accepted, parsing, deadlines, the
-limits on sign-ins and calls, what WHY says, and surviving crashes, a full disk and a lack of memory.
+limits on sign-ins and calls, what WHY says, and surviving crashes, a full disk and low memory.
 src/events.tests compares offers, charges and every notice with the plain model in src/model.tests,
 and src/main.tests has the races and faults. test/run.py runs a team of 200 against 1,000 waiting
 prospects, and test/low_memory.py fills the relay's memory.

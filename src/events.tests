@@ -227,19 +227,27 @@ fn compare(edit relay: Relay, edit model: Model) {
   for name in people { expect relay.points(name) == model.had(name, name) }
 }
 
+fn follow_model(has_talk: Bool) {
+  var relay = Relay(), model = Model {}
+  for _ in 0..150 {
+    take_random_step(edit relay, edit model)
+    compare(edit relay, edit model)
+    if has_talk and Sim.below(2) == 0 {
+      talk_or_meddle(edit relay, edit model, draw_person())
+      compare(edit relay, edit model)
+    }
+  }
+}
+
+// These are two tests since each gets only so many steps, and talk uses up a third of them.
 test "the relay makes the same offers, charges and notices as a plain model" {
   set_time_limit(120s)
-  simulate(() => {
-    var relay = Relay(), model = Model {}
-    for _ in 0..150 {
-      take_random_step(edit relay, edit model)
-      compare(edit relay, edit model)
-      if Sim.below(2) == 0 {
-        talk_or_meddle(edit relay, edit model, draw_person())
-        compare(edit relay, edit model)
-      }
-    }
-  })
+  simulate(() => follow_model(has_talk: false))
+}
+
+test "it still does while people chat, and try what they may not" {
+  set_time_limit(120s)
+  simulate(() => follow_model(has_talk: true))
 }
 
 type Budgets = List<scoring.Count> where it.size <= 30
