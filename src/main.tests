@@ -391,6 +391,26 @@ test "whatever fails, a junk ruling that's sent again is refunded once" {
   })
 }
 
+// ## A disk that fails, and then works again
+// The store turns away every change while it recovers, even one that would save nothing.
+
+// A call is saved, so it runs into the fault.
+fn call_on_bad_disk() {
+  expect send("kim", "CALL initech.com 1 1 now Initech") == "ERR down"
+}
+
+test "a salesperson who is sent a message just as the disk fails keeps their chat" {
+  with_server(() => {
+    begin_chat()
+    set_disk_fault(:error)
+    (_, reply) = simulate(only: [], () => tasks.all(call_on_bad_disk, () => send("pat", "SAY Hi")))
+    set_disk_fault(:ok)
+    wait(10s)
+    expect receive("ann") == if reply == "OK" { "SAID 1 Hi" } else { "" }
+    expect send("pat", "SAY Still there?") == "OK" and receive("ann") == "SAID 1 Still there?"
+  })
+}
+
 // ## Limits on one address
 
 const stranger = "8.8.8.8"
