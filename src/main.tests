@@ -411,6 +411,46 @@ test "a salesperson who is sent a message just as the disk fails keeps their cha
   })
 }
 
+// Runs `work` while the disk fails in each way, and then gives the relay time to recover.
+fn on_bad_disk<T: Owned>(work: concurrent fn() -> T) -> T {
+  set_disk_fault(each(:full, :error, :error_after(1), :slow(2s)))
+  (_, outcome) = simulate(only: [], () => tasks.all(keep_saving, work))
+  wait(each(0s, 10s))
+  set_disk_fault(:ok)
+  wait(10s)
+  outcome
+}
+
+fn keep_saving() {
+  for line in ["LEAVE cy", "RETURN cy"] { _ = send("meg", line) }
+}
+
+test "whatever the disk does, chats last, and each message that got OK arrives once and in order" {
+  with_server(() => {
+    begin_chat()
+    log_in("meg")
+    (names, commands, labels) = (["ann", "pat"], ["SAY 1", "SAY"], ["SAID ann", "SAID 1"])
+    early = on_bad_disk(() => tasks.map_index(2, i => {
+      send(names[i], List.filled_by(3, n => "{commands[i]} {n}").join("\n"))
+    }))
+
+    heard = List.filled_by(2, i => "{early[i]}\n{receive(names[i])}")
+    for i in 0..2 {
+      replies = heard[i].lines().filter(line => line == "OK" or line == "ERR down")
+      expect replies.size == 3
+      var taken = List<Text>()
+      for n, reply in replies {
+        if reply == "OK" { taken.push("{labels[i]} {n}") }
+      }
+
+      expect heard[1 - i].lines().filter(line => line.starts_with("SAID")).join(";")
+        == taken.join(";")
+    }
+
+    expect send("pat", "SAY Still there?") == "OK" and receive("ann") == "SAID 1 Still there?"
+  })
+}
+
 // ## Limits on one address
 
 const stranger = "8.8.8.8"
