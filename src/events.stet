@@ -25,6 +25,7 @@ pub type Event =
   | prospect_says(session: SessionId, text: Text)
   | hang_up(session: SessionId)
   | deadline(gives_up: Bool)
+  | notices_sent(session: SessionId, through: Int)
 
 // Returns the reply.
 pub fn handle(edit state: State, event: Event, now: Moment) -> Text {
@@ -119,7 +120,9 @@ spec fn begins_chat(event: Event, was: State, id: LeadId, chat: Chat) -> Bool {
 }
 
 fn can_move_calls(event: Event) -> Bool {
-  event is not :prospect_says(_, _) | :staff_request(_, _, :query(_) | :sell(:say(_, _)))
+  event is not :prospect_says(_, _)
+    | :notices_sent(_, _)
+    | :staff_request(_, _, :query(_) | :sell(:say(_, _)))
 }
 
 fn apply(edit state: State, event: Event, now: Moment) -> Text {
@@ -147,6 +150,7 @@ fn apply(edit state: State, event: Event, now: Moment) -> Text {
     }
     :prospect_says(session, text) => chats.say_to_salesperson(edit state, session, text)
     :deadline(gives_up) => deadlines.expire(edit state, now, gives_up)
+    :notices_sent(session, through) => state.outboxes.remove_through(session, through)
     :hang_up(session) => {
       prospects.hang_up(edit state, session)
       state.outboxes.discard(session)

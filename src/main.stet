@@ -19,7 +19,7 @@ import ./talk
 claim never uses calls.Calls.set_offer except [dispatch.send_offer]
 
 // A notice's text is read only to send it, so no reply or report can show what was said in a chat.
-claim never uses outboxes.Outboxes.collect except [talk.send_notices, outboxes.Outboxes.discard]
+claim never uses outboxes.Outboxes.read_after except [talk.send_notices]
 
 data Options is cli.Cli {
   listen: net.Address,  // where prospects and staff connect
@@ -40,8 +40,8 @@ fn main() {
 }
 
 fn run_listener(address: net.Address, logins: Logins) {
-  // Once it's serving, every change is an event, or takes a connection's notices from its outbox.
-  claim never uses saved_state.Database.change except [talk.submit, talk.send_notices]
+  // Once it's serving, every change is an event.
+  claim never uses saved_state.Database.change except [talk.submit]
 
   has_listened = listener.serve(
     address.host,

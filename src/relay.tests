@@ -83,7 +83,9 @@ pub fn Relay.hang_up(edit self, prospect: Str) { _ = @handle(:hang_up(SessionId(
 
 // Returns what someone has been told since the last time.
 pub fn Relay.notices(edit self, person: Str) -> Text {
-  @state.outboxes.collect(SessionId(person)).text.trim_end()
+  (notice, last) = @state.outboxes.read_after(SessionId(person), 0)
+  @state.outboxes.remove_through(SessionId(person), last)
+  notice.text.trim_end()
 }
 
 // Returns the lines that each person has been told since the last time.

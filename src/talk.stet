@@ -55,7 +55,8 @@ fn serve_staff(edit connection: listener.Connection, session: SessionId, staff: 
   _farewell = Farewell { event: :sign_out(session, staff) }
   connection.send("{submit(:sign_in(session, staff))}\n")
   connection.idle_timeout = forever  // Staff may only listen. TCP keepalive drops a dead peer.
-  while next_line(edit connection, session) is some(line) {
+  var sent = 0
+  while next_line(edit connection, session, edit sent) is some(line) {
     reply = submit(:staff_request(session, staff, protocol.parse_staff_request(line))) catch e {
       "ERR {e.name}"
     }
@@ -70,7 +71,8 @@ fn serve_prospect(edit connection: listener.Connection, session: SessionId, enqu
   connection.send("{submit(:dial_in(session, enquiry))}\n")
   connection.idle_timeout = max_prospect_silence
   var allowance = rate_limit.Bucket.full(prospect_pace, Clock.monotonic())
-  while next_line(edit connection, session) is some(line) {
+  var sent = 0
+  while next_line(edit connection, session, edit sent) is some(line) {
     while allowance.try_take(prospect_pace, Clock.monotonic()) is :wait(delay) {
       connection.flush()
       if tasks.sleep(delay) is not :woke { fail listener.EndReason.aborted }
@@ -89,11 +91,16 @@ fn may_call(peer: net.PeerKey?) -> Bool {
   not key.is_public or rate.spend(calls_per_address, "{key.network}", 1)
 }
 
-// Sends notices until a line arrives. Returns none if a notice ended the session.
-fn next_line(edit connection: listener.Connection, session: SessionId) -> List<u8>? {
+// Sends notices until a line arrives. Returns none if a notice ended the session. `sent` is the
+// number of the latest notice that this connection has sent.
+fn next_line(
+  edit connection: listener.Connection,
+  session: SessionId,
+  edit sent: Int,
+) -> List<u8>? {
   loop {
-    if not send_notices(edit connection, session) { return none }
-    news = database.watch(state => state.outboxes.count(session) > 0) catch _ {
+    if not send_notices(edit connection, session, edit sent) { return none }
+    news = database.watch(state => state.outboxes.has_after(session, sent)) catch _ {
       fail listener.EndReason.aborted
     }
 
@@ -109,18 +116,15 @@ fn next_line(edit connection: listener.Connection, session: SessionId) -> List<u
   }
 }
 
-// Returns whether the session goes on.
-fn send_notices(edit connection: listener.Connection, session: SessionId) -> Bool {
-  if database.state().outboxes.count(session) == 0 { return true }
-  notice = database.change(
-    rules.no_caller(),
-    (state, _) => state.outboxes.collect(session),
-  ) catch e {
-    Log.line("can't collect a connection's notices: {e}")
-    fail listener.EndReason.aborted
-  }
+// Returns whether the session goes on. Sending takes only a read, which works on a bad disk too.
+fn send_notices(edit connection: listener.Connection, session: SessionId, edit sent: Int) -> Bool {
+  (notice, last) = database.state().outboxes.read_after(session, sent)
+  if last == sent { return true }
 
   connection.send(notice.text)
+  connection.flush()
+  sent = last
+  submit_or_log(:notices_sent(session, last))
   not notice.is_last
 }
 
