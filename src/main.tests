@@ -451,6 +451,21 @@ test "whatever the disk does, chats last, and each message that got OK arrives o
   })
 }
 
+test "nobody is charged for a prospect who hung up while the disk was failing" {
+  with_server(() => {
+    make_ready("ann")
+    expect send("pat", "CALL acme.com 1 1 now Acme") == "OK waiting"
+    expect receive("ann").starts_with("OFFER 1 ")
+    set_disk_fault(:error)
+    call_on_bad_disk()
+    close("pat")
+    wait(3s)
+    set_disk_fault(:ok)
+    wait(10s)
+    expect send("ann", "ACCEPT 1") == "WITHDRAWN 1 hung_up\nERR not_offered"
+  })
+}
+
 // ## Limits on one address
 
 const stranger = "8.8.8.8"
