@@ -466,6 +466,24 @@ test "nobody is charged for a prospect who hung up while the disk was failing" {
   })
 }
 
+test "whatever the disk does, a connection that ends leaves no call, chat or desk behind" {
+  with_server(() => {
+    begin_chat()
+    expect send("sam", "CALL globex.com 1 1 now Globex") == "OK waiting"
+    expect receive("ann").starts_with("OFFER 2 ")
+    log_in("meg")
+    (gone, witness, notices) = each(
+      (["pat"], "ann", ["ENDED 1"]),
+      (["sam"], "ann", ["WITHDRAWN 2 hung_up"]),
+      (["pat", "sam"], "ann", ["ENDED 1", "WITHDRAWN 2 hung_up"]),
+      (["ann"], "pat", ["BYE dropped"]),
+    )
+    _ = on_bad_disk(() => tasks.map(gone, name => close(name)))
+    expect receive(witness).lines().sorted() == notices
+    expect presence_of("ann") == if gone.has("ann") { "signed_out" } else { "ready" }
+  })
+}
+
 // ## Limits on one address
 
 const stranger = "8.8.8.8"
