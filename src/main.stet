@@ -9,6 +9,7 @@ import server/listener
 import server/rules
 import server/saved_state
 import ./calls
+import ./changes
 import ./dispatch
 import ./outboxes
 import ./sign_in { Logins }
@@ -41,7 +42,7 @@ fn main() {
 
 fn run_listener(address: net.Address, logins: Logins) {
   // Once it's serving, every change is an event.
-  claim never uses saved_state.Database.change except [talk.submit]
+  claim never uses saved_state.Database.change except [changes.save]
 
   has_listened = listener.serve(
     address.host,
@@ -50,7 +51,7 @@ fn run_listener(address: net.Address, logins: Logins) {
     port => Console.line("listening on {address.line_with_port(port)}"),
     connection => talk.handle_connection(edit connection, logins),
     talk.send_goodbye,
-    background: talk.watch_deadlines,
+    background: changes.run_in_background,
   )
   if not has_listened { tasks.quit(1) }
 }

@@ -7,9 +7,8 @@ import rate_limit
 import tasks
 import server/listener
 import server/rate
-import server/rules
 import ./calls { Enquiry }
-import ./deadlines
+import ./changes { submit }
 import ./events { Event }
 import ./outboxes { SessionId }
 import ./protocol
@@ -49,11 +48,23 @@ pub fn handle_connection(edit connection: listener.Connection, logins: Logins) {
 }
 
 // However a connection ends, even in a panic, its Farewell is dropped and tells the relay.
-unique type Farewell { event: Event } cleanup submit_or_log(event)
+unique type Farewell { event: Event } cleanup changes.submit_or_queue(event)
+
+// Submits a session's first event, and sends the reply.
+fn begin_session(edit connection: listener.Connection, first: Event, last: Event) -> Farewell {
+  farewell = Farewell { event: last }
+  reply = changes.save(first) catch error.Error(failure) {
+    // Otherwise each caller who was turned away by a bad disk would add to the backlog.
+    if failure.had_no_effect() { farewell.cancel_cleanup() }
+    fail Refusal.down
+  }
+
+  connection.send("{reply}\n")
+  farewell
+}
 
 fn serve_staff(edit connection: listener.Connection, session: SessionId, staff: Staff) {
-  _farewell = Farewell { event: :sign_out(session, staff) }
-  connection.send("{submit(:sign_in(session, staff))}\n")
+  _farewell = begin_session(edit connection, :sign_in(session, staff), :sign_out(session, staff))
   connection.idle_timeout = forever  // Staff may only listen. TCP keepalive drops a dead peer.
   var sent = 0
   while next_line(edit connection, session, edit sent) is some(line) {
@@ -67,8 +78,7 @@ fn serve_staff(edit connection: listener.Connection, session: SessionId, staff: 
 
 fn serve_prospect(edit connection: listener.Connection, session: SessionId, enquiry: Enquiry) {
   if not may_call(Net.peer_key(connection.socket)) { fail Refusal.try_later }
-  _farewell = Farewell { event: :hang_up(session) }
-  connection.send("{submit(:dial_in(session, enquiry))}\n")
+  _farewell = begin_session(edit connection, :dial_in(session, enquiry), :hang_up(session))
   connection.idle_timeout = max_prospect_silence
   var allowance = rate_limit.Bucket.full(prospect_pace, Clock.monotonic())
   var sent = 0
@@ -124,34 +134,8 @@ fn send_notices(edit connection: listener.Connection, session: SessionId, edit s
   connection.send(notice.text)
   connection.flush()
   sent = last
-  submit_or_log(:notices_sent(session, last))
+  _ = changes.submit_or_queue(:notices_sent(session, last))
   not notice.is_last
-}
-
-pub fn watch_deadlines() {
-  while tasks.sleep(1s) is :woke {
-    if not deadlines.any_due(database.state(), Clock.now()) { continue }
-
-    // Once its reserve of memory is gone, the store only lets removals through. Nobody could accept
-    // a call then, so it's better ended than left with an offer that never runs out.
-    _ = submit(:deadline(gives_up: false)) catch _ { submit_or_log(:deadline(gives_up: true)) }
-  }
-}
-
-// Returns the reply, once the event's edits are on disk.
-fn submit(event: Event) -> Text fails Refusal {
-  database.change(rules.no_caller(), (state, tx) => {
-    // An ending adds a notice or two, but refusing it would leave a dead call or desk behind.
-    if event is :sign_out(_, _) | :hang_up(_) | :deadline(_) { tx.allow_when_full() }
-    events.handle(edit state, event, tx.now)
-  }) catch error.Error(failure) {
-    Log.line("can't save a change: {failure}")
-    fail Refusal.down
-  }
-}
-
-fn submit_or_log(event: Event) {
-  _ = submit(event) catch e { Log.line("an event was lost: {e.name}") }
 }
 
 pub fn send_goodbye(socket: net.Conn, reason: listener.EndReason) {

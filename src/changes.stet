@@ -1,0 +1,61 @@
+// Carries out each event as a change to the store, which may turn it away.
+import error
+import tasks
+import server/rules
+import ./deadlines
+import ./events { Event }
+import ./refusal { Refusal }
+import ./state { database }
+
+// The events that the store turned away, and that no client will send again.
+pub shared port Backlog = Unsent { push, pop }
+
+default Backlog = Unsent {}
+
+type Unsent { events: Deque<Event> = Deque() }
+
+fn Unsent.push(edit self, take event: Event) { @events.push_back(event) }
+
+fn Unsent.pop(edit self) -> Event? { @events.pop_front() }
+
+// Returns the reply, once the event's edits are on disk.
+pub fn save(event: Event) -> Text fails Refusal | error.Error {
+  database.change(rules.no_caller(), (state, tx) => {
+    // An ending adds a notice or two, but refusing it would leave a dead call or desk behind.
+    if event is :sign_out(_, _) | :hang_up(_) | :deadline(_) { tx.allow_when_full() }
+    events.handle(edit state, event, tx.now)
+  }) catch error.Error(failure) {
+    Log.line("can't save a change: {failure}")
+    fail failure
+  }
+}
+
+// The same, with the store's failures as a client is told of them.
+pub fn submit(event: Event) -> Text fails Refusal {
+  save(event) catch error.Error(_) { fail Refusal.down }
+}
+
+// For an event that only reports what has happened, and does no harm if it's carried out twice.
+// Returns false if it has to wait in the backlog.
+pub fn submit_or_queue(event: Event) -> Bool {
+  _ = submit(event) catch _ {
+    Backlog.push(event)
+    return false
+  }
+
+  true
+}
+
+// Submits the events that no connection will.
+pub fn run_in_background() {
+  while tasks.sleep(1s) is :woke {
+    while Backlog.pop() is some(event) and submit_or_queue(event) {}
+    if not deadlines.any_due(database.state(), Clock.now()) { continue }
+
+    // Once its reserve of memory is gone, the store only lets removals through. Nobody could accept
+    // a call then, so it's better ended than left with an offer that never runs out.
+    _ = submit(:deadline(gives_up: false)) catch _ {
+      submit(:deadline(gives_up: true)) catch _ { continue }
+    }
+  }
+}
