@@ -28,6 +28,14 @@ test "an account's own backup comes before its owner's cover" {
   expect relay.send("ann", "FIND acme.com Acme").ends_with("owner=cy backup=-")
 }
 
+test "a company that was moved to its backup goes to their cover while they're on leave" {
+  var relay = Relay.with_ready(["cy"])
+  relay.manage(["ACCOUNT ann acme.com Acme", "BACKUP 1 bob", "OWNER 1 bob"])
+  relay.manage(["COVER bob cy", "LEAVE bob"])
+  relay.dial_small("pat", "acme.com", "Acme")
+  expect relay.notices("cy") == "OFFER 1 backup 8 acme.com 1 1 now Acme"
+}
+
 test "only a manager can change owners, backups or leave" {
   var relay = Relay()
   relay.manage(["ACCOUNT ann acme.com Acme"])
