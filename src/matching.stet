@@ -103,6 +103,15 @@ pub fn find(state: State, company: Company) -> Match? {
 }
 
 fn describe(state: State, id: AccountId, clue: Clue) -> Match {
+  // If a manager has named anyone else to stand in for the owner, one of them is the backup.
+  claim every other: Name {
+    if other != result.owner
+        and (state.accounts.rows.row(id)?.backup == some(other)
+          or state.team.members.row(result.owner)?.cover == some(other)) {
+      result.backup is some(backup) and backup != result.owner
+    }
+  }
+
   account = state.accounts.rows.get(id) else panic("an account is never removed")
   backup = account.backup else state.team.known_member(account.owner).cover
   Match { account: id, clue, owner: account.owner, backup }
