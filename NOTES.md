@@ -9,7 +9,7 @@
 - **Does a junk lead's company keep its owner?** Here a company that was won in a deal is forgotten
   once all of its leads are junk. Otherwise its owner would have both the refund and the company.
 - **Is the backup named for a company or for a salesperson?** Here a manager can do either, and the
-  company's own backup comes first.
+  company's own backup comes first, unless that person now owns it.
 - **Who counts as "one new company"?** Here it's the waiting callers who share a domain or a name,
   directly or through other waiting callers. So a caller who links two of them holds one back, even
   if it had an offer, and a prank call can do that too. Companies that already have different owners

@@ -34,6 +34,7 @@ test "a company that was moved to its backup goes to their cover while they're o
   relay.manage(["COVER bob cy", "LEAVE bob"])
   relay.dial_small("pat", "acme.com", "Acme")
   expect relay.notices("cy") == "OFFER 1 backup 8 acme.com 1 1 now Acme"
+  expect relay.send("cy", "ACCEPT 1") == "OK"
 }
 
 test "only a manager can change owners, backups or leave" {

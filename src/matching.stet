@@ -65,7 +65,8 @@ pub spec fn is_known(accounts: Accounts, leads: Leads, company: Company) -> Bool
   is_known_by(accounts, leads, company, :domain) or is_known_by(accounts, leads, company, :name)
 }
 
-// It's the right account, with its owner, and its backup or else its owner's cover.
+// It's the right account, with its owner, and its backup if that's someone else, or else its
+// owner's cover.
 pub spec fn is_match(
   accounts: Accounts,
   leads: Leads,
@@ -78,7 +79,11 @@ pub spec fn is_match(
     and points_to(accounts, leads, company, found.clue, found.account)
     and accounts.rows.row(found.account) is some(account)
     and found.owner == account.owner
-    and found.backup == (account.backup else team.members.row(account.owner)?.cover)
+    and if account.backup is some(backup) and backup != account.owner {
+      found.backup == some(backup)
+    } else {
+      found.backup == team.members.row(account.owner)?.cover
+    }
 }
 
 // ## Finding the account
@@ -113,6 +118,7 @@ fn describe(state: State, id: AccountId, clue: Clue) -> Match {
   }
 
   account = state.accounts.rows.get(id) else panic("an account is never removed")
-  backup = account.backup else state.team.known_member(account.owner).cover
+  own_backup = if account.backup == some(account.owner) { none } else { account.backup }
+  backup = own_backup else state.team.known_member(account.owner).cover
   Match { account: id, clue, owner: account.owner, backup }
 }

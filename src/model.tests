@@ -91,7 +91,9 @@ pub fn Model.has_twin(self, firm: Firm) -> Bool {
 }
 
 pub fn Model.backup_of(self, account: Int) -> Text? {
-  @accounts[account].backup else @covers.get(@accounts[account].owner)
+  owner = @accounts[account].owner
+  if @accounts[account].backup is some(backup) and backup != owner { return backup }
+  @covers.get(owner)
 }
 
 // The positions of the callers who are linked to this one, and then to those, and so on.

@@ -72,7 +72,9 @@ fn all_new_leads(before: State, after: State, rule: fn(Lead) -> Bool) -> Bool {
 fn is_rightly_routed(before: State, after: State, lead: Lead) -> Bool {
   if known_account(before, lead.enquiry.company) is some(id) {
     account = before.accounts.rows.get(id) else return false
-    backup = account.backup else before.team.members.get(account.owner)?.cover
+    has_own_backup = account.backup is some(name) and name != account.owner
+    cover = before.team.members.get(account.owner)?.cover
+    backup = if has_own_backup { account.backup } else { cover }
     may_take = lead.taker == account.owner or some(lead.taker) == backup
     return may_take and lead.account == id and lead.charge is none
   }
