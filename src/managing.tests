@@ -112,3 +112,13 @@ test "a junk lead's domain no longer points to the account that it named" {
   expect relay.send("meg", "FIND globex.com Globex") == "OK new"
   expect relay.send("meg", "FIND acme.com Acme").contains("account=1")
 }
+
+test "the junk lead that won an account no longer sends another company to its owner" {
+  var relay = Relay.with_ready(["ann", "bob"])
+  expect relay.deal("globex.com 1 1 now Acme") == "ann"
+  expect relay.deal("acme.com 1 1 now Acme") == "ann"
+  expect relay.send("meg", "JUNK 1") == "OK 8"
+  expect relay.send("meg", "FIND globex.com Globex") == "OK new"
+  expect relay.send("meg", "ACCOUNTS") == "OK 1\n1 owner=ann backup=- acme.com Acme"
+  expect relay.send("meg", "ACCOUNT bob globex.com Globex") == "OK 2"
+}
