@@ -1,3 +1,4 @@
+import sim
 import ./relay { Relay }
 
 test "a company is matched by its domain first, and then by its name" {
@@ -121,4 +122,37 @@ test "the junk lead that won an account no longer sends another company to its o
   expect relay.send("meg", "FIND globex.com Globex") == "OK new"
   expect relay.send("meg", "ACCOUNTS") == "OK 1\n1 owner=ann backup=- acme.com Acme"
   expect relay.send("meg", "ACCOUNT bob globex.com Globex") == "OK 2"
+}
+
+type Domain = gmail | red | green | blue
+type Firm = oak | elm | ash | fir
+
+test "unless a manager says so, a domain or a name is known just if a genuine lead gave it" {
+  simulate(deal_and_rule_junk)
+}
+
+fn deal_and_rule_junk() {
+  var relay = Relay.with_ready(["ann", "bob"]), genuine = Map<Int, (Domain, Firm)>(), calls = 0
+  for _ in 0..20 {
+    if Sim.below(5) < genuine.size {
+      id = genuine.keys()[Sim.below(genuine.size)]
+      relay.manage(["JUNK {id}"])
+      _ = genuine.swap_remove(id)
+    } else {
+      lead = (sim.one_of(Domain.all), sim.one_of(Firm.all))
+      _ = relay.deal("{lead.0.name}.com 1 1 now {lead.1.name}")
+      calls += 1
+      genuine[calls] = lead
+    }
+
+    for domain in Domain.all {
+      is_known = relay.send("meg", "FIND {domain.name}.com Other") != "OK new"
+      expect is_known == (domain is not :gmail and genuine.any((_, lead) => lead.0 == domain))
+    }
+
+    for firm in Firm.all {
+      is_known = relay.send("meg", "FIND other.com {firm.name}") != "OK new"
+      expect is_known == genuine.any((_, lead) => lead.1 == firm)
+    }
+  }
 }
