@@ -34,6 +34,8 @@
   A placeholder such as "N/A" is refused.
 - An account is also known by each domain and name that its accepted leads gave, unless they're junk.
   If that joins two companies wrongly, ACCOUNT with one's domain splits it off.
+- An account that was won loses its own domain or name once only junk leads have given it. ACCOUNTS
+  then shows that of its earliest genuine lead.
 - Nothing that a prospect says is verified.
 
 **Offers**

@@ -1,6 +1,6 @@
 // The known companies, and who owns each.
 import server/store
-import ./company { Company }
+import ./company { Company, no_name_key }
 import ./refusal { Refusal }
 import ./team { Name }
 
@@ -68,7 +68,21 @@ pub fn Accounts.set_backup(edit self, id: AccountId, backup: Name?) {
   @rows.put(id, Account { ..@get(id), backup })
 }
 
-pub fn Accounts.forget_if_won(edit self, id: AccountId) {
-  account = @rows.get(id) else panic("an account is never removed")
-  if account.tenure is :won { @rows.put(id, Account { ..account, tenure: :forgotten }) }
+// An account that was won keeps only the keys that its genuine leads gave, and is forgotten if it
+// has no such lead. It's listed by the first one's domain or name in place of any that it loses.
+pub fn Accounts.drop_junk(edit self, id: AccountId, genuine: [Company]) {
+  var account = @rows.get(id) else panic("an account is never removed")
+  if account.tenure is not :won { return }
+  first = genuine.first() else return @rows.put(id, Account { ..account, tenure: :forgotten })
+
+  // The leads match by their own keys. Taking those over would outrank another account's leads.
+  if not genuine.any(it => it.domain_key == account.company.domain_key) {
+    account.company = Company { ..account.company, domain: first.domain, domain_key: none }
+  }
+
+  if not genuine.any(it => it.name_key == account.company.name_key) {
+    account.company = Company { ..account.company, name: first.name, name_key: no_name_key }
+  }
+
+  @rows.put(id, account)
 }

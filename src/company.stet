@@ -33,6 +33,9 @@ const country_categories: List<Text> = [
   "ac", "co", "com", "edu", "go", "gob", "gov", "ltd", "ne", "net", "or", "org", "plc",
 ]
 
+// No caller has this key, since `parse` refuses it.
+pub const no_name_key = ""
+
 pub data Company {
   name: Text,    // as it was typed
   domain: Text,  // in lower case
@@ -46,7 +49,7 @@ pub fn Company.parse(domain: Str, name: Str) -> Company {
   if name.size > max_name_size { fail Refusal.bad_company }
 
   key = name_key(name)
-  if key.is_empty() or placeholder_names.has(key) { fail Refusal.bad_company }
+  if key == no_name_key or placeholder_names.has(key) { fail Refusal.bad_company }
   Company { name, domain: lower_domain, name_key: key, domain_key: domain_key(lower_domain) }
 }
 

@@ -2,6 +2,7 @@
 import server/store
 import ./accounts { AccountId }
 import ./calls { EndedOffer, Enquiry, LeadId, Offer }
+import ./company { Company }
 import ./refusal { Refusal }
 import ./scoring { Estimate, Points }
 import ./team { Charge, Name }
@@ -66,8 +67,9 @@ pub fn Leads.mark_junk(edit self, id: LeadId, ruling: Ruling) -> Lead {
   lead
 }
 
-pub fn Leads.has_genuine(self, account: AccountId) -> Bool {
-  @rows.count_by(it => it.account, account) > 0
+// How each of an account's leads that aren't junk described their company, earliest first.
+pub fn Leads.genuine_companies(self, account: AccountId) -> List<Company> {
+  @rows.all_with_key(it => it.account, account).map(row => row.value().enquiry.company)
 }
 
 // The account of the earliest lead that gave this domain.

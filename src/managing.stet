@@ -69,7 +69,7 @@ fn rule_junk(edit state: State, id: LeadId, ruling: Ruling) -> Int {
 
   lead = state.leads.mark_junk(id, ruling)
   if lead.charge is some(charge) { state.team.refund(lead.taker, charge) }
-  if not state.leads.has_genuine(lead.account) { state.accounts.forget_if_won(lead.account) }
+  state.accounts.drop_junk(lead.account, state.leads.genuine_companies(lead.account))
   lead.cost()
 }
 

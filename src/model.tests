@@ -218,6 +218,10 @@ pub fn Model.accept(edit self, at: Int, taker: Text) -> Int {
 pub fn Model.rule_junk(edit self, at: Int) {
   @deals[at].is_junk = true
   account = @deals[at].account
-  is_all_junk = @deals.all(deal => deal.account != account or deal.is_junk)
-  if is_all_junk and not @accounts[account].is_given { @accounts[account].is_forgotten = true }
+  if @accounts[account].is_given { return }
+  firms = @deals.filter(deal => deal.account == account and not deal.is_junk).map(deal => deal.firm)
+  edit won = @accounts[account]
+  won.is_forgotten = firms.is_empty()
+  if firms.all(firm => firm.domain != won.firm.domain) { won.firm.domain = none }
+  if firms.all(firm => firm.name != won.firm.name) { won.firm.name = -1 }  // Nobody has that name.
 }
