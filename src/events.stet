@@ -76,19 +76,7 @@ pub fn handle(edit state: State, event: Event, now: Moment) -> Text {
   }
 
   // A call stays with the connection that dialed, and a desk with the one that signed in.
-  claim every id: LeadId {
-    if state.calls.waiting.row(id) is some(call) {
-      (old state).calls.waiting.row(id)?.session == some(call.session)
-        or (event is :dial_in(session, _) and session == call.session)
-    }
-  }
-
-  claim every name: Name {
-    if state.desks.row(name) is some(desk) {
-      (old state).desks.row(name)?.session == some(desk.session)
-        or event == :sign_in(desk.session, Staff { name, role: :salesperson })
-    }
-  }
+  claim calls_stay_put(state, old state, event) and desks_stay_put(state, old state, event)
 
   reply = apply(edit state, event, now)
   if can_move_calls(event) { dispatch.run(edit state, now) }
@@ -119,6 +107,24 @@ spec fn begins_chat(event: Event, was: State, id: LeadId, chat: Chat) -> Bool {
     and call.offer?.choice.name == some(staff.name)
 }
 
+spec fn calls_stay_put(state: State, was: State, event: Event) -> Bool {
+  every id: LeadId {
+    if state.calls.waiting.row(id) is some(call) {
+      was.calls.waiting.row(id)?.session == some(call.session)
+        or (event is :dial_in(session, _) and session == call.session)
+    }
+  }
+}
+
+spec fn desks_stay_put(state: State, was: State, event: Event) -> Bool {
+  every name: Name {
+    if state.desks.row(name) is some(desk) {
+      was.desks.row(name)?.session == some(desk.session)
+        or event == :sign_in(desk.session, Staff { name, role: :salesperson })
+    }
+  }
+}
+
 fn can_move_calls(event: Event) -> Bool {
   event is not :prospect_says(_, _)
     | :notices_sent(_, _)
@@ -126,6 +132,9 @@ fn can_move_calls(event: Event) -> Bool {
 }
 
 fn apply(edit state: State, event: Event, now: Moment) -> Text {
+  claim calls_stay_put(state, old state, event)
+  claim desks_stay_put(state, old state, event)
+
   match event {
     :sign_in(session, staff) => {
       if staff.role is :salesperson { desks.sign_in(edit state, staff.name, session) }
