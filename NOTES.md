@@ -8,12 +8,30 @@
   later.
 - **Does a junk lead's company keep its owner?** Here a company that was won in a deal is forgotten
   once all of its leads are junk. Otherwise its owner would have both the refund and the company.
+  They do keep both if a later lead from it is genuine, since that one cost nothing.
 - **Is the backup named for a company or for a salesperson?** Here a manager can do either, and the
   company's own backup comes first, unless that person now owns it.
 - **Who counts as "one new company"?** Here it's the waiting callers who share a domain or a name,
-  directly or through other waiting callers. So a caller who links two of them holds one back, even
-  if it had an offer, and a prank call can do that too. Companies that already have different owners
-  aren't merged: a caller who is linked to both goes by their domain.
+  directly or through other waiting callers. A link lasts only while the caller who makes it waits,
+  so if they hang up, the two whom they linked can get different owners. Companies that already
+  have different owners aren't merged: a caller who is linked to both goes by their domain.
+- **May one caller hold another back until they're turned away?** Here yes. A call with Globex's
+  domain and a known company's name takes Globex's offer away. If that company's owner and backup
+  don't take it, Globex is told that nobody is available, though others are ready. A prank can do
+  that. The alternative is to deal a held caller after a while, and risk two owners.
+- **Should an account learn a domain from one unverified call?** Here it does. So a salesperson can
+  dial in with bigco.com and the name of their own account, accept, and get BigCo's calls for
+  nothing until that lead is ruled junk. The alternative is to have a manager confirm each one.
+- **Which domains say nothing about a company?** Here only those on short lists. All callers from an
+  unlisted provider, such as sbcglobal.net, or under an unlisted ending, such as gouv.fr, nhs.uk or
+  uk.com, count as one company, and ACCOUNT can't split them. The alternative is the public suffix
+  list and a list of providers that a manager keeps. Saved keys would have to be converted.
+- **How alike must two names be?** Here a legal form is dropped only as a last word of its own. So
+  "Pepsi Co" isn't "PepsiCo", and neither "Acme Co.Ltd" nor "Acme™" is "Acme". A real name that's
+  also a placeholder, such as "Freelancer Ltd", is refused. A change would need saved keys converted.
+- **Will there be a proxy in front, as for TLS?** The relay would then see only its address. If
+  that's a private one, no limit on an address applies, and one stranger can fill the line. If it's
+  public, all callers share one limit. So the proxy has to do the limiting.
 
 ## Rules that must always hold
 1. A known company's call goes to its owner or the named backup, and never to anyone else.
@@ -29,7 +47,7 @@
 **Matching**
 - A caller is matched by email domain first, and then by company name. Either is enough.
 - A subdomain counts as its company's domain. A personal one, such as gmail.com, matches nothing.
-  Both go by short lists in src/company.stet, and not by the public suffix list.
+  Both go by the lists in src/company.stet.
 - Names are compared without case, accents, spaces, punctuation, "The" or a legal form such as "Inc".
   A placeholder such as "N/A" is refused.
 - An account is also known by each domain and name that its accepted leads gave, unless they're junk.
@@ -47,7 +65,8 @@
   new companies, the earlier caller's stands.
 - An offer lasts 30 seconds, and missing it marks the salesperson away. It isn't withdrawn just
   because the owner, or someone further behind, becomes available.
-- Passing is free and final for that call, and WHY shows it.
+- Passing is free and final for that call, and WHY shows it. Of the offers that ended, WHY shows only
+  the latest to each person.
 - A prospect who has waited five minutes and has no offer is told that nobody is available. A call
   that nobody accepted leaves no record.
 
@@ -66,6 +85,11 @@
   more is always checked, so guessing can't lock its owner out.
 - At most 1,000 prospects wait at once, and a public address may make 30 calls in ten minutes.
 - After 20 quick lines, a prospect is slowed to two a second. Half an hour of silence ends their call.
-- When memory is short, new calls and acceptances get `ERR down`, but calls and chats still end. If
-  it's too short even to move a missed offer on, that prospect is told that nobody is available.
+- The first line has to arrive within 30 seconds, and so does the rest of any line that has begun.
+- When memory is short, calls, acceptances, messages and sign-ins can get `ERR down`, but calls and
+  chats still end. If it's too short even to move a missed offer on, any request may get it, and
+  that prospect is told that nobody is available.
+- While the disk is failing, any request may get `ERR down`, but nobody who is signed in or has
+  dialed in is disconnected. A hang-up or a sign-out then takes effect about a second after the disk
+  works again.
 - A message to someone who has 256 notices unsent is refused.

@@ -12,7 +12,8 @@ assignment. NOTES.md has the open questions and the finer rules.
     tmp/main --listen 127.0.0.1:7000 --data data
 
 The names in SALES_TOKENS are the team. For real use, make each token from 16 random bytes, and put
-the relay behind TLS, since it speaks plain text. The books are saved in the data folder and held in
+the relay behind TLS, since it speaks plain text. That proxy has to limit each address, since the
+relay can't see past it. The books are saved in the data folder and held in
 memory, at about 200 bytes a lead for each member of the team.
 
 Now connect twice, as with `nc 127.0.0.1 7000`. The lines marked `>` are the ones that you type.
@@ -80,10 +81,12 @@ compared only on the leads that were dealt while both were on the team and neith
 ## What's proved, checked and tested
 
 **Proved,** for requests that finish, and taking the store's word for what its tables do. The proofs
-begin at a parsed request and end at the tables and each connection's outbox.
+end at the tables and each connection's outbox. They begin at a parsed request, except that it's
+only tested that JUNK, LEAVE, RETURN and ACCEPT hand the right lead or person to the proved code.
 - *Matching.* A caller is known just when an account that isn't forgotten, or a lead that isn't
   junk, has their domain or name. The domain comes first, then accounts before leads, then the
-  oldest. Reducing a domain or a name to the key that's compared is only tested.
+  oldest. Reducing a domain or a name to the key that's compared is only tested, and so is what an
+  account loses when a lead is ruled junk.
 - *Offers.* A known company is offered to its owner if they're available, and otherwise only to the
   backup. A new one is offered to whoever is furthest behind among all who are available: signed in,
   READY, not on leave, not deciding on another new company, and not having passed this call. That
@@ -94,7 +97,8 @@ begin at a parsed request and end at the tables and each connection's outbox.
   available.
 - *One owner.* While a company is on offer as new, no waiting caller who is linked to it, through
   any chain of shared domains and names, has an offer or matches an account. Once it's won, the
-  first check below sends those who match it to its owner. That a new company's caller never waits
+  first check below sends those who match it to its owner. One who is only linked to it may get
+  another owner if the link hangs up (see NOTES.md). That a new company's caller never waits
   for an unrelated one is only tested.
 - *Leave.* No event but a junk ruling moves the standing of someone on leave against any colleague.
   Nor does going on leave, or coming back.
@@ -108,7 +112,8 @@ begin at a parsed request and end at the tables and each connection's outbox.
 - *Chats.* A chat joins the connection that dialed to the one that accepted its offer, for as long
   as it lasts. A message that's taken goes into the other one's outbox, and changes nothing else. An
   outbox's text is read only to send it, and has no other connection's notices. That each connection
-  uses its own outbox, and that no message is logged, are only tested.
+  uses its own outbox, that each notice is sent once and in order, and that no message is logged,
+  are only tested.
 - A lead's score is above 0 and at most 100, and better answers never lower it.
 
 **Checked on every change,** which isn't saved if one is broken
@@ -120,15 +125,15 @@ begin at a parsed request and end at the tables and each connection's outbox.
 - A lead is saved with its explanation, and only a junk ruling changes it.
 
 **Only tested** is the rest. That includes that a fair request is accepted, parsing, deadlines, the
-limits on sign-ins and calls, what WHY says, and surviving crashes, a full disk and low memory.
+limits on sign-ins and calls, what WHY says, and surviving crashes, a bad disk and low memory.
 src/events.tests compares offers, charges and every notice with the plain model in src/model.tests,
 and src/main.tests has the races and faults. test/run.py runs a team of 200 against 1,000 waiting
 prospects, and test/low_memory.py fills the relay's memory.
 
 ## How it's built
 
-talk.stet turns each line into an event, which events.stet carries out as one change to the tables
-in state.stet. After it, dispatch.stet brings the offers up to date, using matching.stet to find the
-account, links.stet to group the callers and routing.stet to choose the salesperson. team.stet keeps
-the books. The claims about every event are on `events.handle`, and fairness.stet defines their
-terms.
+talk.stet turns each line into an event, changes.stet submits it to the store, and events.stet
+carries it out as one change to the tables in state.stet. After it, dispatch.stet brings the offers
+up to date, using matching.stet to find the account, links.stet to group the callers and
+routing.stet to choose the salesperson. team.stet keeps the books. The claims about every event are
+on `events.handle`, and fairness.stet defines their terms.
