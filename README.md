@@ -13,8 +13,8 @@ assignment. NOTES.md has the open questions and the finer rules.
 
 The names in SALES_TOKENS are the team. For real use, make each token from 16 random bytes, and put
 the relay behind TLS, since it speaks plain text. That proxy has to limit each address, since the
-relay can't see past it. The books are saved in the data folder and held in
-memory, at about 200 bytes a lead for each member of the team.
+relay can't see past it. The books are saved in the data folder and held in memory, at about 200
+bytes a lead for each member of the team.
 
 Now connect twice, as with `nc 127.0.0.1 7000`. The lines marked `>` are the ones that you type.
 
