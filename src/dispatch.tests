@@ -120,6 +120,47 @@ test "an offer of a new company is withdrawn when a caller links it to a known o
   expect relay.offers() == ["2 ann"]
 }
 
+// Cy owns Acme. Ann has Globex on offer when a prank gives Globex's domain and Acme's name.
+fn prank_globex(ready: [Name]) -> Relay {
+  var relay = Relay.with_ready(ready)
+  relay.manage(["ACCOUNT cy acme.com Acme"])
+  expect relay.dial("pat", "globex.com 300 20000 now Globex") == "OK waiting"
+  expect relay.notices("ann") == "OFFER 1 new 52 globex.com 300 20000 now Globex"
+  relay.dial_small("prank", "globex.com", "Acme")
+  relay
+}
+
+test "an offer stands when a linked caller dials in for an owner who isn't there" {
+  var relay = prank_globex(["ann", "bob"])
+  expect relay.all_notices().is_empty()
+  expect relay.send("ann", "ACCEPT 1") == "OK" and relay.points("ann") == 52
+  expect relay.notices("ann") == "OFFER 2 owner 8 globex.com 1 1 now Acme"
+}
+
+test "a caller who was known from the start holds another back just while they're on offer" {
+  var relay = prank_globex(["ann", "bob", "cy"])
+  expect relay.notices("cy") == "OFFER 2 owner 8 globex.com 1 1 now Acme"
+  expect relay.notices("ann") == "WITHDRAWN 1 rerouted"
+  (answer, name, notice) = each(
+    ("PASS", "ann", "OFFER 1 new 52 globex.com 300 20000 now Globex"),
+    ("ACCEPT", "cy", "OFFER 1 owner 52 globex.com 300 20000 now Globex"),
+  )
+  expect relay.send("cy", "{answer} 2") == "OK"
+  expect relay.notices(name) == notice and relay.offers() == ["1 {name}"]
+}
+
+test "a caller who was new on dialing in holds others back, even with no offer" {
+  var relay = Relay()
+  for caller in [0, 2, 1] { dial_acme(edit relay, caller) }
+  for name in ["ann", "bob"] { relay.make_ready(name) }
+  expect relay.send("ann", "ACCEPT 1") == "OK" and relay.send("ann", "AWAY") == "OK"
+  expect relay.offers().is_empty()
+  relay.make_ready("ann")
+  for id in [2, 3] { expect relay.send("ann", "ACCEPT {id}") == "OK" }
+  expect relay.notices("bob") == ""
+  expect relay.points("ann") == 8 and relay.points("bob") == 0
+}
+
 type Domain = gmail | red | green | blue
 type Firm = oak | elm | ash | fir
 type Crowd = List<(Domain, Firm)> where it.size <= 7
