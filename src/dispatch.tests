@@ -165,6 +165,13 @@ type Domain = gmail | red | green | blue
 type Firm = oak | elm | ash | fir
 type Crowd = List<(Domain, Firm)> where it.size <= 7
 
+// Everyone accepts but the passer.
+fn answer_any_offer(edit relay: Relay, passer: Text?) {
+  offers = relay.offers()
+  [id, name] = offers[Sim.below(offers.size)].words().list() else panic("an offer is two words")
+  expect relay.send(name, "{if passer == some(name) { "PASS" } else { "ACCEPT" }} {id}") == "OK"
+}
+
 test "whoever calls together, and in any order, callers with one domain or name get one owner" (
   crowd: Crowd,
   is_team_early: Bool,
@@ -176,11 +183,7 @@ test "whoever calls together, and in any order, callers with one domain or name 
   }
 
   for name in team { relay.make_ready(name) }
-  for _ in crowd {
-    offers = relay.offers()
-    [id, name] = offers[Sim.below(offers.size)].words().list() else panic("an offer is two words")
-    expect relay.send(name, "ACCEPT {id}") == "OK"
-  }
+  for _ in crowd { answer_any_offer(edit relay, passer: none) }
 
   greetings = List.filled_by(crowd.size, i => relay.notices("caller-{i}"))
   for i, (domain, firm) in crowd {
@@ -189,6 +192,30 @@ test "whoever calls together, and in any order, callers with one domain or name 
       is_colleague = firm == other.1 or (domain == other.0 and domain is not :gmail)
       if is_colleague { expect greetings[i] == greetings[j] }
     }
+  }
+}
+
+test "whoever calls for an owner who takes no calls, all the other callers are served" (
+  crowd: Crowd,
+  owned: (Domain, Firm),
+) {
+  var relay = Relay.with_ready(["ann", "bob", "cy"])
+  relay.manage(["ACCOUNT cy {owned.0.name}.com {owned.1.name}"])
+  match each("signed out", "on leave", "passing") {
+    "signed out" => relay.sign_out("cy")
+    "on leave" => relay.manage(["LEAVE cy"])
+    else => {}
+  }
+
+  for i, (domain, firm) in crowd {
+    relay.dial_small("caller-{i}", "{domain.name}.com", firm.name)
+    if not relay.offers().is_empty() and Sim.below(3) == 0 { answer_any_offer(edit relay, "cy") }
+  }
+
+  while not relay.offers().is_empty() { answer_any_offer(edit relay, "cy") }
+  for i, (domain, firm) in crowd {
+    is_served = relay.notices("caller-{i}").starts_with("HELLO ")
+    expect is_served or relay.send("meg", "FIND {domain.name}.com {firm.name}").contains("owner=cy")
   }
 }
 
