@@ -15,10 +15,6 @@
   directly or through other waiting callers. A link lasts only while the caller who makes it waits,
   so if they hang up, the two whom they linked can get different owners. Companies that already
   have different owners aren't merged: a caller who is linked to both goes by their domain.
-- **May one caller hold another back until they're turned away?** Here yes. A call with Globex's
-  domain and a known company's name takes Globex's offer away. If that company's owner and backup
-  don't take it, Globex is told that nobody is available, though others are ready. A prank can do
-  that. The alternative is to deal a held caller after a while, and risk two owners.
 - **Should an account learn a domain from one unverified call?** Here it does. So a salesperson can
   dial in with bigco.com and the name of their own account, accept, and get BigCo's calls for
   nothing until that lead is ruled junk. The alternative is to have a manager confirm each one.
@@ -42,6 +38,7 @@
 6. Every assignment can be explained, and none that was confirmed is lost or rewritten.
 7. What's said in a chat reaches the other person in that chat, and nobody else.
 8. Only a manager can rule a lead junk, record leave, move a company or name a backup.
+9. No call waits for a caller who was known from the start and is on offer to nobody.
 
 ## Other rules
 **Matching**
@@ -60,9 +57,9 @@
 - A salesperson is available when signed in, READY and not on leave, however many chats they have.
   A backup gets a call only if the owner isn't available or has passed it.
 - Each salesperson is offered one new company at a time. A tie goes to the name that sorts first.
-- A new company's caller waits while a caller who is linked to them has an offer or matches an
-  account. If a new call makes such a link, their offer is withdrawn as `rerouted`. Of two offers of
-  new companies, the earlier caller's stands.
+- A new company's caller waits while a caller who is linked to them has an offer, or matches an
+  account but hasn't done so ever since dialing in. If that comes about while they're on offer, it's
+  withdrawn as `rerouted`. Of two offers of new companies, the earlier caller's stands.
 - An offer lasts 30 seconds, and missing it marks the salesperson away. It isn't withdrawn just
   because the owner, or someone further behind, becomes available.
 - Passing is free and final for that call, and WHY shows it. Of the offers that ended, WHY shows only

@@ -96,10 +96,13 @@ only tested that JUNK, LEAVE, RETURN and ACCEPT hand the right lead or person to
   that they own or back up. A known company's call always has an offer if its owner or backup is
   available.
 - *One owner.* While a company is on offer as new, no waiting caller who is linked to it, through
-  any chain of shared domains and names, has an offer or matches an account. Once it's won, the
-  first check below sends those who match it to its owner. One who is only linked to it may get
-  another owner if the link hangs up (see NOTES.md). That a new company's caller never waits
-  for an unrelated one is only tested.
+  any chain of shared domains and names, has an offer, or has come to match an account since dialing
+  in. Once it's won, the first check below sends those who match it to its owner. One who is only
+  linked to it may get another owner if the link hangs up, or was known from the start.
+- *Waiting.* A new company that somebody is available for has an offer, unless some other call is on
+  offer or has come to match an account since dialing in. So callers who were known from the start
+  and are on offer to nobody are never all that it waits for. That the call that it waits for is
+  linked to it is only tested.
 - *Leave.* No event but a junk ruling moves the standing of someone on leave against any colleague.
   Nor does going on leave, or coming back.
 - *Charges.* Only whoever has an offer can accept it. That charges them the lead's score or nothing,

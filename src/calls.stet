@@ -39,6 +39,11 @@ pub data Call {
   called_at: Moment,
   offer: Offer? = none,
   ended_offers: Map<Name, EndedOffer> = Map(),  // The latest for each salesperson.
+  has_been_new: Bool = false,  // At some point since dialing in, it matched no account.
+} where not is_offered_after_pass(offer, ended_offers)
+
+fn is_offered_after_pass(open: Offer?, ended: Map<Name, EndedOffer>) -> Bool {
+  open is some(offer) and ended.get(offer.choice.name)?.ending == some(:passed)
 }
 
 pub fn Call.was_passed_by(self, name: Name) -> Bool {
@@ -84,6 +89,10 @@ pub fn Calls.offer_to(self, id: LeadId, name: Name) -> Offer {
 
 pub fn Calls.set_offer(edit self, id: LeadId, offer: Offer) {
   @waiting.put(id, Call { ..@call(id), offer })
+}
+
+pub fn Calls.note_new(edit self, id: LeadId) {
+  @waiting.put(id, Call { ..@call(id), has_been_new: true })
 }
 
 // Returns who had the offer, if there was one.

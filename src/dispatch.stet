@@ -12,12 +12,17 @@ import ./state { State }
 import ./team { Name }
 
 // A waiting call, the account that it matches now, and the group of callers that it's linked to.
-data Entry { call: Call, account: Match?, group: Group }
+data Entry {
+  call: Call,
+  account: Match?,
+  group: Group,
+  account_holds_group: Bool,  // No new company in its group may be on offer.
+}
 
 type Line = Map<LeadId, Entry>  // It's in the order that they called.
 
 pub fn run(edit state: State, now: Moment) {
-  claim only_offers_changed(state, old state)
+  claim has_same_callers(state, old state) and fairness.remembers_new_callers(state, old state)
 
   // **Known companies.** No offer is left open that the wrong person could accept.
   claim fairness.offers_are_current(state)
@@ -30,6 +35,7 @@ pub fn run(edit state: State, now: Moment) {
 
   var line = read_line(state)
   if line.is_empty() { return }
+  note_new_callers(edit state, edit line)
   withdraw_all(edit state, edit line, stale_offers(state, line))
   make_offers(edit state, line, now)
 
@@ -43,12 +49,18 @@ pub fn run(edit state: State, now: Moment) {
   }
 }
 
-pub spec fn only_offers_changed(state: State, was: State) -> Bool {
+spec fn has_same_callers(state: State, was: State) -> Bool {
   identical(state, State { ..was, calls: state.calls, outboxes: state.outboxes })
     and every id: LeadId {
       state.calls.waiting.row(id)?.enquiry == was.calls.waiting.row(id)?.enquiry
         and state.calls.waiting.row(id)?.session == was.calls.waiting.row(id)?.session
     }
+}
+
+spec fn only_offers_changed(state: State, was: State) -> Bool {
+  has_same_callers(state, was) and every id: LeadId {
+    state.calls.waiting.row(id)?.has_been_new == was.calls.waiting.row(id)?.has_been_new
+  }
 }
 
 fn read_line(state: State) -> Line {
@@ -72,13 +84,63 @@ fn read_line(state: State) -> Line {
     }
 
     company = call.enquiry.company
-    line[id] = Entry { account: matching.find(state, company), group: links.group(company), call }
+    account = matching.find(state, company)
+    account_holds_group = account is some(found) and holds_group(state, call, found)
+    line[id] = Entry { account, group: links.group(company), account_holds_group, call }
   }
 
   line
 }
 
-// A group is spoken for by an account, or by the first of its offers that stands.
+// A known caller who has been new may be the link between a company that was just won and the rest
+// of its callers. Any other holds its group only while on offer, which by the end of `run` it is
+// just if its owner or backup can take it.
+fn holds_group(state: State, call: Call, found: Match) -> Bool {
+  call.has_been_new
+    or can_take(state, found.owner, call)
+    or (found.backup is some(backup) and can_take(state, backup, call))
+}
+
+fn can_take(state: State, name: Name, call: Call) -> Bool {
+  desks.presence(state, name) is :ready and not call.was_passed_by(name)
+}
+
+fn note_new_callers(edit state: State, edit line: Line) {
+  proved require is_copy_of(line, state) and is_grouped(line)
+  claim is_copy_of(line, state) and is_grouped(line)
+  claim has_same_callers(state, old state) and fairness.remembers_new_callers(state, old state)
+
+  ids = newly_unknown(line)
+  for id in ids {
+    invariant is_copy_of(line, state) and has_same_callers(state, old state)
+    invariant every other: LeadId {
+      line.get(other)?.group == (old line).get(other)?.group
+        and if (old line).get(other) is some(was) {
+          line.get(other)?.call.has_been_new
+            == some(was.call.has_been_new or (was.account is none and not _rest.has(other)))
+        }
+    }
+
+    state.calls.note_new(id)
+    line[id].call = state.calls.call(id)
+  }
+}
+
+fn newly_unknown(line: Line) -> Set<LeadId> {
+  claim every id: LeadId {
+    result.has(id)
+      == (line.get(id) is some(entry) and entry.account is none and not entry.call.has_been_new)
+  }
+
+  var ids = Set<LeadId>()
+  for id, entry in line {
+    if entry.account is none and not entry.call.has_been_new { ids.add(id) }
+  }
+
+  ids
+}
+
+// A group is spoken for by an account that holds it, or by the first of its offers that stands.
 fn stale_offers(state: State, line: Line) -> Map<LeadId, Ending> {
   proved require is_copy_of(line, state)
   claim the_rest_may_stand(state, line, result)
@@ -86,22 +148,24 @@ fn stale_offers(state: State, line: Line) -> Map<LeadId, Ending> {
   var spoken_for = Set<Group>(), stale = Map<LeadId, Ending>()
   for _, entry in line {
     invariant every id: LeadId {
-      if not _rest.has(id) and line.get(id) is some(done) and done.account is not none {
+      if not _rest.has(id) and line.get(id) is some(done) and done.account_holds_group {
         spoken_for.has(done.group)
       }
     }
 
-    if entry.account is not none { spoken_for.add(entry.group) }
+    if entry.account_holds_group { spoken_for.add(entry.group) }
   }
 
   for id, entry in line {
     invariant every other: LeadId {
-      if stale.has(other) { line.has(other) and not _rest.has(other) }
+      if stale.get(other) is some(ending) {
+        ending is not :passed and line.has(other) and not _rest.has(other)
+      }
     }
 
     invariant every other: LeadId {
       if line.get(other) is some(it)
-          and (it.account is not none or (not _rest.has(other) and stands(line, stale, other))) {
+          and (it.account_holds_group or (not _rest.has(other) and stands(line, stale, other))) {
         spoken_for.has(it.group)
       }
     }
@@ -117,7 +181,8 @@ fn stale_offers(state: State, line: Line) -> Map<LeadId, Ending> {
           and not _rest.has(a)
           and stands(line, stale, a)
           and fairness.decider(line.get(a)?.call) is not none {
-        line.get(b)?.account is none and (_rest.has(b) or not stands(line, stale, b))
+        line.get(b)?.account_holds_group == some(false)
+          and (_rest.has(b) or not stands(line, stale, b))
       }
     }
 
@@ -156,6 +221,14 @@ fn withdraw_all(edit state: State, edit line: Line, stale: Map<LeadId, Ending>) 
 }
 
 pub fn withdraw(edit state: State, id: LeadId, ending: Ending) {
+  proved require ending is not :passed
+  claim only_offers_changed(state, old state)
+  claim state.calls.waiting.differs_only_at((old state).calls.waiting, id)
+  claim (old state).calls.waiting.row(id) is some(was)
+    and state.calls.waiting.row(id) is some(call)
+    and call.offer is none
+    and every name: Name { call.was_passed_by(name) == was.was_passed_by(name) }
+
   name = state.calls.end_offer(id, ending) else return
   desks.tell(edit state, name, "WITHDRAWN {id} {ending.name}")
 }
@@ -188,7 +261,8 @@ fn make_offers(edit state: State, line: Line, now: Moment) {
   for id, entry in line {
     invariant fairness.offers_are_current(state) and groups_are_held(state, line)
     invariant every other: LeadId {
-      if fairness.is_spoken_for(state, other) {
+      if fairness.is_spoken_for(state, other)
+          or line.get(other)?.account_holds_group == some(true) {
         line.get(other) is some(it) and spoken_for.has(it.group)
       }
     }
@@ -201,7 +275,11 @@ fn make_offers(edit state: State, line: Line, now: Moment) {
     }
 
     invariant every name: Name { busy.has(name) == fairness.is_deciding(state.calls, name) }
-    invariant spoken_for.is_empty() or any other: LeadId { fairness.is_spoken_for(state, other) }
+    invariant spoken_for.is_empty() or any other: LeadId {
+      fairness.is_spoken_for(state, other)
+        or (_rest.has(other) and line.get(other)?.account_holds_group == some(true))
+    }
+
     invariant every other: LeadId {
       if not _rest.has(other)
           and state.calls.waiting.row(other) is some(call)
@@ -214,6 +292,7 @@ fn make_offers(edit state: State, line: Line, now: Moment) {
     if entry.call.offer is not none { continue }
     if entry.account is none and spoken_for.has(entry.group) { continue }
     offer = next_offer(state, entry, ready, busy, now) else continue
+    prove entry.account is none or entry.account_holds_group
     send_offer(edit state, id, entry.call, offer)
     spoken_for.add(entry.group)
     if entry.account is none { busy.add(offer.choice.name) }
@@ -222,16 +301,16 @@ fn make_offers(edit state: State, line: Line, now: Moment) {
 
 fn groups_spoken_for(line: Line) -> Set<Group> {
   claim every _, entry in line {
-    if entry.account is not none or entry.call.offer is not none { result.has(entry.group) }
+    if entry.account_holds_group or entry.call.offer is not none { result.has(entry.group) }
   }
 
   claim result.is_empty() or any id: LeadId {
-    line.get(id) is some(entry) and (entry.account is not none or entry.call.offer is not none)
+    line.get(id) is some(entry) and (entry.account_holds_group or entry.call.offer is not none)
   }
 
   var groups = Set<Group>()
   for _, entry in line {
-    if entry.account is not none or entry.call.offer is not none { groups.add(entry.group) }
+    if entry.account_holds_group or entry.call.offer is not none { groups.add(entry.group) }
   }
 
   groups
@@ -279,6 +358,9 @@ fn next_offer(
   }
 
   claim if result is none { fairness.has_no_taker(state, entry.call) }
+  claim if entry.account is some(found) {
+    (result is none) == fairness.is_unattended(state, entry.call, found)
+  }
 
   var available = List<Name>()
   for name in ready {

@@ -42,6 +42,11 @@ pub fn handle(edit state: State, event: Event, now: Moment) -> Text {
     fairness.nobody_is_overlooked(state)
   }
 
+  // A caller counts as known from the start just if they've matched an account after every event.
+  claim if succeeds and fairness.remembers_new_callers(old state, old state) {
+    fairness.remembers_new_callers(state, old state)
+  }
+
   // **Managers.** Nobody else can rule junk, record leave, or name an owner or a backup.
   claim if not is_from_manager(event) { managing.decisions_stand(state, old state) }
 
@@ -91,6 +96,7 @@ pub proof fn a_start_is_sound(state: State) {
 
   claim fairness.offers_are_current(state) and fairness.colleagues_are_held(state)
   claim fairness.nobody_is_overlooked(state) and chats.are_staffed(state)
+  claim fairness.remembers_new_callers(state, state)
 }
 
 spec fn is_from_manager(event: Event) -> Bool {
@@ -134,6 +140,11 @@ fn can_move_calls(event: Event) -> Bool {
 fn apply(edit state: State, event: Event, now: Moment) -> Text {
   claim calls_stay_put(state, old state, event)
   claim desks_stay_put(state, old state, event)
+  claim every id: LeadId {
+    if state.calls.waiting.row(id) is some(call) {
+      call.has_been_new == ((old state).calls.waiting.row(id)?.has_been_new == some(true))
+    }
+  }
 
   match event {
     :sign_in(session, staff) => {

@@ -28,10 +28,12 @@ pub spec fn is_deciding(calls: Calls, name: Name) -> Bool {
   any id: LeadId { decider(calls.waiting.row(id)) == some(name) }
 }
 
+spec fn is_willing(state: State, name: Name, call: Call) -> Bool {
+  is_ready(state, name) and call.ended_offers.get(name)?.ending != some(:passed)
+}
+
 pub spec fn is_available(state: State, name: Name, call: Call) -> Bool {
-  is_ready(state, name)
-    and call.ended_offers.get(name)?.ending != some(:passed)
-    and (is_known(state, call) or not is_deciding(state.calls, name))
+  is_willing(state, name, call) and (is_known(state, call) or not is_deciding(state.calls, name))
 }
 
 pub spec fn is_match(state: State, call: Call, found: Match) -> Bool {
@@ -100,11 +102,23 @@ pub spec fn is_chain(calls: Calls, chain: [LeadId]) -> Bool {
   }
 }
 
-pub spec fn is_spoken_for(state: State, id: LeadId) -> Bool {
-  state.calls.waiting.row(id) is some(call) and (call.offer is not none or is_known(state, call))
+// `has_been_new` is set just if it was set before, or the caller matches no account now.
+pub spec fn remembers_new_callers(state: State, was: State) -> Bool {
+  every id: LeadId {
+    if state.calls.waiting.row(id) is some(call) {
+      call.has_been_new
+        == (was.calls.waiting.row(id)?.has_been_new == some(true) or not is_known(state, call))
+    }
+  }
 }
 
-// While a company is on offer as new, no caller who is linked to it has an offer or an account.
+// The call is on offer, or it has an account that it hasn't always had.
+pub spec fn is_spoken_for(state: State, id: LeadId) -> Bool {
+  state.calls.waiting.row(id) is some(call)
+    and (call.offer is not none or (is_known(state, call) and call.has_been_new))
+}
+
+// While a company is on offer as new, no caller who is linked to it is spoken for.
 pub spec fn colleagues_are_held(state: State) -> Bool {
   every chain: List<LeadId> {
     if chain.first() is some(first)
@@ -117,7 +131,7 @@ pub spec fn colleagues_are_held(state: State) -> Bool {
 }
 
 // A call has no offer only if nobody who may take it is available, or else it's a new company's and
-// may be waiting for another call. That the two are really linked is left to the tests.
+// may be waiting for a call that's spoken for. That the two are really linked is left to the tests.
 pub spec fn nobody_is_overlooked(state: State) -> Bool {
   every id: LeadId {
     if state.calls.waiting.row(id) is some(call) and call.offer is none {
@@ -130,11 +144,14 @@ pub spec fn nobody_is_overlooked(state: State) -> Bool {
 pub spec fn has_no_taker(state: State, call: Call) -> Bool {
   if is_known(state, call) {
     any found: Match {
-      is_match(state, call, found)
-        and not is_available(state, found.owner, call)
-        and if found.backup is some(backup) { not is_available(state, backup, call) }
+      is_match(state, call, found) and is_unattended(state, call, found)
     }
   } else {
     every name: Name { not is_available(state, name, call) }
   }
+}
+
+pub spec fn is_unattended(state: State, call: Call, found: Match) -> Bool {
+  not is_willing(state, found.owner, call)
+    and if found.backup is some(backup) { not is_willing(state, backup, call) }
 }

@@ -34,6 +34,7 @@ pub data Caller {
   words: Text,  // What followed CALL.
   offer: Offer? = none,
   passed: Set<Text> = Set(),
+  was_always_known: Bool = true,
 }
 
 pub fn prospect(id: Int) -> Text { "caller-{id}" }
@@ -121,10 +122,20 @@ fn Model.offers_for_account(self, account: Int) -> List<Offer> {
   offers
 }
 
-// Whether a colleague has an account, or one of the first `count` in the line has an offer.
+// Whether a known caller has an offer once the step is settled.
+fn Model.is_on_offer(self, at: Int) -> Bool {
+  (@line[at].offer is some(offer) and @is_present(offer.to) and @is_current(at, offer))
+    or @next_offer(at) is not none
+}
+
+// Of a new company's other callers, only the first `count` in the line can hold this one back.
 fn Model.is_held(self, at: Int, count: Int) -> Bool {
   @colleagues_of(at).any(other => {
-    (other < count and @line[other].offer is not none) or @account_of(@line[other].firm) is not none
+    if @account_of(@line[other].firm) is none {
+      other < count and @line[other].offer is not none
+    } else {
+      not @line[other].was_always_known or @is_on_offer(other)
+    }
   })
 }
 
@@ -156,6 +167,10 @@ fn Model.withdraw(edit self, at: Int, reason: Str) {
 
 // Brings the offers up to date after a step.
 pub fn Model.settle(edit self) {
+  for at in 0..@line.size {
+    if @account_of(@line[at].firm) is none { @line[at].was_always_known = false }
+  }
+
   for at in 0..@line.size {
     offer = @line[at].offer else continue
     if not @is_present(offer.to) {

@@ -12,6 +12,9 @@ spec fn is_copy_of(line: Line, state: State) -> Bool {
 spec fn is_matched(state: State, entry: Entry) -> Bool {
   (entry.account is not none) == fairness.is_known(state, entry.call)
     and if entry.account is some(found) { fairness.is_match(state, entry.call, found) }
+    and entry.account_holds_group
+      == (entry.account is some(found)
+        and (entry.call.has_been_new or not fairness.is_unattended(state, entry.call, found)))
 }
 
 // Callers who share a domain or a name are in one group.
@@ -31,7 +34,7 @@ spec fn are_in_one_group(line: Line, a: LeadId, b: LeadId) -> Bool {
 spec fn groups_are_held(state: State, line: Line) -> Bool {
   every a: LeadId, b: LeadId {
     if are_in_one_group(line, a, b) and fairness.decider(state.calls.waiting.row(a)) is not none {
-      not fairness.is_spoken_for(state, b)
+      not fairness.is_spoken_for(state, b) and line.get(b)?.account_holds_group == some(false)
     }
   }
 }
@@ -39,13 +42,14 @@ spec fn groups_are_held(state: State, line: Line) -> Bool {
 // The offers that aren't stale are current, and no new company is on offer twice.
 spec fn the_rest_may_stand(state: State, line: Line, stale: Map<LeadId, Ending>) -> Bool {
   (every id: LeadId {
-    if stands(line, stale, id) { fairness.is_current(state, line.get(id)?.call) }
+    stale.get(id) != some(:passed)
+      and if stands(line, stale, id) { fairness.is_current(state, line.get(id)?.call) }
   })
     and every a: LeadId, b: LeadId {
       if are_in_one_group(line, a, b)
           and stands(line, stale, a)
           and fairness.decider(line.get(a)?.call) is not none {
-        line.get(b)?.account is none and not stands(line, stale, b)
+        line.get(b)?.account_holds_group == some(false) and not stands(line, stale, b)
       }
     }
 }
