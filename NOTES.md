@@ -37,7 +37,8 @@
 5. Ruling a lead junk refunds exactly the points it cost, and only once.
 6. Every assignment can be explained, and none that was confirmed is lost or rewritten.
 7. What's said in a chat reaches the other person in that chat, and nobody else.
-8. Only a manager can rule a lead junk, record leave, move a company or name a backup.
+8. Only a manager can rule a lead junk, record leave, move a company, name a backup or change which
+   domains are marked as shared.
 9. No call waits for a caller who was known from the start and is on offer to nobody.
 
 ## Other rules

@@ -57,6 +57,7 @@ Notices arrive between replies. `BYE reason` is the last line of a connection th
 | | `ACCOUNTS [after]`, `LEADS [after]` | List 100 known companies, or accepted leads, after that number |
 | | `FIND domain company name` | Says which account such a caller would match |
 | | `WHY lead` | Explains an assignment, with the facts as they were |
+| | `SHARED` | Lists the domains that are marked as shared |
 | A salesperson | `READY`, `AWAY` | Start and stop offers |
 | | `ACCEPT lead`, `PASS lead` | Answer an offer |
 | | `SAY lead text`, `END lead` | Chat, and end a chat |
@@ -65,6 +66,7 @@ Notices arrive between replies. `BYE reason` is the last line of a connection th
 | | `BACKUP account name`, `COVER owner name` | Name the backup for one company, or for all of an owner's. `-` names nobody |
 | | `LEAVE name`, `RETURN name` | Begin and end leave |
 | | `JUNK lead` | Rules a lead junk, and replies with the points refunded |
+| | `SHARE domain`, `UNSHARE domain` | Mark a domain as shared by unrelated companies, and take the mark off. The reply names it as it was reduced, so `SHARE leeds.nhs.uk` gets `OK nhs.uk` |
 
 | To | Notice |
 |-|-|
@@ -110,8 +112,8 @@ only tested that JUNK, LEAVE, RETURN and ACCEPT hand the right lead or person to
 - *Junk.* An accepted lead can be ruled junk exactly once. That gives whoever paid exactly the
   recorded charge, in their total and against each colleague, and changes nobody else's points.
 - *Managers.* No event but a manager's request rules a lead junk, lowers anyone's points, begins or
-  ends leave, names a backup or changes an account. A start also puts those who have left on leave.
-  Telling a manager by their token is only tested.
+  ends leave, names a backup, changes an account or changes the marks. A start also puts those who
+  have left on leave. Telling a manager by their token is only tested.
 - *Chats.* A chat joins the connection that dialed to the one that accepted its offer, for as long
   as it lasts. A message that's taken goes into the other one's outbox, and changes nothing else. An
   outbox's text is read only to send it, and has no other connection's notices. That each connection

@@ -44,13 +44,23 @@ pub data Company {
 }
 
 pub fn Company.parse(domain: Str, name: Str) -> Company {
-  lower_domain = unicode.name_key(domain)
-  if not is_domain(lower_domain) { fail Refusal.bad_domain }
+  lower_domain = parse_domain(domain)
   if name.size > max_name_size { fail Refusal.bad_company }
 
   key = name_key(name)
   if key == no_name_key or placeholder_names.has(key) { fail Refusal.bad_company }
   Company { name, domain: lower_domain, name_key: key, domain_key: domain_key(lower_domain) }
+}
+
+pub fn parse_domain_key(domain: Str) -> Text {
+  domain_key(parse_domain(domain)) else fail Refusal.personal_domain
+}
+
+// Returns it in lower case.
+fn parse_domain(text: Str) -> Text {
+  domain = unicode.name_key(text)
+  if not is_domain(domain) { fail Refusal.bad_domain }
+  domain
 }
 
 fn is_domain(text: Str) -> Bool {

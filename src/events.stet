@@ -47,8 +47,21 @@ pub fn handle(edit state: State, event: Event, now: Moment) -> Text {
     fairness.remembers_new_callers(state, old state)
   }
 
-  // **Managers.** Nobody else can rule junk, record leave, or name an owner or a backup.
+  // **Managers.** Nobody else can rule junk, record leave, mark a domain, or name an owner or a
+  // backup.
   claim if not is_from_manager(event) { managing.decisions_stand(state, old state) }
+
+  // **Shared domains.** A mark changes no owner, points, chat or explanation.
+  claim if event is :staff_request(_, _, :manage(:set_shared(domain_key, is_shared))) and succeeds {
+    state.marks.domains.has(domain_key) == is_shared
+      and state.marks.domains.differs_only_at((old state).marks.domains, domain_key)
+      and identical(state, State {
+        ..old state,
+        marks: state.marks,
+        calls: state.calls,
+        outboxes: state.outboxes,
+      })
+  }
 
   // **Leave.** Only a junk ruling can move someone who is on leave against any colleague.
   claim if event is not :staff_request(_, _, :manage(:rule_junk(_)))

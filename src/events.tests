@@ -109,6 +109,8 @@ fn pose_as_manager(edit relay: Relay, name: Text, id: Int) {
     "COVER {other} {name}",
     "OWNER 1 {name}",
     "BACKUP 1 {name}",
+    "SHARE c{id}.com",
+    "UNSHARE c{id}.com",
     "ACCOUNT {name} c{id}.com Firm {id}",
   ]
   expect relay.send(name, lines[Sim.below(lines.size)]) == "ERR managers_only"

@@ -212,14 +212,16 @@ test "it's the token that makes a manager, and not the name or any other kind of
       "OWNER 1 bob",
       "JUNK 1",
       "ACCOUNT bob globex.com Globex",
+      "SHARE nhs.uk",
+      "UNSHARE nhs.uk",
     ] {
-      books = send("boss", "TEAM\nACCOUNTS\nLEADS")
+      books = send("boss", "TEAM\nACCOUNTS\nLEADS\nSHARED")
       expect send("ann", line) == "ERR managers_only"
       expect send("pat", line) == "ERR unknown_command"
       expect send("stranger", line) == "ERR unknown_command"
-      expect send("boss", "TEAM\nACCOUNTS\nLEADS") == books
+      expect send("boss", "TEAM\nACCOUNTS\nLEADS\nSHARED") == books
       expect send("boss", line).starts_with("OK")
-      expect send("boss", "TEAM\nACCOUNTS\nLEADS") != books
+      expect send("boss", "TEAM\nACCOUNTS\nLEADS\nSHARED") != books
     }
 
     // Nor does sharing a name give the manager that salesperson's desk.
@@ -388,6 +390,19 @@ test "whatever fails, a junk ruling that's sent again is refunded once" {
     second = send("meg", "JUNK 1")
     expect second == "ERR already_junk" or (second == "OK 52" and first != "OK 52")
     expect send("meg", "TEAM").count("points=0 behind=0.00") == 3
+  })
+}
+
+test "whatever fails, a mark that was confirmed is kept" {
+  with_server(() => {
+    log_in("meg")
+    reply = simulate(() => send("meg", "SHARE nhs.uk"))
+
+    power_loss()
+    start([])
+    log_in("ann")
+    marks = send("ann", "SHARED")
+    expect marks == "OK 1\nnhs.uk" or (marks == "OK 0" and not reply.starts_with("OK"))
   })
 }
 

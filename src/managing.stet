@@ -9,9 +9,10 @@ import ./team { Name }
 
 // Nothing has changed that's a manager's to decide. An account may have been won, with no backup.
 pub spec fn decisions_stand(state: State, was: State) -> Bool {
-  (every id: LeadId {
-    state.leads.rows.row(id)?.junk == was.leads.rows.row(id)?.junk
-  })
+  identical(state.marks, was.marks)
+    and (every id: LeadId {
+      state.leads.rows.row(id)?.junk == was.leads.rows.row(id)?.junk
+    })
     and (every name: Name {
       state.team.is_working(name) == was.team.is_working(name)
         and state.team.members.row(name)?.cover == was.team.members.row(name)?.cover
@@ -46,6 +47,10 @@ pub fn run(edit state: State, manager: Name, command: ManagerCommand, now: Momen
       state.accounts.set_backup(id, backup)
     }
     :rule_junk(id) => return "OK {rule_junk(edit state, id, Ruling { manager, at: now })}"
+    :set_shared(domain_key, is_shared) => {
+      state.marks.set(domain_key, is_shared)
+      return "OK {domain_key}"
+    }
   }
 
   "OK"

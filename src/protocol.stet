@@ -1,7 +1,7 @@
 // Parses a line into a request. README.md lists the commands.
 import ./accounts { AccountId }
 import ./calls { Enquiry, LeadId }
-import ./company { Company }
+import ./company { Company, parse_domain_key }
 import ./refusal { Refusal }
 import ./scoring { Answers, Count, Timing }
 import ./team { Name }
@@ -17,6 +17,7 @@ pub type Query =
   | find(Company)
   | leads(after: LeadId)
   | why(LeadId)
+  | shared_domains
 
 pub type SalesCommand =
   | set_ready(Bool)
@@ -32,6 +33,7 @@ pub type ManagerCommand =
   | set_owner(id: AccountId, owner: Name)
   | set_backup(id: AccountId, backup: Name?)
   | rule_junk(LeadId)
+  | set_shared(domain_key: Text, is_shared: Bool)
 
 pub fn parse_greeting(line: [u8]) -> Greeting {
   text = printable(line)
@@ -59,6 +61,7 @@ pub fn parse_staff_request(line: [u8]) -> StaffRequest {
     ["LEADS"] => :query(:leads(LeadId(0)))
     ["LEADS", after] => :query(:leads(parse_lead_id(after)))
     ["WHY", id] => :query(:why(parse_lead_id(id)))
+    ["SHARED"] => :query(:shared_domains)
     ["READY"] => :sell(:set_ready(true))
     ["AWAY"] => :sell(:set_ready(false))
     ["ACCEPT", id] => :sell(:accept(parse_lead_id(id)))
@@ -74,6 +77,8 @@ pub fn parse_staff_request(line: [u8]) -> StaffRequest {
     ["OWNER", id, owner] => :manage(:set_owner(parse_account_id(id), parse_name(owner)))
     ["BACKUP", id, backup] =>
       :manage(:set_backup(parse_account_id(id), parse_optional_name(backup)))
+    ["SHARE", domain] => :manage(:set_shared(parse_domain_key(domain), true))
+    ["UNSHARE", domain] => :manage(:set_shared(parse_domain_key(domain), false))
     else => fail Refusal.unknown_command
   }
 }

@@ -7,6 +7,7 @@ pub type Refusal =
   | try_later        // There have been too many tries from that address.
   | no_such_name     // Nobody on the team has that name.
   | bad_domain       // The email domain is malformed.
+  | personal_domain  // The domain is already known to be personal, so it can't be marked.
   | bad_company      // The company's name is too long, has no letter or digit, or is like "N/A".
   | bad_number       // A number is malformed or out of range.
   | managers_only    // Only a manager may do that.

@@ -19,6 +19,7 @@ pub fn run(state: State, query: Query) -> Text {
     }
     :leads(after) => listing(lead_lines(state, after))
     :why(id) => listing(explanation(state, id))
+    :shared_domains => listing(state.marks.domains.all().keys())
   }
 }
 

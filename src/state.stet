@@ -7,6 +7,7 @@ import ./chats { Chats }
 import ./company { Company }
 import ./desks { Desk }
 import ./leads { Lead, Leads }
+import ./marks { Marks }
 import ./outboxes { Outboxes }
 import ./team { Name, Team }
 
@@ -14,6 +15,7 @@ pub data State {
   team: Team = Team.new(),
   accounts: Accounts = Accounts.new(),
   leads: Leads = Leads.new(),
+  marks: Marks = Marks.new(),
   calls: Calls = Calls.new(),
   chats: Chats = Chats.new(),
   desks: store.Table<Name, Desk, store.Unsaved> = store.Table(),
