@@ -34,3 +34,55 @@ test "only a manager changes the marks, and not for a malformed or personal doma
     expect relay.send(name, "SHARED") == "OK 0"
   }
 }
+
+// Ann wins Guy's Hospital and Bob wins Leeds Hospitals, while nhs.uk is marked.
+fn deal_two_hospitals() -> Relay {
+  var relay = Relay.with_ready(["ann", "bob"])
+  expect relay.send("meg", "SHARE guys.nhs.uk") == "OK nhs.uk"
+  for (name, id, call) in [
+    ("ann", 1, "guys.nhs.uk 5000 90000 now Guy's Hospital"),
+    ("bob", 2, "leeds.nhs.uk 5000 90000 now Leeds Hospitals"),
+  ] {
+    expect relay.dial("caller-{id}", call) == "OK waiting"
+    expect relay.notices(name) == "OFFER {id} new 80 {call}"
+  }
+
+  expect relay.send("ann", "ACCEPT 1") == "OK" and relay.send("bob", "ACCEPT 2") == "OK"
+  relay
+}
+
+test "two companies at a marked domain are dealt and paid for apart, and known by name" {
+  var relay = deal_two_hospitals()
+  expect relay.points("ann") == 80 and relay.points("bob") == 80
+  relay.dial_small("kim", "nhs.uk", "Leeds Hospitals Ltd")
+  expect relay.notices("bob") == "OFFER 3 owner 8 nhs.uk 1 1 now Leeds Hospitals Ltd"
+}
+
+test "once a domain is unmarked, it matches the oldest account that was made meanwhile" {
+  var relay = deal_two_hospitals()
+  expect relay.send("ann", "FIND york.nhs.uk York") == "OK new"
+  relay.manage(["UNSHARE nhs.uk"])
+  expect relay.send("ann", "FIND york.nhs.uk York")
+    == "OK known account=1 by=domain owner=ann backup=-"
+  expect relay.send("meg", "ACCOUNT cy york.nhs.uk York") == "ERR exists"
+}
+
+test "marking a domain lets a manager split its companies, and leaves the books as they were" {
+  var relay = Relay.with_ready(["ann", "bob"])
+  expect relay.deal("sbcglobal.net 3 500 now Joe's Plumbing") == "ann"
+  expect relay.deal("sbcglobal.net 300 20000 now Mary's Bakery") == "ann"
+  _ = relay.all_notices()
+  explanations = [relay.send("meg", "WHY 1"), relay.send("meg", "WHY 2")]
+  expect relay.dial("lee", "sbcglobal.net 300 20000 now Lee Roofing") == "OK waiting"
+  expect relay.notices("ann") == "OFFER 3 owner 52 sbcglobal.net 300 20000 now Lee Roofing"
+
+  relay.manage(["SHARE sbcglobal.net"])
+  expect relay.notices("ann") == "WITHDRAWN 3 rerouted"
+  expect relay.notices("bob") == "OFFER 3 new 52 sbcglobal.net 300 20000 now Lee Roofing"
+  find = "FIND sbcglobal.net Mary's Bakery"
+  expect relay.send("meg", find) == "OK known account=1 by=name owner=ann backup=-"
+  expect relay.send("meg", "ACCOUNT bob sbcglobal.net Mary's Bakery") == "OK 2"
+  expect relay.send("meg", find) == "OK known account=2 by=name owner=bob backup=-"
+  expect relay.points("ann") == 8
+  expect [relay.send("meg", "WHY 1"), relay.send("meg", "WHY 2")] == explanations
+}
