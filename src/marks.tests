@@ -1,3 +1,4 @@
+import sim
 import ./relay { Relay }
 
 test "a domain is marked as a caller's is reduced, and the marks are listed in order" {
@@ -85,4 +86,47 @@ test "marking a domain lets a manager split its companies, and leaves the books 
   expect relay.send("meg", find) == "OK known account=2 by=name owner=bob backup=-"
   expect relay.points("ann") == 8
   expect [relay.send("meg", "WHY 1"), relay.send("meg", "WHY 2")] == explanations
+}
+
+type Site = shared | red | green
+type Firm = oak | elm | ash | fir
+
+// Takes the same steps on two relays. Where one is given the marked domain, the other gets
+// gmail.com.
+fn follow_personal_twin(mark: Str, domains: [Text]) {
+  var marked = Relay.with_ready(["ann", "bob"]), twin = Relay.with_ready(["ann", "bob"])
+  marked.manage(["SHARE {mark}"])
+  var calls = 0
+  for _ in 0..30 {
+    (site, firm) = (sim.one_of(Site.all), sim.one_of(Firm.all).name)
+    (domain, twin_domain): (Text, Text) = if site is :shared {
+      (domains[Sim.below(domains.size)], "gmail.com")
+    } else {
+      ("{site.name}.com", "{site.name}.com")
+    }
+
+    (name, id) = (sim.one_of(["ann", "bob"]), max(calls - Sim.below(4), 0))
+    (sender, line): (Text, Text) = match Sim.below(8) {
+      0 => ("meg", "ACCOUNT {name} DOMAIN {firm}")
+      1 => ("meg", "JUNK {id}")
+      2 => (name, "FIND DOMAIN {firm}")
+      else => (name, "ACCEPT {id}")
+    }
+
+    if Sim.below(4) == 0 {
+      calls += 1
+      marked.dial_small("caller-{calls}", domain, firm)
+      twin.dial_small("caller-{calls}", twin_domain, firm)
+    }
+
+    reply = marked.send(sender, line.replace("DOMAIN", domain))
+    expect reply == twin.send(sender, line.replace("DOMAIN", twin_domain))
+    expect marked.offers() == twin.offers()
+    expect marked.send("meg", "TEAM") == twin.send("meg", "TEAM")
+  }
+}
+
+test "a marked domain and its subdomains say no more about a caller than gmail.com does" {
+  mark = each("nhs.uk", "isp.co.uk", "co.uk")
+  simulate(() => follow_personal_twin(mark, [mark, "a.{mark}", "b.{mark}", "www.b.{mark}"]))
 }

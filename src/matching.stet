@@ -97,6 +97,11 @@ pub fn find(state: State, company: Company) -> Match? {
     is_match(state.accounts, state.leads, state.team, company, found)
   }
 
+  // **Shared domains.** A marked domain never matches an account.
+  claim if company.domain_key is some(key) and state.marks.domains.has(key) {
+    result?.clue != some(:domain)
+  }
+
   if company.domain_key is some(key) {
     by_domain = state.accounts.with_domain(key) else state.leads.account_with_domain(key)
     if by_domain is some(id) { return describe(state, id, :domain) }
