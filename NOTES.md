@@ -18,10 +18,6 @@
 - **Should an account learn a domain from one unverified call?** Here it does. So a salesperson can
   dial in with bigco.com and the name of their own account, accept, and get BigCo's calls for
   nothing until that lead is ruled junk. The alternative is to have a manager confirm each one.
-- **Which domains say nothing about a company?** Here only those on short lists. All callers from an
-  unlisted provider, such as sbcglobal.net, or under an unlisted ending, such as gouv.fr, nhs.uk or
-  uk.com, count as one company, and ACCOUNT can't split them. The alternative is the public suffix
-  list and a list of providers that a manager keeps. Saved keys would have to be converted.
 - **How alike must two names be?** Here a legal form is dropped only as a last word of its own. So
   "Pepsi Co" isn't "PepsiCo", and neither "Acme Co.Ltd" nor "Acme™" is "Acme". A real name that's
   also a placeholder, such as "Freelancer Ltd", is refused. A change would need saved keys converted.
@@ -40,12 +36,19 @@
 8. Only a manager can rule a lead junk, record leave, move a company, name a backup or change which
    domains are marked as shared.
 9. No call waits for a caller who was known from the start and is on offer to nobody.
+10. A marked domain never matches an account or links two callers.
 
 ## Other rules
 **Matching**
 - A caller is matched by email domain first, and then by company name. Either is enough.
 - A subdomain counts as its company's domain. A personal one, such as gmail.com, matches nothing.
   Both go by the lists in src/company.stet.
+- A marked domain and its subdomains count as personal, in ACCOUNT too. So marking an ending that
+  the lists already know, such as co.uk, leaves every company under it matched by name alone.
+- SHARE and UNSHARE apply at once to waiting calls. An offer that no longer fits is withdrawn as
+  `rerouted`. Neither changes an owner, anyone's points, a chat or an earlier explanation.
+- An unmarked domain matches again, even for accounts and leads that were made while it was marked.
+  If several accounts have it, every caller from it goes to the oldest.
 - Names are compared without case, accents, spaces, punctuation, "The" or a legal form such as "Inc".
   A placeholder such as "N/A" is refused.
 - An account is also known by each domain and name that its accepted leads gave, unless they're junk.

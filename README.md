@@ -86,9 +86,12 @@ compared only on the leads that were dealt while both were on the team and neith
 end at the tables and each connection's outbox. They begin at a parsed request, except that it's
 only tested that JUNK, LEAVE, RETURN and ACCEPT hand the right lead or person to the proved code.
 - *Matching.* A caller is known just when an account that isn't forgotten, or a lead that isn't
-  junk, has their domain or name. The domain comes first, then accounts before leads, then the
-  oldest. Reducing a domain or a name to the key that's compared is only tested, and so is what an
-  account loses when a lead is ruled junk.
+  junk, has their name or their unmarked domain. The domain comes first, then accounts before leads,
+  then the oldest. Reducing a domain or a name to the key that's compared is only tested, and so is
+  what an account loses when a lead is ruled junk.
+- *Shared domains.* A marked domain never matches an account. SHARE and UNSHARE change that one mark,
+  and no account, points, chat or explanation. It's only tested that a mark covers subdomains, that
+  a marked domain links no callers, and that ACCOUNT ignores it.
 - *Offers.* A known company is offered to its owner if they're available, and otherwise only to the
   backup. A new one is offered to whoever is furthest behind among all who are available: signed in,
   READY, not on leave, not deciding on another new company, and not having passed this call. That
@@ -98,8 +101,8 @@ only tested that JUNK, LEAVE, RETURN and ACCEPT hand the right lead or person to
   that they own or back up. A known company's call always has an offer if its owner or backup is
   available.
 - *One owner.* While a company is on offer as new, no waiting caller who is linked to it, through
-  any chain of shared domains and names, has an offer, or has come to match an account since dialing
-  in. Once it's won, the first check below sends those who match it to its owner. One who is only
+  any chain of names and unmarked domains, has an offer, or has come to match an account since
+  dialing in. Once it's won, the first check below sends those who match it to its owner. One who is only
   linked to it may get another owner if the link hangs up, or was known from the start.
 - *Waiting.* A new company that somebody is available for has an offer, unless some other call is on
   offer or has come to match an account since dialing in. So callers who were known from the start
@@ -124,7 +127,7 @@ only tested that JUNK, LEAVE, RETURN and ACCEPT hand the right lead or person to
 **Checked on every change,** which isn't saved if one is broken
 - A company that matches an account is taken only by its owner or backup, at no cost, so it's never
   won twice. One that matches none is paid for, and then belongs to its taker. This check looks the
-  company up for itself, though by the same keys and indexes.
+  company up for itself, though by the same keys, marks and indexes.
 - Nobody takes a lead while on leave.
 - Everyone's points are the cost of their leads that aren't junk.
 - A lead is saved with its explanation, and only a junk ruling changes it.
@@ -140,5 +143,5 @@ prospects, and test/low_memory.py fills the relay's memory.
 talk.stet turns each line into an event, changes.stet submits it to the store, and events.stet
 carries it out as one change to the tables in state.stet. After it, dispatch.stet brings the offers
 up to date, using matching.stet to find the account, links.stet to group the callers and
-routing.stet to choose the salesperson. team.stet keeps the books. The claims about every event are
-on `events.handle`, and fairness.stet defines their terms.
+routing.stet to choose the salesperson. team.stet keeps the books, and marks.stet the shared
+domains. The claims about every event are on `events.handle`, and fairness.stet defines their terms.

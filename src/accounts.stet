@@ -1,6 +1,7 @@
 // The known companies, and who owns each.
 import server/store
 import ./company { Company, no_name_key }
+import ./marks { Marks }
 import ./refusal { Refusal }
 import ./team { Name }
 
@@ -18,7 +19,7 @@ pub data AccountIndexes { domain: store.Index<Text>, name: store.Index<Text> }
 AccountIndexes is store.Indexes<AccountId, Account> {
   fn add_keys(edit self, _id: AccountId, account: Account) {
     if account.tenure is :forgotten { return }
-    if account.company.domain_key is some(key) { @domain.add_unique(key) }
+    if account.company.domain_key is some(key) { @domain.add(key) }
     @name.add(account.company.name_key)
   }
 }
@@ -38,6 +39,7 @@ pub fn Accounts.get(self, id: AccountId) -> Account {
   account
 }
 
+// Several can be made with one domain while it's marked, and then this finds the oldest.
 pub fn Accounts.with_domain(self, key: Text) -> AccountId? {
   @rows.all_with_key(it => it.domain, key).limit(1).keys().first()
 }
@@ -47,8 +49,8 @@ pub fn Accounts.with_name(self, key: Text) -> AccountId? {
   @rows.all_with_key(it => it.name, key).limit(1).keys().first()
 }
 
-pub fn Accounts.add(edit self, take account: Account) -> AccountId {
-  twin = if account.company.domain_key is some(key) {
+pub fn Accounts.add(edit self, take account: Account, marks: Marks) -> AccountId {
+  twin = if marks.apply(account.company).domain_key is some(key) {
     @with_domain(key)
   } else {
     @with_name(account.company.name_key)

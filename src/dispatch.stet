@@ -6,6 +6,7 @@ import ./calls { Call, Calls, Ending, LeadId, Offer }
 import ./desks { Presence }
 import ./fairness
 import ./links { Group, Links }
+import ./marks { Marks }
 import ./matching { Match }
 import ./routing { Choice, Status }
 import ./state { State }
@@ -33,19 +34,20 @@ pub fn run(edit state: State, now: Moment) {
   // Making no offers would keep both of those.
   claim fairness.nobody_is_overlooked(state)
 
-  var line = read_line(state)
-  if line.is_empty() { return }
+  if state.calls.waiting.size() == 0 { return }
+  ready = desks.everyone_ready(state)
+  var line = read_line(state, ready)
   note_new_callers(edit state, edit line)
   withdraw_all(edit state, edit line, stale_offers(state, line))
-  make_offers(edit state, line, now)
+  make_offers(edit state, line, ready, now)
 
   // So far that's known of each group, and a chain of callers never leaves its group.
   prove every chain: List<LeadId> {
-    if chain.size > 0 and fairness.is_chain(state.calls, chain) {
+    if chain.size > 0 and fairness.is_chain(state.marks, state.calls, chain) {
       line.get(chain[0])?.group == line.get(chain[chain.size - 1])?.group
     }
   } by {
-    chain_is_one_group(state.calls, line, chain)
+    chain_is_one_group(state.marks, state.calls, line, chain)
   }
 }
 
@@ -63,13 +65,15 @@ spec fn only_offers_changed(state: State, was: State) -> Bool {
   }
 }
 
-fn read_line(state: State) -> Line {
-  claim is_copy_of(result, state) and is_grouped(result)
+fn read_line(state: State, ready: Set<Name>) -> Line {
+  proved require every name: Name { ready.has(name) == fairness.is_ready(state, name) }
+  claim is_copy_of(result, state) and is_grouped(state.marks, result)
 
   waiting = state.calls.waiting.all().to_list()
   spec rows = waiting
   var links = Links(), line = Line()
-  for (_, call) in waiting { links.add(call.enquiry.company) }
+  companies = waiting.map(((_, call)) => state.marks.apply(call.enquiry.company))
+  for company in companies { links.add(company) }
 
   for done, (id, call) in take waiting {
     invariant every i in 0..done { line.has(rows[i].0) }
@@ -80,13 +84,14 @@ fn read_line(state: State) -> Line {
     }
 
     invariant every other: LeadId {
-      if line.get(other) is some(entry) { links.puts_in(entry.call.enquiry.company, entry.group) }
+      if line.get(other) is some(entry) {
+        links.puts_in(state.marks.apply(entry.call.enquiry.company), entry.group)
+      }
     }
 
-    company = call.enquiry.company
-    account = matching.find(state, company)
-    account_holds_group = account is some(found) and holds_group(state, call, found)
-    line[id] = Entry { account, group: links.group(company), account_holds_group, call }
+    account = matching.find(state, call.enquiry.company)
+    account_holds_group = account is some(found) and holds_group(call, found, ready)
+    line[id] = Entry { account, group: links.group(companies[done]), account_holds_group, call }
   }
 
   line
@@ -95,19 +100,19 @@ fn read_line(state: State) -> Line {
 // A known caller who has been new may be the link between a company that was just won and the rest
 // of its callers. Any other holds its group only while on offer, which by the end of `run` it is
 // just if its owner or backup can take it.
-fn holds_group(state: State, call: Call, found: Match) -> Bool {
+fn holds_group(call: Call, found: Match, ready: Set<Name>) -> Bool {
   call.has_been_new
-    or can_take(state, found.owner, call)
-    or (found.backup is some(backup) and can_take(state, backup, call))
+    or can_take(found.owner, call, ready)
+    or (found.backup is some(backup) and can_take(backup, call, ready))
 }
 
-fn can_take(state: State, name: Name, call: Call) -> Bool {
-  desks.presence(state, name) is :ready and not call.was_passed_by(name)
+fn can_take(name: Name, call: Call, ready: Set<Name>) -> Bool {
+  ready.has(name) and not call.was_passed_by(name)
 }
 
 fn note_new_callers(edit state: State, edit line: Line) {
-  proved require is_copy_of(line, state) and is_grouped(line)
-  claim is_copy_of(line, state) and is_grouped(line)
+  proved require is_copy_of(line, state) and is_grouped(state.marks, line)
+  claim is_copy_of(line, state) and is_grouped(state.marks, line)
   claim has_same_callers(state, old state) and fairness.remembers_new_callers(state, old state)
 
   ids = newly_unknown(line)
@@ -199,9 +204,11 @@ fn stale_offers(state: State, line: Line) -> Map<LeadId, Ending> {
 
 fn withdraw_all(edit state: State, edit line: Line, stale: Map<LeadId, Ending>) {
   proved require is_copy_of(line, state)
-    and is_grouped(line)
+    and is_grouped(state.marks, line)
     and the_rest_may_stand(state, line, stale)
-  claim is_copy_of(line, state) and is_grouped(line) and only_offers_changed(state, old state)
+  claim is_copy_of(line, state)
+    and is_grouped(state.marks, line)
+    and only_offers_changed(state, old state)
   claim fairness.offers_are_current(state) and groups_are_held(state, line)
 
   for id, ending in stale {
@@ -249,14 +256,14 @@ fn why_stale(state: State, choice: Choice, account: Match?, is_spoken_for: Bool)
 
 // A new company's caller is held back while their group is spoken for. They then get the same
 // owner, and the company is paid for once.
-fn make_offers(edit state: State, line: Line, now: Moment) {
+fn make_offers(edit state: State, line: Line, ready: Set<Name>, now: Moment) {
   proved require is_copy_of(line, state)
+  proved require every name: Name { ready.has(name) == fairness.is_ready(state, name) }
   proved require fairness.offers_are_current(state) and groups_are_held(state, line)
   claim only_offers_changed(state, old state)
   claim fairness.offers_are_current(state) and groups_are_held(state, line)
   claim fairness.nobody_is_overlooked(state)
 
-  ready = desks.everyone_ready(state)
   var busy = deciders(line), spoken_for = groups_spoken_for(line)
   for id, entry in line {
     invariant fairness.offers_are_current(state) and groups_are_held(state, line)

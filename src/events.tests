@@ -160,6 +160,19 @@ fn change_account(edit relay: Relay, model: Model, command: Str, name: Str) -> I
   if exists { at } else { none }
 }
 
+// It's often a waiting caller's domain, so that offers have to move.
+fn change_mark(edit relay: Relay, edit model: Model) {
+  firm = model.line.get(Sim.below(model.line.size + 1))?.firm else draw_firm()
+  is_shared = Sim.below(2) == 0
+  reply = relay.send("meg", "{if is_shared { "SHARE" } else { "UNSHARE" }} {spell(firm).0}")
+  if firm.domain is some(number) {
+    expect reply == "OK c{number}.com"
+    if is_shared { model.marked.add(number) } else { model.marked.swap_remove(number) }
+  } else {
+    expect reply == "ERR personal_domain"
+  }
+}
+
 fn manage(edit relay: Relay, edit model: Model, name: Text) {
   backup: Text? = if Sim.below(4) == 0 { none } else { draw_person() }
   match Sim.below(10) {
@@ -193,7 +206,7 @@ fn manage(edit relay: Relay, edit model: Model, name: Text) {
 
 fn take_random_step(edit relay: Relay, edit model: Model) {
   name = draw_person()
-  match Sim.below(29) {
+  match Sim.below(31) {
     0..=5 => dial(edit relay, edit model)
     6..=12 => answer_offer(edit relay, edit model, name, accepts: true)
     13 => answer_offer(edit relay, edit model, name, accepts: false)
@@ -213,6 +226,7 @@ fn take_random_step(edit relay: Relay, edit model: Model) {
     }
     20..=26 => manage(edit relay, edit model, name)
     27 => find(edit relay, model, name)
+    28 | 29 => change_mark(edit relay, edit model)
     else => {
       is_waiting = not model.line.is_empty() and Sim.below(3) > 0
       id = if is_waiting { model.line[Sim.below(model.line.size)].id } else { draw_lead(model) }

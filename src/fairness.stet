@@ -1,6 +1,7 @@
 // The rules about offers, as terms for the claims in dispatch.stet. They read only the tables, and
 // call none of the code that they judge.
 import ./calls { Call, Calls, LeadId }
+import ./marks { Marks }
 import ./matching { Match }
 import ./routing { Choice }
 import ./state { State }
@@ -12,7 +13,7 @@ pub spec fn is_ready(state: State, name: Name) -> Bool {
 }
 
 pub spec fn is_known(state: State, call: Call) -> Bool {
-  matching.is_known(state.accounts, state.leads, call.enquiry.company)
+  matching.is_known(state.accounts, state.leads, state.marks.apply(call.enquiry.company))
 }
 
 // Who has been offered this call as a new company's.
@@ -37,7 +38,13 @@ pub spec fn is_available(state: State, name: Name, call: Call) -> Bool {
 }
 
 pub spec fn is_match(state: State, call: Call, found: Match) -> Bool {
-  matching.is_match(state.accounts, state.leads, state.team, call.enquiry.company, found)
+  matching.is_match(
+    state.accounts,
+    state.leads,
+    state.team,
+    state.marks.apply(call.enquiry.company),
+    found,
+  )
 }
 
 // The choice is the one that the rules call for, if it's made now.
@@ -89,16 +96,17 @@ pub spec fn is_entitled(state: State, call: Call, choice: Choice) -> Bool {
   }
 }
 
-pub spec fn are_colleagues(a: Call?, b: Call?) -> Bool {
+pub spec fn are_colleagues(marks: Marks, a: Call?, b: Call?) -> Bool {
   a?.enquiry.company is some(one)
     and b?.enquiry.company is some(other)
-    and (matching.is_alike(one, other, :domain) or matching.is_alike(one, other, :name))
+    and (matching.is_alike(marks.apply(one), marks.apply(other), :domain)
+      or matching.is_alike(one, other, :name))
 }
 
-// Each caller in it shares a domain or a name with the one before.
-pub spec fn is_chain(calls: Calls, chain: [LeadId]) -> Bool {
+// Each caller in it shares an unmarked domain or a name with the one before.
+pub spec fn is_chain(marks: Marks, calls: Calls, chain: [LeadId]) -> Bool {
   every i in 1..chain.size {
-    are_colleagues(calls.waiting.row(chain[i - 1]), calls.waiting.row(chain[i]))
+    are_colleagues(marks, calls.waiting.row(chain[i - 1]), calls.waiting.row(chain[i]))
   }
 }
 
@@ -124,7 +132,7 @@ pub spec fn colleagues_are_held(state: State) -> Bool {
     if chain.first() is some(first)
         and chain.last() is some(last)
         and first != last
-        and is_chain(state.calls, chain) {
+        and is_chain(state.marks, state.calls, chain) {
       decider(state.calls.waiting.row(first)) is none or not is_spoken_for(state, last)
     }
   }

@@ -1,5 +1,6 @@
 // Sorts the waiting callers into groups, each of which may be one company. Two callers are linked
-// if they share a domain or a name, or if both are linked to a third.
+// if they share a domain or a name, or if both are linked to a third. The companies that it's given
+// have been through `Marks.apply`, so a marked domain links nobody.
 import ./company { Company }
 
 pub type Group = distinct Int

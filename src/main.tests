@@ -281,6 +281,28 @@ test "an acceptance that races with a hang-up is either charged or refused, and 
   })
 }
 
+test "an acceptance that races with a mark is free only if it came first" {
+  with_server(() => {
+    begin_chat()
+    make_ready("bob")
+    log_in("meg")
+    _ = send("sam", "CALL acme.com 1 1 now Globex")
+    expect receive("ann").starts_with("OFFER 2 owner ")
+    (reply, _) = simulate(
+      only: [],
+      () => tasks.all(() => send("ann", "ACCEPT 2"), () => send("meg", "SHARE acme.com")),
+    )
+    if reply == "OK" {
+      expect receive("bob") == "" and send("meg", "WHY 2").contains(" by=domain ")
+    } else {
+      expect reply.lines().sorted() == ["ERR not_offered", "WITHDRAWN 2 rerouted"]
+      expect receive("bob").starts_with("OFFER 2 new ")
+    }
+
+    expect send("pat", "SAY Hello") == "OK" and receive("ann") == "SAID 1 Hello"
+  })
+}
+
 test "when a lead is ruled junk on several connections at once, it's refunded once" {
   with_server(() => {
     begin_chat()

@@ -36,7 +36,7 @@ pub fn run(edit state: State, manager: Name, command: ManagerCommand, now: Momen
     }
     :add_account(company, owner) => {
       check_on_team(state, owner)
-      return "OK {state.accounts.add(Account { company, owner, tenure: :given })}"
+      return "OK {state.accounts.add(Account { company, owner, tenure: :given }, state.marks)}"
     }
     :set_owner(id, owner) => {
       check_on_team(state, owner)

@@ -88,6 +88,35 @@ test "marking a domain lets a manager split its companies, and leaves the books 
   expect [relay.send("meg", "WHY 1"), relay.send("meg", "WHY 2")] == explanations
 }
 
+test "a lead that was accepted while its domain was marked matches once it's unmarked" {
+  var relay = Relay.with_ready(["ann"])
+  relay.manage(["ACCOUNT ann acme.com Acme", "SHARE acme.de"])
+  expect relay.deal("acme.de 1 1 now Acme") == "ann"
+  expect relay.send("ann", "FIND acme.de Other") == "OK new"
+  relay.manage(["UNSHARE acme.de"])
+  expect relay.send("ann", "FIND acme.de Other").starts_with("OK known account=1 by=domain ")
+}
+
+test "waiting callers are unlinked and linked again as soon as the mark changes" {
+  var relay = Relay.with_ready(["ann", "bob"])
+  for name in ["guys", "leeds"] { relay.dial_small(name, "{name}.nhs.uk", name) }
+  expect relay.offers() == ["1 ann"]
+  relay.manage(["SHARE nhs.uk"])
+  expect relay.offers() == ["1 ann", "2 bob"]
+  relay.manage(["UNSHARE nhs.uk"])
+  expect relay.offers() == ["1 ann"] and relay.notices("bob").ends_with("WITHDRAWN 2 rerouted")
+}
+
+test "a caller whom a mark made new for a while is no longer known from the start" {
+  var relay = Relay()
+  relay.manage(["ACCOUNT cy acme.com Acme"])
+  for domain in ["acme.com", "gmail.com"] { relay.dial_small(domain, domain, "Roadrunner") }
+  was_marked = each(false, true)
+  if was_marked { relay.manage(["SHARE acme.com", "UNSHARE acme.com"]) }
+  relay.make_ready("ann")
+  expect relay.offers().is_empty() == was_marked
+}
+
 type Site = shared | red | green
 type Firm = oak | elm | ash | fir
 

@@ -88,18 +88,27 @@ pub spec fn is_match(
 
 // ## Finding the account
 
-// The domain comes first, since a name is more often shared or misspelled. An account is also
-// known by the other domains and names that its accepted leads gave.
 pub fn find(state: State, company: Company) -> Match? {
   // **Matching.** No known company is taken for a new one, and no new one for a known one.
-  claim (result is not none) == is_known(state.accounts, state.leads, company)
+  claim (result is not none) == is_known(state.accounts, state.leads, state.marks.apply(company))
   claim if result is some(found) {
-    is_match(state.accounts, state.leads, state.team, company, found)
+    is_match(state.accounts, state.leads, state.team, state.marks.apply(company), found)
   }
 
   // **Shared domains.** A marked domain never matches an account.
   claim if company.domain_key is some(key) and state.marks.domains.has(key) {
     result?.clue != some(:domain)
+  }
+
+  find_by_keys(state, state.marks.apply(company))
+}
+
+// The domain comes first, since a name is more often shared or misspelled. An account is also
+// known by the other domains and names that its accepted leads gave.
+fn find_by_keys(state: State, company: Company) -> Match? {
+  claim (result is not none) == is_known(state.accounts, state.leads, company)
+  claim if result is some(found) {
+    is_match(state.accounts, state.leads, state.team, company, found)
   }
 
   if company.domain_key is some(key) {

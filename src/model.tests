@@ -44,6 +44,7 @@ pub data Model {
   ready: Set<Text> = Set(),
   on_leave: Set<Text> = Set(),
   covers: Map<Text, Text> = Map(),
+  marked: Set<Int> = Set(),      // The domains that are shared.
   accounts: List<Account> = [],  // The relay's numbers for them are 1 higher.
   deals: List<Deal> = [],
   line: List<Caller> = [],
@@ -65,10 +66,16 @@ pub fn Model.had(self, name: Text, colleague: Text) -> Int {
 
 // ## Matching
 
-fn Firm.has_domain_of(self, other: Firm) -> Bool { @domain is not none and @domain == other.domain }
+pub fn Model.is_marked(self, firm: Firm) -> Bool { firm.domain is some(it) and @marked.has(it) }
+
+fn Model.is_personal(self, firm: Firm) -> Bool { firm.domain is none or @is_marked(firm) }
+
+fn Model.have_one_domain(self, a: Firm, b: Firm) -> Bool {
+  a.domain == b.domain and not @is_personal(a)
+}
 
 pub fn Model.account_of(self, firm: Firm) -> Int? {
-  @known_by(it => it.has_domain_of(firm)) else @known_by(it => it.name == firm.name)
+  @known_by(it => @have_one_domain(it, firm)) else @known_by(it => it.name == firm.name)
 }
 
 fn Model.known_by(self, fits: fn(Firm) -> Bool) -> Int? {
@@ -81,10 +88,10 @@ fn Model.known_by(self, fits: fn(Firm) -> Bool) -> Int? {
 // Whether a manager is refused an account for this company.
 pub fn Model.has_twin(self, firm: Firm) -> Bool {
   @accounts.any(it => {
-    is_same = if firm.domain is none {
+    is_same = if @is_personal(firm) {
       it.firm.name == firm.name
     } else {
-      it.firm.has_domain_of(firm)
+      @have_one_domain(it.firm, firm)
     }
 
     is_same and not it.is_forgotten
@@ -103,7 +110,9 @@ fn Model.colleagues_of(self, start: Int) -> List<Int> {
   while searched < found.size {
     firm = @line[found[searched]].firm
     for at, other in @line {
-      if other.firm.name == firm.name or other.firm.has_domain_of(firm) { found.push_unique(at) }
+      if other.firm.name == firm.name or @have_one_domain(other.firm, firm) {
+        found.push_unique(at)
+      }
     }
 
     searched += 1

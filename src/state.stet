@@ -91,7 +91,7 @@ fn is_rightly_routed(before: State, after: State, lead: Lead) -> Bool {
 // would be in the check too.
 fn known_account(state: State, company: Company) -> AccountId? {
   (accounts, leads) = (state.accounts.rows, state.leads.rows)
-  if company.domain_key is some(key) {
+  if company.domain_key is some(key) and state.marks.mark_on(company) is none {
     for row in accounts.all_with_key(it => it.domain, key) { return row.key() }
     for row in leads.all_with_key(it => it.domain, key) { return row.value().account }
   }

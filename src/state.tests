@@ -28,7 +28,7 @@ fn add_lead(edit state: State, make_edit: fn(edit Lead)) {
 
 fn win(edit state: State, domain: Str, name: Str, taker: Name, owner: Name) {
   company = Company.parse(domain, name)
-  account = state.accounts.add(Account { company, owner, tenure: :won })
+  account = state.accounts.add(Account { company, owner, tenure: :won }, state.marks)
   charge = state.team.charge(taker, 8)
   add_lead(edit state, lead => {
     lead.enquiry.company = company
@@ -47,6 +47,22 @@ test "a company can't be won twice, or for someone else" {
   expect is_allowed(state => win(edit state, "globex.com", "Globex", "cy", "cy"))
   expect not is_allowed(state => win(edit state, "acme.de", "Acme", "cy", "cy"))
   expect not is_allowed(state => win(edit state, "globex.com", "Globex", "cy", "bob"))
+}
+
+test "a company at a marked domain goes by its name alone" {
+  var relay = Relay.with_ready(["ann"]), tx = saved_state.fake_tx("", Moment.epoch())
+  expect relay.deal("acme.com 1 1 now Acme") == "ann"
+  relay.manage(["SHARE acme.com"])
+  var after = copy relay.state
+  is_dealt = each(true, false)
+  if is_dealt {
+    win(edit after, "acme.com", "Globex", "cy", "cy")
+  } else {
+    add_lead(edit after, lead => { lead.enquiry.company = Company.parse("acme.com", "Globex") })
+  }
+
+  saved_state.run_rules(relay.state, after, edit tx)
+  expect (tx.broken_rule is none) == is_dealt
 }
 
 // Bob has Globex, with Cy for its backup. Ann's Acme is also known as acme.de and Roadrunner.

@@ -17,10 +17,10 @@ spec fn is_matched(state: State, entry: Entry) -> Bool {
         and (entry.call.has_been_new or not fairness.is_unattended(state, entry.call, found)))
 }
 
-// Callers who share a domain or a name are in one group.
-spec fn is_grouped(line: Line) -> Bool {
+// Callers who share an unmarked domain or a name are in one group.
+spec fn is_grouped(marks: Marks, line: Line) -> Bool {
   every a: LeadId, b: LeadId {
-    if fairness.are_colleagues(line.get(a)?.call, line.get(b)?.call) {
+    if fairness.are_colleagues(marks, line.get(a)?.call, line.get(b)?.call) {
       line.get(a)?.group == line.get(b)?.group
     }
   }
@@ -58,10 +58,12 @@ spec fn stands(line: Line, stale: Map<LeadId, Ending>, id: LeadId) -> Bool {
   line.get(id)?.call.offer is not none and not stale.has(id)
 }
 
-proof fn chain_is_one_group(calls: Calls, line: Line, chain: [LeadId]) {
-  require chain.size > 0 and fairness.is_chain(calls, chain) and is_grouped(line)
+proof fn chain_is_one_group(marks: Marks, calls: Calls, line: Line, chain: [LeadId]) {
+  require chain.size > 0 and fairness.is_chain(marks, calls, chain) and is_grouped(marks, line)
   require every id: LeadId { calls.waiting.row(id)?.enquiry == line.get(id)?.call.enquiry }
   claim line.get(chain[0])?.group == line.get(chain[chain.size - 1])?.group
 
-  if chain.size > 1 { chain_is_one_group(calls, line, chain[..chain.size - 1]) }
+  if chain.size > 1 {
+    chain_is_one_group(marks, calls, line, chain[..chain.size - 1])
+  }
 }
