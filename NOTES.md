@@ -49,6 +49,8 @@
   `rerouted`. Neither changes an owner, anyone's points, a chat or an earlier explanation.
 - An unmarked domain matches again, even for accounts and leads that were made while it was marked.
   If several accounts have it, every caller from it goes to the oldest.
+- If a lead's domain was marked when it was accepted, WHY has `shared` and that mark after the
+  `company` line. That line is as of the offer, so it can say `by=domain` if the mark came later.
 - Names are compared without case, accents, spaces, punctuation, "The" or a legal form such as "Inc".
   A placeholder such as "N/A" is refused.
 - An account is also known by each domain and name that its accepted leads gave, unless they're junk.

@@ -46,8 +46,10 @@ fn answer_offer(edit relay: Relay, edit model: Model, name: Text, accepts: Bool)
   id = model.line[at].id
   expect relay.send(name, "{if accepts { "ACCEPT" } else { "PASS" }} {id}") == "OK"
   if accepts {
+    is_marked = model.is_marked(model.line[at].firm)
     cost = model.accept(at, name)
-    expect relay.send(name, "WHY {id}").ends_with(" cost={cost}")
+    explanation = relay.send(name, "WHY {id}")
+    expect explanation.ends_with(" cost={cost}") and explanation.contains("\nshared ") == is_marked
   } else {
     model.line[at].passed.add(name)
     model.line[at].offer = none

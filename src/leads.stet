@@ -27,6 +27,7 @@ pub data Assignment {
   ended_offers: Map<Name, EndedOffer>,
   offer: Offer,
   accepted_at: Moment,
+  mark: Text? = none,  // The shared domain that the caller's was under when it was accepted.
 }
 
 pub data LeadIndexes {

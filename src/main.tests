@@ -366,6 +366,32 @@ test "the books survive a power failure, and the calls that were live don't" {
   })
 }
 
+test "marks, and the accounts that share a marked domain, survive a power failure" {
+  with_server(() => {
+    for name in ["ann", "bob"] { make_ready(name) }
+    log_in("meg")
+    expect send("meg", "SHARE guys.nhs.uk") == "OK nhs.uk"
+    _ = send("pat", "CALL guys.nhs.uk 5000 90000 now Guy's Hospital")
+    _ = send("sam", "CALL leeds.nhs.uk 5000 90000 now Leeds Hospitals")
+    for (name, id) in [("ann", 1), ("bob", 2)] {
+      expect receive(name).starts_with("OFFER {id} new 80 ") and send(name, "ACCEPT {id}") == "OK"
+    }
+
+    explanation = send("meg", "WHY 2")
+    expect explanation.contains("\ncompany new account=2\nshared nhs.uk\n")
+
+    power_loss()
+    start([])
+    for name in ["ann", "meg"] { close(name) }
+    for name in ["ann", "meg"] { log_in(name) }
+    expect send("ann", "SHARED\nFIND york.nhs.uk York") == "OK 1\nnhs.uk\nOK new"
+    expect send("meg", "UNSHARE nhs.uk") == "OK nhs.uk"
+    expect send("ann", "SHARED\nFIND york.nhs.uk York")
+      == "OK 0\nOK known account=1 by=domain owner=ann backup=-"
+    expect send("meg", "WHY 2") == explanation
+  })
+}
+
 test "while the disk is full, chats go on and no lead is assigned" {
   with_server(() => {
     begin_chat()

@@ -83,6 +83,7 @@ fn explanation(state: State, id: LeadId) -> List<Text> {
     "score {assignment.score} = {sum}",
     "company {company}",
   ]
+  if assignment.mark is some(domain) { lines.push("shared {domain}") }
   for ended in assignment.ended_offers.entry_list().sorted_by(entry => entry.value.made_at) {
     lines.push("offered {ended.key} {ended.value.made_at} {ended.value.ending.name}")
   }

@@ -54,6 +54,31 @@ test "a backup's call is explained by the match and by where the owner was" {
     """
 }
 
+test "an explanation names the mark that the caller's domain was under when it was accepted" {
+  (before, during, lines) = each(
+    ("SHARE co.uk", "SHARE acme.com", "shared co.uk\n"),
+    ("SHARE co.uk", "SHARE isp.co.uk", "shared isp.co.uk\n"),
+    ("SHARE acme.com", "SHARE isp.co.uk", "shared isp.co.uk\n"),
+    ("SHARE isp.co.uk", "UNSHARE isp.co.uk", ""),
+  )
+  var relay = Relay.with_ready(["ann"])
+  relay.manage([before])
+  relay.dial_small("pat", "mail.isp.co.uk", "Acme")
+  relay.manage([during])
+  expect relay.send("ann", "ACCEPT 1") == "OK"
+  expect relay.send("ann", "WHY 1").contains("\ncompany new account=1\n{lines}offered ann ")
+}
+
+test "an offer that still fits after a mark stands, and is explained as it was made" {
+  var relay = Relay.with_ready(["ann"])
+  relay.manage(["ACCOUNT ann nhs.uk Leeds Hospitals"])
+  relay.dial_small("pat", "leeds.nhs.uk", "Leeds Hospitals")
+  _ = relay.all_notices()
+  relay.manage(["SHARE nhs.uk"])
+  expect relay.all_notices().is_empty() and relay.send("ann", "ACCEPT 1") == "OK"
+  expect relay.send("ann", "WHY 1").contains(" by=domain owner=ann backup=-\nshared nhs.uk\n")
+}
+
 test "leads are listed 100 at a time" {
   var relay = Relay.with_ready(["ann"])
   for _ in 0..101 { _ = relay.deal("acme.com 1 1 now Acme") }

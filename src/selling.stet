@@ -77,6 +77,7 @@ fn accept(edit state: State, taker: Name, id: LeadId, now: Moment) {
     ended_offers: call.ended_offers,
     offer,
     accepted_at: now,
+    mark: state.marks.mark_on(enquiry.company),
   })
 
   chats.begin(edit state, id, Chat { prospect: call.session, salesperson: taker })
