@@ -1,30 +1,5 @@
 # Notes
 
-## Open questions
-- **Does a call from a known company cost its owner points?** The spec deals out only "the rest", so
-  here it doesn't. A company is paid for once, by the lead that won it.
-- **Does time away from the desk earn a catch-up claim, if it isn't leave?** The spec rules out only
-  leave, so here it does. Someone who is signed out, away or passing falls behind, and catches up
-  later.
-- **Does a junk lead's company keep its owner?** Here a company that was won in a deal is forgotten
-  once all of its leads are junk. Otherwise its owner would have both the refund and the company.
-  They do keep both if a later lead from it is genuine, since that one cost nothing.
-- **Is the backup named for a company or for a salesperson?** Here a manager can do either, and the
-  company's own backup comes first, unless that person now owns it.
-- **Who counts as "one new company"?** Here it's the waiting callers who share a domain or a name,
-  directly or through other waiting callers. A link lasts only while the caller who makes it waits,
-  so if they hang up, the two whom they linked can get different owners. Companies that already
-  have different owners aren't merged: a caller who is linked to both goes by their domain.
-- **Should an account learn a domain from one unverified call?** Here it does. So a salesperson can
-  dial in with bigco.com and the name of their own account, accept, and get BigCo's calls for
-  nothing until that lead is ruled junk. The alternative is to have a manager confirm each one.
-- **How alike must two names be?** Here a legal form is dropped only as a last word of its own. So
-  "Pepsi Co" isn't "PepsiCo", and neither "Acme Co.Ltd" nor "Acme™" is "Acme". A real name that's
-  also a placeholder, such as "Freelancer Ltd", is refused. A change would need saved keys converted.
-- **Will there be a proxy in front, as for TLS?** The relay would then see only its address. If
-  that's a private one, no limit on an address applies, and one stranger can fill the line. If it's
-  public, all callers share one limit. So the proxy has to do the limiting.
-
 ## Rules that must always hold
 1. A known company's call goes to its owner or the named backup, and never to anyone else.
 2. Two callers from one new company get the same owner, even if they call at the same moment.
@@ -52,9 +27,12 @@
 - If a lead's domain was marked when it was accepted, WHY has `shared` and that mark after the
   `company` line. That line is as of the offer, so it can say `by=domain` if the mark came later.
 - Names are compared without case, accents, spaces, punctuation, "The" or a legal form such as "Inc".
-  A placeholder such as "N/A" is refused.
+  A legal form is dropped only as a last word of its own, so neither "Acme Co.Ltd" nor "Acme™" is
+  "Acme". A placeholder such as "N/A" is refused, even if it's a real name such as "Freelancer Ltd".
 - An account is also known by each domain and name that its accepted leads gave, unless they're junk.
-  If that joins two companies wrongly, ACCOUNT with one's domain splits it off.
+  One unverified call is enough.
+- A company that was won is forgotten once all of its leads are junk. With a later genuine lead, its
+  owner keeps both it and the refund.
 - An account that was won loses its own domain or name once only junk leads have given it. ACCOUNTS
   then shows that of its earliest genuine lead.
 - Nothing that a prospect says is verified.
@@ -62,6 +40,12 @@
 **Offers**
 - A salesperson is available when signed in, READY and not on leave, however many chats they have.
   A backup gets a call only if the owner isn't available or has passed it.
+- A backup is named for a company or for an owner. The company's own comes first, unless that person
+  now owns it.
+- Waiting callers are linked if they share a domain or a name, directly or through other waiting
+  callers. A link lasts only while the caller who makes it waits, so if they hang up, the two whom
+  they linked can get different owners. Companies that already have different owners aren't merged:
+  a caller who is linked to both goes by their domain.
 - Each salesperson is offered one new company at a time. A tie goes to the name that sorts first.
 - A new company's caller waits while a caller who is linked to them has an offer, or matches an
   account but hasn't done so ever since dialing in. If that comes about while they're on offer, it's
@@ -74,6 +58,8 @@
   that nobody accepted leaves no record.
 
 **The books**
+- A known company's call costs nothing. A company is paid for once, by the lead that won it.
+- Time away that isn't leave is caught up. Someone who is signed out, away or passing falls behind.
 - A junk ruling can't be undone. All staff can read the books.
 - A new hire starts level with everyone. Someone whose token is removed is put on leave at the next
   start, and keeps their companies until a manager moves them.
@@ -87,6 +73,8 @@
 - A public address may try 30 wrong tokens, and then one every two seconds. A token of 16 bytes or
   more is always checked, so guessing can't lock its owner out.
 - At most 1,000 prospects wait at once, and a public address may make 30 calls in ten minutes.
+- A proxy in front has to do the limiting, since the relay sees only its address. If that's a private
+  one, no limit on an address applies. If it's public, all callers share one limit.
 - After 20 quick lines, a prospect is slowed to two a second. Half an hour of silence ends their call.
 - The first line has to arrive within 30 seconds, and so does the rest of any line that has begun.
 - When memory is short, calls, acceptances, messages and sign-ins can get `ERR down`, but calls and

@@ -2,7 +2,7 @@
 
 A live chat relay over TCP. It sends a prospect to the salesperson who owns their company, offers a
 new company to whoever is furthest behind their fair share, carries the chat, and can explain every
-assignment. NOTES.md has the open questions and the finer rules.
+assignment. NOTES.md has the finer rules.
 
 ## Running it
 
@@ -79,6 +79,25 @@ A lead scores from 2 to 100 points, by the bands in src/scoring.stet. Accepting 
 its score, and makes you its owner. Your fair share is the average of those who are available for
 the lead, so if nobody has had leave, it goes to whoever has the fewest points. Any two people are
 compared only on the leads that were dealt while both were on the team and neither was on leave.
+
+## The limits of matching
+
+- **Callers at a shared domain are matched by name alone,** as those at gmail.com are. Two colleagues
+  there who give different names count as two companies, and two companies with one name count as
+  one. Until a manager marks it with SHARE, everyone at a domain such as nhs.uk counts as one company.
+  Marking it moves nothing that was already won, so then give each company its own ACCOUNT.
+- **Names have to be nearly the same.** "Pepsi Co" isn't "PepsiCo", since "Co" is dropped only as a
+  word of its own.
+- **A false call can attach another company's domain to an account.** Once a call with bigco.com and
+  the name Acme is accepted, BigCo's callers go to Acme's owner for nothing.
+  - *To see it,* find the first lead with that domain in LEADS. In its WHY, the `lead` line has
+    bigco.com, but the `company` line has Acme's account and `by=name`. BigCo's own leads then have
+    that account and `by=domain`.
+  - *To undo it,* rule that lead JUNK. If other leads have given bigco.com since, they keep it
+    attached, and `ACCOUNT owner bigco.com BigCo` splits it off.
+  - If its WHY says `company new`, the false call won the account, and ACCOUNT gets `ERR exists`.
+    JUNK undoes that too, unless a manager has moved the account or a genuine lead has given that
+    domain. Then OWNER gives the whole account to the right person.
 
 ## What's proved, checked and tested
 

@@ -8,6 +8,8 @@ test name_key {
   "Müller GmbH & Co. KG" => "muller"
   "Nestlé S.A."          => "nestle"
   "Procter & Gamble"     => "procterandgamble"
+  "Pepsi Co"             => "pepsi"
+  "PepsiCo"              => "pepsico"
   "Wal-Mart"             => "walmart"
   "The Company"          => "the"
   "Limited"              => "limited"

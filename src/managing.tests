@@ -114,6 +114,21 @@ test "a junk lead's domain no longer points to the account that it named" {
   expect relay.send("meg", "FIND acme.com Acme").contains("account=1")
 }
 
+test "a manager can see in WHY that a false call attached a domain, and split it off" {
+  var relay = Relay.with_ready(["ann"])
+  relay.manage(["ACCOUNT ann acme.com Acme"])
+  for name in ["Acme", "BigCo"] { expect relay.deal("bigco.com 1 1 now {name}") == "ann" }
+  expect relay.send("meg", "WHY 1").contains("\nlead 1 bigco.com 1 1 now Acme\n")
+  expect relay.send("meg", "WHY 1").contains("\ncompany known account=1 by=name ")
+  expect relay.send("meg", "WHY 2").contains("\ncompany known account=1 by=domain ")
+  relay.manage(["JUNK 1"])
+  expect relay.send("meg", "FIND bigco.com Other").contains("account=1")
+  relay.manage(["ACCOUNT bob bigco.com BigCo"])
+  for company in ["bigco.com Other", "gmail.com BigCo"] {
+    expect relay.send("meg", "FIND {company}").contains("account=2")
+  }
+}
+
 test "the junk lead that won an account no longer sends another company to its owner" {
   var relay = Relay.with_ready(["ann", "bob"])
   expect relay.deal("globex.com 1 1 now Acme") == "ann"
