@@ -1,7 +1,7 @@
 #!/usr/bin/env python3
 # Runs the built relay at its largest sizes: a team of 200, a full line of 1,000 prospects who
-# all chat, and the longest line. Then checks that the books survive a kill. It also
-# tries the settings that the relay has to refuse.
+# all chat, and the longest line and marked domain. Then checks that the books survive a kill. It
+# also tries the settings that the relay has to refuse.
 # The test runner sets PROGRAM and PORT.
 import asyncio
 import os
@@ -13,6 +13,7 @@ PORT = int(os.environ["PORT"])
 TEAM = [f"rep{n:03}" for n in range(200)]
 COMPANIES = 500  # Each has two callers.
 MESSAGE = "x" * 1000
+SHARED = [f"c{n}.com" for n in range(0, COMPANIES, 2)] + ["x" * 249 + ".com"]
 
 
 def token(name):
@@ -99,6 +100,7 @@ async def chat(number, prospect):
 
 async def books():
     manager = await log_in("meg")
+    assert await manager.listing("SHARED") == sorted(SHARED)
     points = [line.split()[2] for line in await manager.listing("TEAM")]
     return points, await manager.listing("WHY 1")
 
@@ -108,6 +110,10 @@ async def busy_day():
     prospects = [await dial(n // 2) for n in range(2 * COMPANIES)]
     await dial(COMPANIES, "ERR line_full")
     print(f"filled the line in {time.monotonic() - started:.1f} s")
+
+    manager = await log_in("meg")
+    for domain in SHARED:
+        assert await manager.ask(f"SHARE {domain}") == f"OK {domain}"
 
     desks = [await log_in(name) for name in TEAM]
     sellers = asyncio.gather(*map(sell, desks))
