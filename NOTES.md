@@ -42,10 +42,10 @@
   A backup gets a call only if the owner isn't available or has passed it.
 - A backup is named for a company or for an owner. The company's own comes first, unless that person
   now owns it.
-- Waiting callers are linked if they share a domain or a name, directly or through other waiting
-  callers. A link lasts only while the caller who makes it waits, so if they hang up, the two whom
-  they linked can get different owners. Companies that already have different owners aren't merged:
-  a caller who is linked to both goes by their domain.
+- Waiting callers are linked if they share an unmarked domain or a name, directly or through other
+  waiting callers. A link lasts only while the caller who makes it waits, so if they hang up, the
+  two whom they linked can get different owners. Companies that already have different owners aren't
+  merged: a caller who is linked to both goes by their domain.
 - Each salesperson is offered one new company at a time. A tie goes to the name that sorts first.
 - A new company's caller waits while a caller who is linked to them has an offer, or matches an
   account but hasn't done so ever since dialing in. If that comes about while they're on offer, it's

@@ -121,8 +121,8 @@ only tested that JUNK, LEAVE, RETURN and ACCEPT hand the right lead or person to
   available.
 - *One owner.* While a company is on offer as new, no waiting caller who is linked to it, through
   any chain of names and unmarked domains, has an offer, or has come to match an account since
-  dialing in. Once it's won, the first check below sends those who match it to its owner. One who is only
-  linked to it may get another owner if the link hangs up, or was known from the start.
+  dialing in. Once it's won, the first check below sends those who match it to its owner. One who
+  is only linked to it may get another owner if the link hangs up, or was known from the start.
 - *Waiting.* A new company that somebody is available for has an offer, unless some other call is on
   offer or has come to match an account since dialing in. So callers who were known from the start
   and are on offer to nobody are never all that it waits for. That the call that it waits for is
