@@ -8,10 +8,16 @@
 5. Ruling a lead junk refunds exactly the points it cost, and only once.
 6. Every assignment can be explained, and none that was confirmed is lost or rewritten.
 7. What's said in a chat reaches the other person in that chat, and nobody else.
-8. Only a manager can rule a lead junk, record leave, move a company, name a backup or change which
-   domains are marked as shared.
+8. Only a manager can rule a lead junk, record leave, move a company, name a backup, discard a
+   callback or change which domains are marked as shared.
 9. No call waits for a caller who was known from the start and is on offer to nobody.
 10. A marked domain never matches an account or links two callers.
+11. Once a prospect's CONTACT gets `OK`, their lead is never lost unless a manager discards it, and
+    it's never accepted twice.
+12. A contact reaches only managers and the salesperson who accepted that lead. It's in no notice,
+    listing, explanation or log.
+13. Callbacks keep the rules on owners and backups, one owner for a new company, fair shares, leave
+    and refunds.
 
 ## Other rules
 **Matching**
@@ -49,13 +55,29 @@
 - Each salesperson is offered one new company at a time. A tie goes to the name that sorts first.
 - A new company's caller waits while a caller who is linked to them has an offer, or matches an
   account but hasn't done so ever since dialing in. If that comes about while they're on offer, it's
-  withdrawn as `rerouted`. Of two offers of new companies, the earlier caller's stands.
+  withdrawn as `rerouted`. Of two offers of new companies, the one ahead in line stands.
 - An offer lasts 30 seconds, and missing it marks the salesperson away. It isn't withdrawn just
   because the owner, or someone further behind, becomes available.
-- Passing is free and final for that call, and WHY shows it. Of the offers that ended, WHY shows only
-  the latest to each person.
-- A prospect who has waited five minutes and has no offer is told that nobody is available. A call
-  that nobody accepted leaves no record.
+- Passing is free and final for that live call, and WHY shows it. Of the offers that ended, WHY shows
+  only the latest to each person.
+- A prospect who has waited five minutes and has no offer is told that nobody is available, or that
+  they'll be called back if they left a contact. An unaccepted call with no contact leaves no record.
+
+**Callbacks**
+- A call with a contact that ends unaccepted, in any way, becomes a callback with the same number.
+  Until then CALLBACKS doesn't list it and DISCARD doesn't apply, though a manager can READ it.
+- At most 1,000 contacts are unaccepted at once, counting those of live calls. Replacing one is
+  always allowed. Callbacks don't count among the 1,000 waiting prospects.
+- A callback counts as a waiting caller in the rules above, across restarts too, but it waits until
+  it's accepted or discarded.
+- The line has the live calls by number, and then the callbacks by number. No offer is withdrawn
+  just to make room for a live call.
+- Whoever is offered a callback can't pass it, and anyone else's PASS gets `not_offered`. Passes of
+  the live call no longer count, but WHY has its ended offers as the callback's own.
+- An offer that was still open at a crash is left out of WHY.
+- DONE or a junk ruling closes an accepted callback, and its contact can still be read. Moving the
+  company doesn't change who may read or close it.
+- DISCARD leaves no record of the callback or its contact, but its number isn't used again.
 
 **The books**
 - A known company's call costs nothing. A company is paid for once, by the lead that won it.
@@ -68,7 +90,7 @@
 **Connections**
 - A salesperson starts out away. A second sign-in replaces their first, and when their connection
   ends, so do their chats. Leave and AWAY don't end a chat.
-- What's said isn't saved, and a restart ends every call.
+- What's said isn't saved, and a restart ends every live call.
 - A refused first line closes the connection. A line with a control character, even a tab, is refused.
 - A public address may try 30 wrong tokens, and then one every two seconds. A token of 16 bytes or
   more is always checked, so guessing can't lock its owner out.
