@@ -2,6 +2,7 @@
 // waits, so two events can never interleave.
 import ./calls { Enquiry, LeadId }
 import ./chats { Chat }
+import ./contacts
 import ./deadlines
 import ./desks
 import ./dispatch
@@ -9,7 +10,7 @@ import ./fairness
 import ./managing
 import ./outboxes { SessionId }
 import ./prospects
-import ./protocol { StaffRequest }
+import ./protocol { ProspectRequest, StaffRequest }
 import ./refusal { Refusal }
 import ./reports
 import ./selling
@@ -23,9 +24,17 @@ pub type Event =
   | sign_out(session: SessionId, staff: Staff)
   | dial_in(session: SessionId, enquiry: Enquiry)
   | prospect_says(session: SessionId, text: Text)
+  | leave_contact(session: SessionId, text: Text)
   | hang_up(session: SessionId)
   | deadline(gives_up: Bool)
   | notices_sent(session: SessionId, through: Int)
+
+pub fn from_prospect(session: SessionId, request: ProspectRequest) -> Event {
+  match request {
+    :say(text) => :prospect_says(session, text)
+    :contact(text) => :leave_contact(session, text)
+  }
+}
 
 // Returns the reply.
 pub fn handle(edit state: State, event: Event, now: Moment) -> Text {
@@ -146,8 +155,9 @@ spec fn desks_stay_put(state: State, was: State, event: Event) -> Bool {
 
 fn can_move_calls(event: Event) -> Bool {
   event is not :prospect_says(_, _)
+    | :leave_contact(_, _)
     | :notices_sent(_, _)
-    | :staff_request(_, _, :query(_) | :sell(:say(_, _)))
+    | :staff_request(_, _, :query(_) | :read_contact(_) | :sell(:say(_, _)))
 }
 
 fn apply(edit state: State, event: Event, now: Moment) -> Text {
@@ -165,6 +175,7 @@ fn apply(edit state: State, event: Event, now: Moment) -> Text {
       return "OK {staff.role.name} {staff.name}"
     }
     :staff_request(_, _, :query(query)) => return reports.run(state, query)
+    :staff_request(_, staff, :read_contact(id)) => return "OK {contacts.read(state, staff, id)}"
     :staff_request(_, staff, :manage(command)) => {
       if staff.role is not :manager { fail Refusal.managers_only }
       return managing.run(edit state, staff.name, command, now)
@@ -182,6 +193,7 @@ fn apply(edit state: State, event: Event, now: Moment) -> Text {
       return "OK waiting"
     }
     :prospect_says(session, text) => chats.say_to_salesperson(edit state, session, text)
+    :leave_contact(session, text) => prospects.leave_contact(edit state, session, text)
     :deadline(gives_up) => deadlines.expire(edit state, now, gives_up)
     :notices_sent(session, through) => state.outboxes.remove_through(session, through)
     :hang_up(session) => {

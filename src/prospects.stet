@@ -3,10 +3,16 @@ import ./calls { Call, Enquiry }
 import ./chats
 import ./dispatch
 import ./outboxes { SessionId }
+import ./refusal { Refusal }
 import ./state { State }
 
 pub fn dial_in(edit state: State, session: SessionId, enquiry: Enquiry, now: Moment) {
   state.calls.add(Call { session, enquiry, called_at: now })
+}
+
+pub fn leave_contact(edit state: State, session: SessionId, text: Str) {
+  id = state.calls.of_session(session) else fail Refusal.not_waiting
+  state.contacts.set(id, text)
 }
 
 pub fn hang_up(edit state: State, session: SessionId) {

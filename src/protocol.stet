@@ -9,7 +9,14 @@ import ./team { Name }
 // The first line of a connection.
 pub type Greeting = login(token: Text) | call(Enquiry)
 
-pub type StaffRequest = query(Query) | sell(SalesCommand) | manage(ManagerCommand)
+// What a prospect may send once they've dialed in.
+pub type ProspectRequest = say(Text) | contact(Text)
+
+pub type StaffRequest =
+  | query(Query)
+  | sell(SalesCommand)
+  | manage(ManagerCommand)
+  | read_contact(LeadId)
 
 pub type Query =
   | team
@@ -62,6 +69,7 @@ pub fn parse_staff_request(line: [u8]) -> StaffRequest {
     ["LEADS", after] => :query(:leads(parse_lead_id(after)))
     ["WHY", id] => :query(:why(parse_lead_id(id)))
     ["SHARED"] => :query(:shared_domains)
+    ["READ", id] => :read_contact(parse_lead_id(id))
     ["READY"] => :sell(:set_ready(true))
     ["AWAY"] => :sell(:set_ready(false))
     ["ACCEPT", id] => :sell(:accept(parse_lead_id(id)))
@@ -83,11 +91,11 @@ pub fn parse_staff_request(line: [u8]) -> StaffRequest {
   }
 }
 
-// Once they've dialed in, a prospect's only command is SAY.
-pub fn parse_prospect_message(line: [u8]) -> Text {
+pub fn parse_prospect_request(line: [u8]) -> ProspectRequest {
   text = printable(line)
   match text.words().list() {
-    ["SAY", _, ..] => after_words(text, 1)
+    ["SAY", _, ..] => :say(after_words(text, 1))
+    ["CONTACT", _, ..] => :contact(after_words(text, 1))
     else => fail Refusal.unknown_command
   }
 }

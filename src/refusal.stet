@@ -22,3 +22,5 @@ pub type Refusal =
   | not_in_chat      // The sender isn't in that chat, or it hasn't begun or has ended.
   | backed_up        // The other person isn't reading, so the message wasn't passed on.
   | already_junk     // That lead has been ruled junk, and refunded, already.
+  | not_waiting      // The call has been accepted, or has ended.
+  | no_contact       // That lead has no contact, or the sender may not read it.

@@ -74,9 +74,17 @@ pub fn Relay.dial_small(edit self, prospect: Str, domain: Str, name: Str) {
   expect @dial(prospect, "{domain} 1 1 now {name}") == "OK waiting"
 }
 
+fn Relay.send_as_prospect(edit self, prospect: Str, line: Str) -> Text {
+  request = protocol.parse_prospect_request(line) catch e { return "ERR {e.name}" }
+  @handle(events.from_prospect(SessionId(prospect), request))
+}
+
 pub fn Relay.say(edit self, prospect: Str, text: Str) -> Text {
-  message = protocol.parse_prospect_message("SAY {text}") catch e { return "ERR {e.name}" }
-  @handle(:prospect_says(SessionId(prospect), message))
+  @send_as_prospect(prospect, "SAY {text}")
+}
+
+pub fn Relay.contact(edit self, prospect: Str, text: Str) -> Text {
+  @send_as_prospect(prospect, "CONTACT {text}")
 }
 
 pub fn Relay.hang_up(edit self, prospect: Str) { _ = @handle(:hang_up(SessionId(prospect))) }

@@ -5,6 +5,7 @@ import ./accounts { AccountId, Accounts }
 import ./calls { Calls }
 import ./chats { Chats }
 import ./company { Company }
+import ./contacts { Contacts }
 import ./desks { Desk }
 import ./leads { Lead, Leads }
 import ./marks { Marks }
@@ -17,6 +18,7 @@ pub data State {
   leads: Leads = Leads.new(),
   marks: Marks = Marks.new(),
   calls: Calls = Calls.new(),
+  contacts: Contacts = Contacts.new(),
   chats: Chats = Chats.new(),
   desks: store.Table<Name, Desk, store.Unsaved> = store.Table(),
   outboxes: Outboxes = Outboxes.new(),

@@ -88,7 +88,7 @@ fn serve_prospect(edit connection: listener.Connection, session: SessionId, enqu
       if tasks.sleep(delay) is not :woke { fail listener.EndReason.aborted }
     }
 
-    reply = submit(:prospect_says(session, protocol.parse_prospect_message(line))) catch e {
+    reply = submit(events.from_prospect(session, protocol.parse_prospect_request(line))) catch e {
       "ERR {e.name}"
     }
 
