@@ -1,4 +1,4 @@
-// The prospects who are on the line now.
+// The calls that nobody has accepted yet: the prospects who are on the line now, and the callbacks.
 import server/store
 import ./company { Company }
 import ./outboxes { SessionId }
@@ -7,7 +7,8 @@ import ./routing { Choice, Status }
 import ./scoring { Answers }
 import ./team { Name }
 
-const max_waiting = 1_000
+const max_live = 1_000
+const max_saved = 1_000
 
 pub type LeadId = distinct Int  // They count from 1, in the order that prospects called.
 
@@ -34,30 +35,55 @@ pub type Ending =
 pub data EndedOffer { made_at: Moment, ending: Ending }
 
 pub data Call {
-  session: SessionId,
+  session: SessionId?,  // A callback has none.
   enquiry: Enquiry,
   called_at: Moment,
   offer: Offer? = none,
   ended_offers: Map<Name, EndedOffer> = Map(),  // The latest for each salesperson.
   has_been_new: Bool = false,  // At some point since dialing in, it matched no account.
-} where not is_offered_after_pass(offer, ended_offers)
+} where session is none or not is_offered_after_pass(offer, ended_offers)
 
 fn is_offered_after_pass(open: Offer?, ended: Map<Name, EndedOffer>) -> Bool {
   open is some(offer) and ended.get(offer.choice.name)?.ending == some(:passed)
 }
 
+pub fn Call.is_callback(self) -> Bool { @session is none }
+
+// A callback remembers the live call's passes only to explain them.
 pub fn Call.was_passed_by(self, name: Name) -> Bool {
-  @ended_offers.get(name)?.ending == some(:passed)
+  not @is_callback() and @ended_offers.get(name)?.ending == some(:passed)
+}
+
+// All of a call that outlasts a restart.
+pub data SavedCall {
+  enquiry: Enquiry,
+  called_at: Moment,
+  ended_offers: Map<Name, EndedOffer>,
+  has_been_new: Bool,
+}
+
+fn Call.to_saved(self) -> SavedCall {
+  SavedCall {
+    enquiry: @enquiry,
+    called_at: @called_at,
+    ended_offers: @ended_offers,
+    has_been_new: @has_been_new,
+  }
 }
 
 data CallIndexes { session: store.Index<SessionId> }
 
 CallIndexes is store.Indexes<LeadId, Call> {
-  fn add_keys(edit self, _id: LeadId, call: Call) { @session.add_unique(call.session) }
+  fn add_keys(edit self, _id: LeadId, call: Call) {
+    if call.session is some(session) { @session.add_unique(session) }
+  }
 }
 
 pub type Calls {
   pub readonly waiting: store.Table<LeadId, Call, store.Unsaved, CallIndexes> = store.Table(),
+
+  // A copy of each waiting call that has a contact. The other calls never reach the disk.
+  pub readonly saved: store.Table<LeadId, SavedCall> = store.Table(),
 
   // A table and not a number, since a change to any other kind of field wakes every connection.
   counters: store.Table<Text, Int> = store.Table(),
@@ -67,14 +93,28 @@ pub Calls is store.Tables
 
 pub fn Calls.new() -> Calls { Calls {} }
 
-// Puts a call at the back of the line.
+// Puts a call in line, behind the other live ones.
 pub fn Calls.add(edit self, take call: Call) {
   proved require call.offer is none  // Only dispatch.stet makes offers.
 
-  if @waiting.size() >= max_waiting { fail Refusal.line_full }
+  if @waiting.all_by(it => it.session).count() >= max_live { fail Refusal.line_full }
   number = (@counters.get("last lead") else 0) + 1
   @counters.put("last lead", number)
   @waiting.insert(LeadId(number), call)
+}
+
+// From now on, the call stays in line even if the prospect doesn't.
+pub fn Calls.save(edit self, id: LeadId) {
+  if @saved.has(id) { return }
+  if @saved.size() >= max_saved { fail Refusal.callbacks_full }
+  @saved.insert(id, @call(id).to_saved())
+}
+
+// Callbacks stand behind every live call.
+pub fn Calls.in_line_order(self) -> List<(LeadId, Call)> {
+  var line = @waiting.all().to_list()
+  line.sort_by(((_, call)) => call.is_callback())
+  line
 }
 
 pub fn Calls.of_session(self, session: SessionId) -> LeadId? {
@@ -92,7 +132,7 @@ pub fn Calls.set_offer(edit self, id: LeadId, offer: Offer) {
 }
 
 pub fn Calls.note_new(edit self, id: LeadId) {
-  @waiting.put(id, Call { ..@call(id), has_been_new: true })
+  @update(id, Call { ..@call(id), has_been_new: true })
 }
 
 // Returns who had the offer, if there was one.
@@ -100,13 +140,30 @@ pub fn Calls.end_offer(edit self, id: LeadId, ending: Ending) -> Name? {
   var call = @call(id)
   offer = try call.offer.take()
   call.ended_offers[offer.choice.name] = EndedOffer { made_at: offer.made_at, ending }
-  @waiting.put(id, call)
+  @update(id, call)
   offer.choice.name
+}
+
+fn Calls.update(edit self, id: LeadId, take call: Call) {
+  if @saved.has(id) { @saved.put(id, call.to_saved()) }
+  @waiting.put(id, call)
+}
+
+// Ends a live call that nobody accepted. If it has a contact, it becomes a callback.
+pub fn Calls.disconnect(edit self, id: LeadId) {
+  proved require @waiting.row(id)?.offer is none
+
+  if @saved.has(id) {
+    @waiting.put(id, Call { ..@call(id), session: none })
+  } else {
+    @waiting.remove(id)
+  }
 }
 
 pub fn Calls.remove(edit self, id: LeadId) -> Call {
   call = @call(id)
   @waiting.remove(id)
+  @saved.remove(id)
   call
 }
 

@@ -1,4 +1,4 @@
-// Ends the offers that nobody answers, and the calls that nobody takes.
+// Ends the offers that nobody answers, and the live calls that nobody takes.
 import ./calls { Call }
 import ./desks
 import ./dispatch
@@ -10,12 +10,8 @@ const max_wait = 5m
 
 // A call that has an offer gets that offer's full time, however long it has waited.
 fn is_overdue(call: Call, now: Moment) -> Bool {
-  now
-    >= if call.offer is some(offer) {
-      offer.made_at + offer_time
-    } else {
-      call.called_at + max_wait
-    }
+  if call.offer is some(offer) { return now >= offer.made_at + offer_time }
+  not call.is_callback() and now >= call.called_at + max_wait
 }
 
 pub fn any_due(state: State, now: Moment) -> Bool {
@@ -36,9 +32,10 @@ pub fn expire(edit state: State, now: Moment, gives_up: Bool) {
       mark_away(edit state, offer.choice.name)
     }
 
-    if call.offer is none or gives_up {
-      _ = state.calls.remove(id)
-      state.outboxes.dismiss(call.session, "nobody_available")
+    if call.session is some(session) and (call.offer is none or gives_up) {
+      state.calls.disconnect(id)
+      reason = if state.calls.saved.has(id) { "will_call_back" } else { "nobody_available" }
+      state.outboxes.dismiss(session, reason)
     }
   }
 }

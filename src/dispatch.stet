@@ -20,7 +20,7 @@ data Entry {
   account_holds_group: Bool,  // No new company in its group may be on offer.
 }
 
-type Line = Map<LeadId, Entry>  // It's in the order that they called.
+type Line = Map<LeadId, Entry>  // The live calls by number, and then the callbacks by number.
 
 pub fn run(edit state: State, now: Moment) {
   claim has_same_callers(state, old state) and fairness.remembers_new_callers(state, old state)
@@ -69,7 +69,7 @@ fn read_line(state: State, ready: Set<Name>) -> Line {
   proved require every name: Name { ready.has(name) == fairness.is_ready(state, name) }
   claim is_copy_of(result, state) and is_grouped(state.marks, result)
 
-  waiting = state.calls.waiting.all().to_list()
+  waiting = state.calls.in_line_order()
   spec rows = waiting
   var links = Links(), line = Line()
   companies = waiting.map(((_, call)) => state.marks.apply(call.enquiry.company))
@@ -426,5 +426,6 @@ fn offer_notice(id: LeadId, call: Call, choice: Choice) -> Text {
     :furthest_behind(_) => "new"
   }
 
-  "OFFER {id} {role} {call.enquiry.answers.score()} {call.enquiry.text()}"
+  kind = if call.is_callback() { "CALLBACK" } else { "OFFER" }
+  "{kind} {id} {role} {call.enquiry.answers.score()} {call.enquiry.text()}"
 }

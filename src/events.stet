@@ -102,7 +102,7 @@ pub fn handle(edit state: State, event: Event, now: Moment) -> Text {
     }
   }
 
-  // A call stays with the connection that dialed, and a desk with the one that signed in.
+  // A live call stays with the connection that dialed, and a desk with the one that signed in.
   claim calls_stay_put(state, old state, event) and desks_stay_put(state, old state, event)
 
   reply = apply(edit state, event, now)
@@ -131,15 +131,15 @@ spec fn begins_chat(event: Event, was: State, id: LeadId, chat: Chat) -> Bool {
     and chat.salesperson == staff.name
     and was.desks.row(staff.name)?.session == some(session)
     and was.calls.waiting.row(id) is some(call)
-    and call.session == chat.prospect
+    and call.session == some(chat.prospect)
     and call.offer?.choice.name == some(staff.name)
 }
 
 spec fn calls_stay_put(state: State, was: State, event: Event) -> Bool {
   every id: LeadId {
-    if state.calls.waiting.row(id) is some(call) {
-      was.calls.waiting.row(id)?.session == some(call.session)
-        or (event is :dial_in(session, _) and session == call.session)
+    if state.calls.waiting.row(id)?.session is some(session) {
+      was.calls.waiting.row(id)?.session == some(session)
+        or (event is :dial_in(caller, _) and caller == session)
     }
   }
 }

@@ -28,6 +28,7 @@ pub data Assignment {
   offer: Offer,
   accepted_at: Moment,
   mark: Text? = none,  // The shared domain that the caller's was under when it was accepted.
+  is_callback: Bool = false,
 }
 
 pub data LeadIndexes {

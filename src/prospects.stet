@@ -12,6 +12,7 @@ pub fn dial_in(edit state: State, session: SessionId, enquiry: Enquiry, now: Mom
 
 pub fn leave_contact(edit state: State, session: SessionId, text: Str) {
   id = state.calls.of_session(session) else fail Refusal.not_waiting
+  state.calls.save(id)
   state.contacts.set(id, text)
 }
 
@@ -19,6 +20,6 @@ pub fn hang_up(edit state: State, session: SessionId) {
   chats.hang_up(edit state, session)
   if state.calls.of_session(session) is some(id) {
     dispatch.withdraw(edit state, id, :hung_up)
-    _ = state.calls.remove(id)
+    state.calls.disconnect(id)
   }
 }

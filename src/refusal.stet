@@ -24,3 +24,5 @@ pub type Refusal =
   | already_junk     // That lead has been ruled junk, and refunded, already.
   | not_waiting      // The call has been accepted, or has ended.
   | no_contact       // That lead has no contact, or the sender may not read it.
+  | callbacks_full   // Too many calls that nobody has accepted have a contact.
+  | cannot_pass      // The offer is of a callback, and it still stands.

@@ -89,6 +89,12 @@ pub fn Relay.contact(edit self, prospect: Str, text: Str) -> Text {
 
 pub fn Relay.hang_up(edit self, prospect: Str) { _ = @handle(:hang_up(SessionId(prospect))) }
 
+// Dials in, leaves a contact and hangs up.
+pub fn Relay.leave_callback(edit self, call: Str) {
+  expect @dial("caller", call) == "OK waiting" and @contact("caller", "555 0100") == "OK"
+  @hang_up("caller")
+}
+
 // Returns what someone has been told since the last time.
 pub fn Relay.notices(edit self, person: Str) -> Text {
   (notice, last) = @state.outboxes.read_after(SessionId(person), 0)

@@ -77,12 +77,10 @@ fn explanation(state: State, id: LeadId) -> List<Text> {
     :furthest_behind(group) => ("furthest_behind", "new account={lead.account}", group)
   }
 
-  var lines: List<Text> = [
-    "lead {id} {lead.enquiry.text()}",
-    "called {assignment.called_at}",
-    "score {assignment.score} = {sum}",
-    "company {company}",
-  ]
+  var lines: List<Text> = ["lead {id} {lead.enquiry.text()}", "called {assignment.called_at}"]
+  if assignment.is_callback { lines.push("callback") }
+  lines.push("score {assignment.score} = {sum}")
+  lines.push("company {company}")
   if assignment.mark is some(domain) { lines.push("shared {domain}") }
   for ended in assignment.ended_offers.entry_list().sorted_by(entry => entry.value.made_at) {
     lines.push("offered {ended.key} {ended.value.made_at} {ended.value.ending.name}")

@@ -6,6 +6,7 @@ import ./desks
 import ./leads { Assignment, Lead }
 import ./managing
 import ./protocol { SalesCommand }
+import ./refusal { Refusal }
 import ./state { State }
 import ./team { Name }
 
@@ -15,6 +16,7 @@ pub fn run(edit state: State, name: Name, command: SalesCommand, now: Moment) {
     :accept(id) => accept(edit state, name, id, now)
     :pass(id) => {
       _ = state.calls.offer_to(id, name)
+      if state.calls.call(id).is_callback() { fail Refusal.cannot_pass }
       _ = state.calls.end_offer(id, :passed)
     }
     :say(id, text) => chats.say_to_prospect(edit state, name, id, text)
@@ -43,16 +45,20 @@ fn accept(edit state: State, taker: Name, id: LeadId, now: Moment) {
       }
   }
 
-  // It takes that caller out of the line and into a chat with the taker, and touches no other.
+  // It takes that caller out of the line, and touches no other.
   claim every other: LeadId {
     state.calls.waiting.row(other) is none
       or identical(state.calls.waiting.row(other), (old state).calls.waiting.row(other))
   }
 
+  // A live call becomes a chat with the taker, and a callback doesn't.
   claim if succeeds {
-    (old state).calls.waiting.row(id) is some(call)
-      and state.chats.rows.row(id) == some(Chat { prospect: call.session, salesperson: taker })
-      and state.chats.rows.differs_only_at((old state).chats.rows, id)
+    if (old state).calls.waiting.row(id)?.session is some(prospect) {
+      state.chats.rows.row(id) == some(Chat { prospect, salesperson: taker })
+        and state.chats.rows.differs_only_at((old state).chats.rows, id)
+    } else {
+      identical(state.chats, (old state).chats)
+    }
   }
 
   claim managing.decisions_stand(state, old state)
@@ -78,7 +84,10 @@ fn accept(edit state: State, taker: Name, id: LeadId, now: Moment) {
     offer,
     accepted_at: now,
     mark: state.marks.mark_on(enquiry.company),
+    is_callback: call.is_callback(),
   })
 
-  chats.begin(edit state, id, Chat { prospect: call.session, salesperson: taker })
+  if call.session is some(prospect) {
+    chats.begin(edit state, id, Chat { prospect, salesperson: taker })
+  }
 }
