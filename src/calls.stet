@@ -71,6 +71,16 @@ fn Call.to_saved(self) -> SavedCall {
   }
 }
 
+fn SavedCall.to_callback(self) -> Call {
+  Call {
+    session: none,
+    enquiry: @enquiry,
+    called_at: @called_at,
+    ended_offers: @ended_offers,
+    has_been_new: @has_been_new,
+  }
+}
+
 data CallIndexes { session: store.Index<SessionId> }
 
 CallIndexes is store.Indexes<LeadId, Call> {
@@ -108,6 +118,11 @@ pub fn Calls.save(edit self, id: LeadId) {
   if @saved.has(id) { return }
   if @saved.size() >= max_saved { fail Refusal.callbacks_full }
   @saved.insert(id, @call(id).to_saved())
+}
+
+// After a restart the line is empty, and each saved call comes back as a callback.
+pub fn Calls.restore(edit self) {
+  for (id, saved) in @saved.all().to_list() { @waiting.insert(id, saved.to_callback()) }
 }
 
 // Callbacks stand behind every live call.

@@ -110,15 +110,26 @@ pub fn handle(edit state: State, event: Event, now: Moment) -> Text {
   reply
 }
 
-// What `handle` keeps true is true to begin with, since a restart leaves no calls and no chats.
-pub proof fn a_start_is_sound(state: State) {
-  require every id: LeadId {
-    state.calls.waiting.row(id) is none and state.chats.rows.row(id) is none
+// This comes before the first event. A restart leaves no live calls and no chats.
+pub fn start(edit state: State, salespeople: [Name], now: Moment) {
+  // What `handle` keeps true is true to begin with.
+  claim if succeeds and is_just_loaded(old state) {
+    fairness.offers_are_current(state)
+      and fairness.colleagues_are_held(state)
+      and fairness.nobody_is_overlooked(state)
+      and fairness.remembers_new_callers(state, state)
+      and chats.are_staffed(state)
   }
 
-  claim fairness.offers_are_current(state) and fairness.colleagues_are_held(state)
-  claim fairness.nobody_is_overlooked(state) and chats.are_staffed(state)
-  claim fairness.remembers_new_callers(state, state)
+  state.team.set_roster(salespeople)
+  state.calls.restore()
+  dispatch.run(edit state, now)
+}
+
+spec fn is_just_loaded(state: State) -> Bool {
+  every id: LeadId {
+    state.calls.waiting.row(id) is none and state.chats.rows.row(id) is none
+  }
 }
 
 spec fn is_from_manager(event: Event) -> Bool {

@@ -11,6 +11,7 @@ import server/saved_state
 import ./calls
 import ./changes
 import ./dispatch
+import ./events
 import ./outboxes
 import ./sign_in { Logins }
 import ./state { database }
@@ -35,7 +36,11 @@ fn main() {
   logins = Logins.from_env()
   data: Path = options.data?.path() else "data"
   with saved_state.Store = database.open_in(data, saved_state.Options {}) {
-    database.change(rules.no_caller(), (state, _) => state.team.set_roster(logins.salespeople()))
+    database.change(rules.no_caller(), (state, tx) => {
+      tx.allow_when_full()  // The callbacks go back in line, which counts as adding data.
+      events.start(edit state, logins.salespeople(), tx.now)
+    })
+
     database.upkeep().run(() => run_listener(options.listen, logins))
   }
 }

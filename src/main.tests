@@ -4,8 +4,8 @@ import net
 import runtime
 import tasks
 import server/scenarios {
-  checkpoint, close, count_writes_containing, power_loss, send_sigterm, set_disk_fault, start, wait,
-  write_bytes,
+  checkpoint, close, count_writes_containing, kill, power_loss, send_sigterm, set_disk_fault, start,
+  wait, write_bytes,
 }
 
 with scenarios
@@ -451,6 +451,115 @@ test "whatever fails, a mark that was confirmed is kept" {
     log_in("ann")
     marks = send("ann", "SHARED")
     expect marks == "OK 1\nnhs.uk" or (marks == "OK 0" and not reply.starts_with("OK"))
+  })
+}
+
+// ## Callbacks
+
+fn dial_with_contact(prospect: Str, call: Str) {
+  expect send(prospect, "CALL {call}\nCONTACT 555 0100") == "OK waiting\nOK"
+}
+
+fn crash_and_start() {
+  kill()
+  start([])
+}
+
+// Returns the notices that follow.
+fn go_ready(name: Str) -> Text {
+  log_in(name)
+  (reply, notices) = send(name, "READY").cut('\n')
+  expect reply == "OK"
+  notices else ""
+}
+
+test "live calls with contacts come back from a crash as callbacks, which still get one owner" {
+  with_server(() => {
+    words = ["gmail.com 1 1 now Acme", "acme.com 1 1 now Acme", "acme.com 1 1 now Acme Europe"]
+    for i, call in words { dial_with_contact("caller-{i}", call) }
+    crash_and_start()
+    expect go_ready("ann") == "CALLBACK 1 new 8 {words[0]}"
+    expect send("ann", "ACCEPT 1") == "OK\nCALLBACK 2 owner 8 {words[1]}"
+
+    crash_and_start()
+    close("ann")
+    expect go_ready("bob") == ""
+    expect go_ready("ann") == "CALLBACK 2 owner 8 {words[1]}"
+    expect send("ann", "ACCEPT 2") == "OK\nCALLBACK 3 owner 8 {words[2]}"
+    expect send("ann", "ACCEPT 3\nREAD 3") == "OK\nOK 555 0100"
+    books = send("bob", "TEAM")
+    expect books.contains("ann ready points=8 ") and books.contains("bob ready points=0 ")
+    expect send("kim", "CALL globex.com 1 1 now Globex") == "OK waiting"
+    expect receive("bob").starts_with("OFFER 4 ")
+  })
+}
+
+test "a callback that was new for a while after its contact still holds others back after a crash" {
+  with_server(() => {
+    log_in("meg")
+    expect send("meg", "ACCOUNT cy acme.com Acme") == "OK 1"
+    dial_with_contact("pat", "acme.com 1 1 now Roadrunner")
+    dial_with_contact("sam", "gmail.com 1 1 now Roadrunner")
+    was_new = each(true, false)
+    if was_new { _ = send("meg", "SHARE acme.com\nUNSHARE acme.com") }
+    crash_and_start()
+    expect go_ready("ann")
+      == if was_new { "" } else { "CALLBACK 2 new 8 gmail.com 1 1 now Roadrunner" }
+  })
+}
+
+test "however the relay stops, a callback keeps its time and its ended offers" {
+  with_server(() => {
+    make_ready("ann")
+    dial_with_contact("pat", "acme.com 1 1 now Acme")
+    expect send("sam", "CALL globex.com 1 1 now Globex") == "OK waiting"
+    expect send("ann", "PASS 1").contains("\nOK\n")
+    match each("kill", "power", "shutdown") {
+      "kill" => kill()
+      "power" => power_loss()
+      else => send_sigterm()
+    }
+
+    start([])
+    close("ann")
+    expect go_ready("ann") == "CALLBACK 1 new 8 acme.com 1 1 now Acme"
+    expect send("ann", "ACCEPT 1") == "OK"
+    explanation = send("ann", "WHY 1")
+    called_at = explanation.lines()[2].trim_prefix("called ")
+    expect explanation.contains("\noffered ann {called_at} passed\n")
+  })
+}
+
+test "whatever fails, a contact that got OK is called back" {
+  with_server(() => {
+    _ = send("pat", "CALL acme.com 1 1 now Acme")
+    reply = simulate(() => send("pat", "CONTACT 555 0100"))
+
+    power_loss()
+    start([])
+    log_in("meg")
+    found = (send("meg", "READ 1"), go_ready("ann"))
+    expect found == ("OK 555 0100", "CALLBACK 1 new 8 acme.com 1 1 now Acme")
+      or (found == ("ERR no_contact", "") and not reply.starts_with("OK"))
+  })
+}
+
+test "whatever fails, a callback is accepted and paid for exactly once" {
+  with_server(() => {
+    dial_with_contact("pat", "acme.com 1 1 now Acme")
+    close("pat")
+    make_ready("ann")
+    reply = simulate(() => send("ann", "ACCEPT 1"))
+
+    close("ann")
+    notices = go_ready("ann")
+    if notices != "" {
+      expect notices.starts_with("CALLBACK 1 new ") and not reply.starts_with("OK")
+      expect send("ann", "ACCEPT 1") == "OK"
+    }
+
+    expect send("ann", "LEADS\nREAD 1")
+      == "OK 1\n1 ann cost=8 genuine acme.com 1 1 now Acme\nOK 555 0100"
   })
 }
 
