@@ -31,6 +31,7 @@ pub type Ending =
   | unavailable  // The salesperson went away, signed out or went on leave.
   | rerouted     // Its account, owner or backup changed, or it was linked to another caller.
   | hung_up
+  | discarded
 
 pub data EndedOffer { made_at: Moment, ending: Ending }
 

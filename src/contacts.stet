@@ -13,6 +13,8 @@ pub fn Contacts.new() -> Contacts { Contacts {} }
 
 pub fn Contacts.set(edit self, id: LeadId, text: Str) { @texts.put(id, text) }
 
+pub fn Contacts.remove(edit self, id: LeadId) { @texts.remove(id) }
+
 // Someone who may not read a contact isn't told whether there is one.
 pub fn read(state: State, reader: Staff, id: LeadId) -> Text {
   is_taker = state.leads.rows.get(id)?.taker == some(reader.name)

@@ -168,7 +168,7 @@ fn can_move_calls(event: Event) -> Bool {
   event is not :prospect_says(_, _)
     | :leave_contact(_, _)
     | :notices_sent(_, _)
-    | :staff_request(_, _, :query(_) | :read_contact(_) | :sell(:say(_, _)))
+    | :staff_request(_, _, :query(_) | :read_contact(_) | :mark_done(_) | :sell(:say(_, _)))
 }
 
 fn apply(edit state: State, event: Event, now: Moment) -> Text {
@@ -185,8 +185,9 @@ fn apply(edit state: State, event: Event, now: Moment) -> Text {
       if staff.role is :salesperson { desks.sign_in(edit state, staff.name, session) }
       return "OK {staff.role.name} {staff.name}"
     }
-    :staff_request(_, _, :query(query)) => return reports.run(state, query)
+    :staff_request(_, staff, :query(query)) => return reports.run(state, staff, query)
     :staff_request(_, staff, :read_contact(id)) => return "OK {contacts.read(state, staff, id)}"
+    :staff_request(_, staff, :mark_done(id)) => state.callbacks.mark_done(id, staff)
     :staff_request(_, staff, :manage(command)) => {
       if staff.role is not :manager { fail Refusal.managers_only }
       return managing.run(edit state, staff.name, command, now)

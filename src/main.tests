@@ -530,6 +530,79 @@ test "however the relay stops, a callback keeps its time and its ended offers" {
   })
 }
 
+test "an accepted callback stays open across a crash, and one that's done or discarded stays gone" {
+  with_server(() => {
+    dial_with_contact("pat", "acme.com 300 20000 now Acme")
+    dial_with_contact("sam", "globex.com 1 1 now Globex")
+    for prospect in ["pat", "sam"] { close(prospect) }
+    log_in("meg")
+    expect send("meg", "DISCARD 2") == "OK"
+    make_ready("ann")
+    expect send("ann", "ACCEPT 1") == "OK"
+    time: Text = send("ann", "WHY 1").lines()[2].trim_prefix("called ")
+
+    crash_and_start()
+    close("ann")
+    expect go_ready("ann") == ""
+    expect send("ann", "CALLBACKS") == "OK 1\n1 ann {time} acme.com 300 20000 now Acme"
+    expect send("ann", "DONE 1\nDONE 1") == "OK\nERR no_such_callback"
+
+    crash_and_start()
+    close("meg")
+    log_in("meg")
+    expect send("meg", "CALLBACKS\nREAD 1\nREAD 2") == "OK 0\nOK 555 0100\nERR no_contact"
+    expect send("meg", "TEAM").contains("ann signed_out points=52 ")
+  })
+}
+
+test "of an acceptance and a discard that race, just one succeeds" {
+  with_server(() => {
+    dial_with_contact("pat", "acme.com 1 1 now Acme")
+    close("pat")
+    make_ready("ann")
+    log_in("meg")
+    (acceptance, discard) = simulate(
+      only: [],
+      () => tasks.all(() => send("ann", "ACCEPT 1"), () => send("meg", "DISCARD 1")),
+    )
+    if acceptance == "OK" {
+      expect discard == "ERR no_such_callback" and send("ann", "READ 1") == "OK 555 0100"
+    } else {
+      expect acceptance.lines().sorted() == ["ERR not_offered", "WITHDRAWN 1 discarded"]
+      expect discard == "OK" and send("meg", "READ 1\nLEADS") == "ERR no_contact\nOK 0"
+    }
+  })
+}
+
+test "a contact reaches no notice, report or log, and nobody but its taker and a manager" {
+  with_server(() => {
+    for name in ["ann", "bob"] { make_ready(name) }
+    log_in("meg")
+    since = checkpoint()
+    _ = send("pat", "CALL acme.com 1 1 now Acme")
+    _ = send("sam", "CALL globex.com 1 1 now Globex\nCONTACT whisper two")
+    (reply, _, to_ann, to_bob) = simulate(
+      only: [],
+      () => tasks.all(
+        () => send("pat", "CONTACT whisper one"),
+        () => close("sam"),
+        () => send("ann", "ACCEPT 1"),
+        () => send("bob", "ACCEPT 2"),
+      ),
+    )
+    expect not "{reply}{to_ann}{to_bob}".contains("whisper")
+    for name in ["ann", "bob", "meg"] {
+      expect not send(name, "TEAM\nACCOUNTS\nLEADS\nCALLBACKS\nWHY 1\nWHY 2").contains("whisper")
+    }
+
+    first = if reply.lines().has("OK") { "OK whisper one" } else { "ERR no_contact" }
+    expect send("ann", "READ 1\nREAD 2") == "{first}\nERR no_contact"
+    expect send("bob", "READ 1\nREAD 2") == "ERR no_contact\nOK whisper two"
+    expect send("meg", "READ 1\nREAD 2") == "{first}\nOK whisper two"
+    expect since.places_reached("whisper").is_empty()
+  })
+}
+
 test "whatever fails, a contact that got OK is called back" {
   with_server(() => {
     _ = send("pat", "CALL acme.com 1 1 now Acme")

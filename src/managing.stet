@@ -1,5 +1,6 @@
 // The commands that only a manager may give.
 import ./accounts { Account, AccountId }
+import ./callbacks
 import ./calls { LeadId }
 import ./leads { Ruling }
 import ./protocol { ManagerCommand }
@@ -51,6 +52,7 @@ pub fn run(edit state: State, manager: Name, command: ManagerCommand, now: Momen
       state.marks.set(domain_key, is_shared)
       return "OK {domain_key}"
     }
+    :discard(id) => callbacks.discard(edit state, id)
   }
 
   "OK"
@@ -75,6 +77,7 @@ fn rule_junk(edit state: State, id: LeadId, ruling: Ruling) -> Int {
   lead = state.leads.mark_junk(id, ruling)
   if lead.charge is some(charge) { state.team.refund(lead.taker, charge) }
   state.accounts.drop_junk(lead.account, state.leads.genuine_companies(lead.account))
+  state.callbacks.close(id)
   lead.cost()
 }
 

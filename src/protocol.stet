@@ -17,6 +17,7 @@ pub type StaffRequest =
   | sell(SalesCommand)
   | manage(ManagerCommand)
   | read_contact(LeadId)
+  | mark_done(LeadId)
 
 pub type Query =
   | team
@@ -25,6 +26,7 @@ pub type Query =
   | leads(after: LeadId)
   | why(LeadId)
   | shared_domains
+  | callbacks(after: LeadId)
 
 pub type SalesCommand =
   | set_ready(Bool)
@@ -41,6 +43,7 @@ pub type ManagerCommand =
   | set_backup(id: AccountId, backup: Name?)
   | rule_junk(LeadId)
   | set_shared(domain_key: Text, is_shared: Bool)
+  | discard(LeadId)
 
 pub fn parse_greeting(line: [u8]) -> Greeting {
   text = printable(line)
@@ -69,7 +72,10 @@ pub fn parse_staff_request(line: [u8]) -> StaffRequest {
     ["LEADS", after] => :query(:leads(parse_lead_id(after)))
     ["WHY", id] => :query(:why(parse_lead_id(id)))
     ["SHARED"] => :query(:shared_domains)
+    ["CALLBACKS"] => :query(:callbacks(LeadId(0)))
+    ["CALLBACKS", after] => :query(:callbacks(parse_lead_id(after)))
     ["READ", id] => :read_contact(parse_lead_id(id))
+    ["DONE", id] => :mark_done(parse_lead_id(id))
     ["READY"] => :sell(:set_ready(true))
     ["AWAY"] => :sell(:set_ready(false))
     ["ACCEPT", id] => :sell(:accept(parse_lead_id(id)))
@@ -87,6 +93,7 @@ pub fn parse_staff_request(line: [u8]) -> StaffRequest {
       :manage(:set_backup(parse_account_id(id), parse_optional_name(backup)))
     ["SHARE", domain] => :manage(:set_shared(parse_domain_key(domain), true))
     ["UNSHARE", domain] => :manage(:set_shared(parse_domain_key(domain), false))
+    ["DISCARD", id] => :manage(:discard(parse_lead_id(id)))
     else => fail Refusal.unknown_command
   }
 }

@@ -1,15 +1,17 @@
 // The replies to the commands that only read.
 import ./accounts { AccountId }
+import ./callbacks
 import ./calls { LeadId }
 import ./desks
 import ./matching { Match }
 import ./protocol { Query }
+import ./sign_in { Staff }
 import ./state { State }
 import ./team { Name, Standing }
 
 const rows_per_page = 100
 
-pub fn run(state: State, query: Query) -> Text {
+pub fn run(state: State, viewer: Staff, query: Query) -> Text {
   match query {
     :team => listing(team_lines(state))
     :accounts(after) => listing(account_lines(state, after))
@@ -20,6 +22,7 @@ pub fn run(state: State, query: Query) -> Text {
     :leads(after) => listing(lead_lines(state, after))
     :why(id) => listing(explanation(state, id))
     :shared_domains => listing(state.marks.domains.all().keys())
+    :callbacks(after) => listing(callback_lines(state, viewer, after))
   }
 }
 
@@ -64,6 +67,11 @@ fn lead_lines(state: State, after: LeadId) -> List<Text> {
     verdict = if lead.junk is none { "genuine" } else { "junk" }
     "{row.key()} {lead.taker} cost={lead.cost()} {verdict} {lead.enquiry.text()}"
   })
+}
+
+fn callback_lines(state: State, viewer: Staff, after: LeadId) -> List<Text> {
+  callbacks.open_after(state, viewer, after, rows_per_page)
+    .map(it => "{it.id} {or_dash(it.taker)} {it.called_at} {it.enquiry.text()}")
 }
 
 fn explanation(state: State, id: LeadId) -> List<Text> {

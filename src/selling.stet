@@ -89,5 +89,7 @@ fn accept(edit state: State, taker: Name, id: LeadId, now: Moment) {
 
   if call.session is some(prospect) {
     chats.begin(edit state, id, Chat { prospect, salesperson: taker })
+  } else {
+    state.callbacks.assign(id, taker)
   }
 }

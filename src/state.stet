@@ -2,6 +2,7 @@
 import server/saved_state
 import server/store
 import ./accounts { AccountId, Accounts }
+import ./callbacks { Callbacks }
 import ./calls { Calls }
 import ./chats { Chats }
 import ./company { Company }
@@ -19,6 +20,7 @@ pub data State {
   marks: Marks = Marks.new(),
   calls: Calls = Calls.new(),
   contacts: Contacts = Contacts.new(),
+  callbacks: Callbacks = Callbacks.new(),
   chats: Chats = Chats.new(),
   desks: store.Table<Name, Desk, store.Unsaved> = store.Table(),
   outboxes: Outboxes = Outboxes.new(),
