@@ -105,4 +105,7 @@
 - While the disk is failing, any request may get `ERR down`, but nobody who is signed in or has
   dialed in is disconnected. A hang-up or a sign-out then takes effect about a second after the disk
   works again.
+- With the disk full, or memory too short to move an offer on, a call that has a contact can outlast
+  its five minutes or a hang-up, and its offer the 30 seconds, until there's room. Whoever has that
+  offer isn't marked away meanwhile. Other calls still run out on time.
 - A message to someone who has 256 notices unsent is refused.

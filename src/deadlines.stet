@@ -18,18 +18,21 @@ pub fn any_due(state: State, now: Moment) -> Bool {
   state.calls.waiting.all().any(row => is_overdue(row.value(), now))
 }
 
-// With `gives_up`, an overdue offer ends its call too, and isn't made to anyone else.
+// `gives_up` is for when the store has no room. An overdue offer then ends its call too, and isn't
+// made to anyone else. Saved calls are left as they are, since changing one takes room.
 pub fn expire(edit state: State, now: Moment, gives_up: Bool) {
   // It signs nobody out.
   claim every name: Name {
     state.desks.row(name)?.session == (old state).desks.row(name)?.session
   }
 
+  holders = holders_of_saved_offers(state)  // Marking one of them away would end that offer.
   for (id, call) in state.calls.waiting.all().to_list() {
-    if not is_overdue(call, now) { continue }
+    if not is_overdue(call, now) or (gives_up and state.calls.saved.has(id)) { continue }
     if call.offer is some(offer) {
       dispatch.withdraw(edit state, id, :no_answer)
-      mark_away(edit state, offer.choice.name)
+      name = offer.choice.name
+      if not (gives_up and holders.has(name)) { mark_away(edit state, name) }
     }
 
     if call.session is some(session) and (call.offer is none or gives_up) {
@@ -38,6 +41,10 @@ pub fn expire(edit state: State, now: Moment, gives_up: Bool) {
       state.outboxes.dismiss(session, reason)
     }
   }
+}
+
+fn holders_of_saved_offers(state: State) -> Set<Name> {
+  Set.of(state.calls.saved.all().keys().filter_map(id => state.calls.call(id).offer?.choice.name))
 }
 
 // Otherwise an empty desk, being ever further behind, would hold up every caller in turn.

@@ -867,3 +867,79 @@ test "once there's memory again, the lead that was refused can be accepted, and 
     expect send("meg", "TEAM").contains("ann ready points=60 ")
   })
 }
+
+// ## Callbacks when there's no room
+
+type Shortage = disk | memory
+
+fn set_shortage(shortage: Shortage, is_on: Bool) {
+  match shortage {
+    :disk => set_disk_fault(if is_on { :full } else { :ok })
+    :memory => runtime.simulate_memory_shortage(is_on)
+  }
+}
+
+test "with no room, a contact is refused, but one that got OK still becomes a callback" {
+  with_server(() => {
+    dial_with_contact("pat", "acme.com 1 1 now Acme")
+    _ = send("sam", "CALL globex.com 1 1 now Globex")
+    shortage = each(Shortage.all)
+    set_shortage(shortage, true)
+    expect send("sam", "CONTACT 555 0199") == "ERR down"
+    wait(302s)
+    expect receive("pat") == "BYE will_call_back" and receive("sam") == "BYE nobody_available"
+    set_shortage(shortage, false)
+    expect go_ready("ann") == "CALLBACK 1 new 8 acme.com 1 1 now Acme" and go_ready("bob") == ""
+  })
+}
+
+test "with no room, a missed callback isn't lost, and doesn't keep other calls from ending" {
+  with_server(() => {
+    log_in("meg")
+    (owner, earlier) = each(("ann", "WITHDRAWN 2 no_answer\n"), ("cy", ""))
+    expect send("meg", "ACCOUNT {owner} globex.com Globex") == "OK 1"
+    dial_with_contact("pat", "acme.com 1 1 now Acme")
+    if each(true, false) { close("pat") }
+    _ = send("sam", "CALL globex.com 1 1 now Globex")
+    for name in ["ann", "bob"] { make_ready(name) }
+    shortage = each(Shortage.all)
+    set_shortage(shortage, true)
+    wait(302s)
+    expect receive("sam") == "BYE nobody_available"
+    set_shortage(shortage, false)
+    wait(70s)
+    expect receive("ann") == "{earlier}WITHDRAWN 1 no_answer\nAWAY"
+    expect send("ann", "READY") == "OK\nCALLBACK 1 new 8 acme.com 1 1 now Acme"
+  })
+}
+
+test "a prospect with a contact who hangs up when there's no room is a callback once there is" {
+  with_server(() => {
+    dial_with_contact("pat", "acme.com 1 1 now Acme")
+    make_ready("ann")
+    shortage = each(Shortage.all)
+    set_shortage(shortage, true)
+    close("pat")
+    wait(3s)
+    set_shortage(shortage, false)
+    wait(3s)
+    expect receive("ann") == "WITHDRAWN 1 hung_up\nCALLBACK 1 new 8 acme.com 1 1 now Acme"
+  })
+}
+
+test "whatever the disk does, a hang-up and an acceptance leave one lead or one callback" {
+  with_server(() => {
+    dial_with_contact("pat", "acme.com 1 1 now Acme")
+    make_ready("ann")
+    log_in("meg")
+    (reply, _) = on_bad_disk(() => tasks.all(() => send("ann", "ACCEPT 1"), () => close("pat")))
+    was_accepted = "{reply}\n{receive("ann")}".lines().has("OK")
+    expect send("ann", "ACCEPT 1") == if was_accepted { "ERR not_offered" } else { "OK" }
+
+    crash_and_start()
+    close("ann")
+    expect go_ready("ann") == ""
+    expect send("ann", "LEADS\nREAD 1")
+      == "OK 1\n1 ann cost=8 genuine acme.com 1 1 now Acme\nOK 555 0100"
+  })
+}

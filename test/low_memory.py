@@ -2,6 +2,7 @@
 # Fills the built relay's memory until it refuses additions, and keeps it that full. An offer that
 # nobody answers then has to move on, and calls have to end. A scene can't show this, since its
 # shortage is past the small reserve that these changes draw on.
+# Then it has to start again on that data, and put its callbacks back in line.
 # The test runner sets PROGRAM and PORT.
 import itertools
 import os
@@ -11,6 +12,8 @@ import subprocess
 import time
 
 PORT = int(os.environ["PORT"])
+MEMORY = os.environ.get("MEMORY", "32M")
+CALLBACKS = int(os.environ.get("CALLBACKS", 50))  # slow/full_line.sh has 1,000, in more memory.
 account_numbers = itertools.count()
 
 
@@ -40,12 +43,21 @@ class Client:
 
 
 def fill_memory(manager):
-    for n in itertools.islice(account_numbers, 100_000):
+    for n in itertools.islice(account_numbers, 1_000_000):
         reply = manager.ask(f"ACCOUNT ann {'d' * 230}{n}.com {'n' * 180}{n}")
         if reply == "ERR down":
             return
         assert reply.startswith("OK"), reply
     raise AssertionError("memory never filled")
+
+
+def leave_callbacks(manager):
+    domain = "d" * 249 + ".com"
+    assert manager.ask(f"ACCOUNT cy {domain} Absent").startswith("OK")
+    for _ in range(CALLBACKS):
+        prospect = Client(f"CALL {domain} 1 1 now {'n' * 200}")
+        assert prospect.ask(f"CONTACT {'x' * 1016}") == "OK"
+        prospect.close()
 
 
 def check_endings():
@@ -56,6 +68,7 @@ def check_endings():
     assert pat.read() == "HELLO ann" and bob.ask("READY") == "OK"
     sam = Client("CALL globex.com 1 1 now Globex")
     assert bob.read().startswith("OFFER 2 ")
+    leave_callbacks(meg)
 
     # The store frees some memory after it first fills, so keep topping it up.
     fill_memory(meg)
@@ -73,8 +86,8 @@ def check_endings():
 
 
 settings = {
-    "STET_MEMORY": "32M",
-    "SALES_TOKENS": f"ann:{token('ann')},bob:{token('bob')}",
+    "STET_MEMORY": MEMORY,
+    "SALES_TOKENS": f"ann:{token('ann')},bob:{token('bob')},cy:{token('cy')}",
     "MANAGER_TOKENS": f"meg:{token('meg')}",
 }
 command = [os.environ["PROGRAM"], "--listen", f"127.0.0.1:{PORT}"]
@@ -82,5 +95,10 @@ server = subprocess.Popen(command, env=os.environ | settings, stdout=subprocess.
 try:
     assert server.stdout.readline().startswith(b"listening")
     check_endings()
+    server.kill()
+    server.wait()
+    server = subprocess.Popen(command, env=os.environ | settings, stdout=subprocess.PIPE)
+    assert server.stdout.readline().startswith(b"listening")
+    assert Client(f"LOGIN {token('meg')}").ask(f"CALLBACKS {CALLBACKS}") == "OK 2"
 finally:
     server.kill()
