@@ -4,6 +4,9 @@ import ./relay { Relay }
 const acme = "acme.com 300 20000 now Acme"
 const globex = "globex.com 5000 90000 now Globex"
 
+// What the store reads back after a restart.
+pub fn as_loaded(take calls: Calls) -> Calls { Calls { ..calls, waiting: store.Table() } }
+
 test "a call with a contact becomes a callback, which can't be passed and starts no chat" {
   var relay = Relay()
   _ = relay.dial("pat", acme)

@@ -38,19 +38,22 @@ fn dial(edit relay: Relay, edit model: Model) {
   model.call_count += 1
   expect relay.dial(prospect(model.call_count), "{domain} {answers} {name}") == "OK waiting"
   words = "{domain.lower_ascii()} {answers} {name}"
-  model.line.push(Caller { id: model.call_count, firm, points, words })
+  place = model.line.count(other => not other.is_callback)
+  model.line.insert(place, Caller { id: model.call_count, firm, points, words })
 }
 
 fn answer_offer(edit relay: Relay, edit model: Model, name: Text, accepts: Bool) {
   at = model.line.find_where(caller => caller.offer?.to == some(name)) else return
-  id = model.line[at].id
-  expect relay.send(name, "{if accepts { "ACCEPT" } else { "PASS" }} {id}") == "OK"
+  (id, is_callback) = (model.line[at].id, model.line[at].is_callback)
+  reply = relay.send(name, "{if accepts { "ACCEPT" } else { "PASS" }} {id}")
+  expect reply == if is_callback and not accepts { "ERR cannot_pass" } else { "OK" }
   if accepts {
     is_marked = model.is_marked(model.line[at].firm)
     cost = model.accept(at, name)
     explanation = relay.send(name, "WHY {id}")
     expect explanation.ends_with(" cost={cost}") and explanation.contains("\nshared ") == is_marked
-  } else {
+    expect explanation.contains("\ncallback\n") == is_callback
+  } else if not is_callback {
     model.line[at].passed.add(name)
     model.line[at].offer = none
   }
@@ -106,6 +109,7 @@ fn pose_as_manager(edit relay: Relay, name: Text, id: Int) {
   other = draw_person()
   lines: List<Text> = [
     "JUNK {id}",
+    "DISCARD {id}",
     "LEAVE {other}",
     "RETURN {other}",
     "COVER {other} {name}",
@@ -127,6 +131,75 @@ fn talk_or_meddle(edit relay: Relay, edit model: Model, name: Text) {
     5 => speak_as_staff(edit relay, edit model, sender, id, ends: true)
     6 => grab_offer(edit relay, model, sender, id)
     else => pose_as_manager(edit relay, name, id)
+  }
+}
+
+// ## Contacts and callbacks
+
+fn send_contact(edit relay: Relay, edit model: Model, id: Int) {
+  text = "555 {Sim.below(100)}"
+  is_waiting = model.line.any(caller => caller.id == id and not caller.is_callback)
+  expect relay.contact(prospect(id), text) == if is_waiting { "OK" } else { "ERR not_waiting" }
+  if is_waiting { model.contacts[id] = text }
+}
+
+fn read_contact(edit relay: Relay, model: Model, name: Text, id: Int) {
+  may_read = name == "meg" or model.deals.any(deal => deal.id == id and deal.taker == name)
+  expect relay.send(name, "READ {id}")
+    == if may_read and model.contacts.get(id) is some(text) {
+      "OK {text}"
+    } else {
+      "ERR no_contact"
+    }
+}
+
+fn mark_done(edit relay: Relay, edit model: Model, name: Text, id: Int) {
+  open = model.deals.find_where(deal => {
+    deal.id == id and deal.is_open_callback and (name == "meg" or name == deal.taker)
+  })
+
+  expect relay.send(name, "DONE {id}") == if open is none { "ERR no_such_callback" } else { "OK" }
+  if open is some(at) { model.deals[at].is_open_callback = false }
+}
+
+fn discard(edit relay: Relay, edit model: Model, id: Int) {
+  open = model.line.find_where(caller => caller.id == id and caller.is_callback)
+  reply = relay.send("meg", "DISCARD {id}")
+  expect reply == if open is none { "ERR no_such_callback" } else { "OK" }
+  if open is some(at) { model.discard(at) }
+}
+
+fn list_callbacks(edit relay: Relay, model: Model, name: Text) {
+  accepted = model.deals.filter(deal => deal.is_open_callback).map(deal => (deal.id, deal.taker))
+  waiting: List<(Int, Text)> = model.line.filter(it => it.is_callback).map(it => (it.id, "-"))
+  expected = (accepted + waiting).filter(it => name == "meg" or it.1 == name).sorted()
+  listing = relay.send(name, "CALLBACKS")
+  expect listing.lines()[1..].map(line => line.words().list()[..2].join(" "))
+    == expected.map(((id, taker)) => "{id} {taker}")
+}
+
+fn take_callback_step(edit relay: Relay, edit model: Model) {
+  id = draw_lead(model)
+  name: Text = if Sim.below(3) == 0 { "meg" } else { draw_person() }
+  match Sim.below(20) {
+    0..=4 => {
+      dial(edit relay, edit model)
+      send_contact(edit relay, edit model, model.call_count)
+    }
+    5..=7 => send_contact(edit relay, edit model, id)
+    8..=12 => {
+      caller = model.line.last_where(it => not it.is_callback and model.contacts.has(it.id))?.id
+      relay.hang_up(prospect(caller else id))
+      model.hang_up(caller else id)
+    }
+    13 | 14 => read_contact(edit relay, model, name, id)
+    15 | 16 => mark_done(edit relay, edit model, name, id)
+    17 => discard(edit relay, edit model, id)
+    18 => list_callbacks(edit relay, model, name)
+    else => {
+      relay.crash()
+      model.crash()
+    }
   }
 }
 
@@ -240,7 +313,8 @@ fn take_random_step(edit relay: Relay, edit model: Model) {
 
 fn compare(edit relay: Relay, edit model: Model) {
   model.settle()
-  expect relay.offers() == model.line.filter_map(it => "{it.id} {(try it.offer).to}")
+  expect relay.offers()
+    == model.line.sorted_by(it => it.id).filter_map(it => "{it.id} {(try it.offer).to}")
   expect relay.all_notices() == replace(edit model.told, Map())
   for name in people { expect relay.points(name) == model.had(name, name) }
 }
@@ -266,6 +340,19 @@ test "the relay makes the same offers, charges and notices as a plain model" {
 test "it still does while people chat, and try what they may not" {
   set_time_limit(120s)
   simulate(() => follow_model(has_talk: true))
+}
+
+test "it still does with contacts, callbacks and crashes" {
+  set_time_limit(120s)
+  simulate(() => {
+    var relay = Relay(), model = Model {}
+    for _ in 0..75 {
+      take_random_step(edit relay, edit model)
+      compare(edit relay, edit model)
+      take_callback_step(edit relay, edit model)
+      compare(edit relay, edit model)
+    }
+  })
 }
 
 type Budgets = List<scoring.Count> where it.size <= 30

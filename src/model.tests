@@ -22,6 +22,7 @@ pub data Deal {
   cost: Int,
   on_leave: Set<Text>,
   is_junk: Bool = false,
+  is_open_callback: Bool,
 }
 
 pub type Role = new | owner | backup
@@ -35,6 +36,7 @@ pub data Caller {
   offer: Offer? = none,
   passed: Set<Text> = Set(),
   was_always_known: Bool = true,
+  is_callback: Bool = false,
 }
 
 pub fn prospect(id: Int) -> Text { "caller-{id}" }
@@ -49,6 +51,7 @@ pub data Model {
   deals: List<Deal> = [],
   line: List<Caller> = [],
   call_count: Int = 0,
+  contacts: Map<Int, Text> = Map(),
   chats: Map<Int, Text> = Map(),        // The salesperson in each.
   told: Map<Text, List<Text>> = Map(),  // Everyone's notices from the latest step.
 }
@@ -194,7 +197,8 @@ pub fn Model.settle(edit self) {
     offer = @next_offer(at) else continue
     @line[at].offer = offer
     caller = @line[at]
-    @tell(offer.to, "OFFER {caller.id} {offer.role.name} {caller.points} {caller.words}")
+    kind = if caller.is_callback { "CALLBACK" } else { "OFFER" }
+    @tell(offer.to, "{kind} {caller.id} {offer.role.name} {caller.points} {caller.words}")
   }
 }
 
@@ -207,10 +211,26 @@ pub fn Model.end_chat(edit self, id: Int, reason: Str) {
 
 pub fn Model.hang_up(edit self, id: Int) {
   if @chats.swap_remove(id) is some(name) { @tell(name, "ENDED {id}") }
-  if @line.find_where(caller => caller.id == id) is some(at) {
+  if @line.find_where(caller => caller.id == id and not caller.is_callback) is some(at) {
     @withdraw(at, "hung_up")
-    _ = @line.remove(at)
+    caller = @line.remove(at)
+    if not @contacts.has(id) { return }
+    place = @line.count(other => not other.is_callback or other.id < id)
+    @line.insert(place, Caller { ..caller, is_callback: true, passed: Set() })
   }
+}
+
+pub fn Model.discard(edit self, at: Int) {
+  @withdraw(at, "discarded")
+  id = @line.remove(at).id
+  _ = @contacts.swap_remove(id)
+}
+
+// Every connection ends, and nobody is told.
+pub fn Model.crash(edit self) {
+  for name in people { @sign_out(name) }
+  for id in @line.map(caller => caller.id) { @hang_up(id) }
+  @told = Map()
 }
 
 pub fn Model.sign_out(edit self, name: Text) {
@@ -226,8 +246,11 @@ pub fn Model.sign_out(edit self, name: Text) {
 // Returns the cost.
 pub fn Model.accept(edit self, at: Int, taker: Text) -> Int {
   caller = @line.remove(at)
-  @chats[caller.id] = taker
-  @tell(prospect(caller.id), "HELLO {taker}")
+  if not caller.is_callback {
+    @chats[caller.id] = taker
+    @tell(prospect(caller.id), "HELLO {taker}")
+  }
+
   known = @account_of(caller.firm)
   if known is none {
     @accounts.push(Account { firm: caller.firm, owner: taker, is_given: false })
@@ -235,12 +258,22 @@ pub fn Model.accept(edit self, at: Int, taker: Text) -> Int {
 
   cost = if known is none { caller.points } else { 0 }
   account = known else (@accounts.size - 1)
-  @deals.push(Deal { id: caller.id, firm: caller.firm, account, taker, cost, on_leave: @on_leave })
+  @deals.push(Deal {
+    id: caller.id,
+    firm: caller.firm,
+    account,
+    taker,
+    cost,
+    on_leave: @on_leave,
+    is_open_callback: caller.is_callback,
+  })
+
   cost
 }
 
 pub fn Model.rule_junk(edit self, at: Int) {
   @deals[at].is_junk = true
+  @deals[at].is_open_callback = false
   account = @deals[at].account
   if @accounts[account].is_given { return }
   firms = @deals.filter(deal => deal.account == account and not deal.is_junk).map(deal => deal.firm)

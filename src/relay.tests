@@ -1,5 +1,6 @@
 // A relay with no network or disk, for the tests of its commands.
 import server/saved_state
+import ./calls
 import ./deadlines
 import ./events { Event }
 import ./outboxes { SessionId }
@@ -135,4 +136,14 @@ pub fn Relay.points(self, name: Name) -> Int { @state.team.known_member(name).po
 pub fn Relay.wait(edit self, time: Duration) {
   @now += time
   if deadlines.any_due(@state, @now) { _ = @handle(:deadline(gives_up: false)) }
+}
+
+// Starts again with only the tables that are saved.
+pub fn Relay.crash(edit self) {
+  empty = State {}
+  @state.calls = calls.as_loaded(copy @state.calls)
+  @state.chats = empty.chats
+  @state.desks = empty.desks
+  @state.outboxes = empty.outboxes
+  events.start(edit @state, ["ann", "bob", "cy"], @now)
 }
