@@ -1,7 +1,7 @@
 #!/usr/bin/env python3
 # Runs the built relay at its largest sizes: a team of 200, a full line of 1,000 prospects who
-# all chat, and the longest line and marked domain. Then checks that the books survive a kill. It
-# also tries the settings that the relay has to refuse.
+# all chat, and the longest line and marked domain. Then checks that the books survive a kill, and
+# so do 1,000 callbacks beside a full line. It also tries the settings that it has to refuse.
 # The test runner sets PROGRAM and PORT.
 import asyncio
 import os
@@ -13,6 +13,7 @@ PORT = int(os.environ["PORT"])
 TEAM = [f"rep{n:03}" for n in range(200)]
 COMPANIES = 500  # Each has two callers.
 MESSAGE = "x" * 1000
+CONTACT = "x" * 1016
 SHARED = [f"c{n}.com" for n in range(0, COMPANIES, 2)] + ["x" * 249 + ".com"]
 
 
@@ -82,8 +83,8 @@ async def sell(desk):
     desk.send("READY")
     while True:
         word, *rest = (await desk.read()).split(" ", 2)
-        assert word in ("OK", "OFFER", "SAID", "ENDED"), (word, rest)
-        if word == "OFFER":
+        assert word in ("OK", "OFFER", "CALLBACK", "SAID", "ENDED"), (word, rest)
+        if word in ("OFFER", "CALLBACK"):
             desk.send(f"ACCEPT {rest[0]}")
         elif word == "SAID":
             desk.send(f"SAY {rest[0]} {rest[1]}")
@@ -132,6 +133,55 @@ async def busy_day():
     return points, explanation
 
 
+async def listed(manager, after):
+    return [int(line.split()[0]) for line in await manager.listing(f"CALLBACKS {after}")]
+
+
+# The day's calls took the numbers up to 1,000.
+async def busy_night():
+    started = time.monotonic()
+    for n in range(1000):
+        prospect = await dial(COMPANIES + n // 2)
+        assert await prospect.ask(f"CONTACT {CONTACT}") == "OK"
+        prospect.writer.close()
+
+    live = [await dial(2 * COMPANIES + n) for n in range(1000)]
+    await dial(0, "ERR line_full")
+    manager = await log_in("meg")
+    assert await live[0].ask("CONTACT 555 0100") == "ERR callbacks_full"
+    assert await manager.ask("DISCARD 1001") == "OK"
+    assert await live[0].ask("CONTACT 555 0100") == "OK"
+    assert await live[0].ask(f"CONTACT {CONTACT}") == "OK"
+    assert await live[1].ask("CONTACT 555 0100") == "ERR callbacks_full"
+    assert await listed(manager, "") == list(range(1002, 1102))
+    assert await listed(manager, 1999) == [2000]
+    print(f"filled the callbacks and the line in {time.monotonic() - started:.1f} s")
+    server.kill()
+
+
+async def next_morning():
+    started = time.monotonic()
+    manager = await log_in("meg")
+    sellers = asyncio.gather(*[sell(await log_in(name)) for name in TEAM])
+    rows = []
+    for after in range(1001, 2001, 100):
+        while any(" - " in row for row in await manager.listing(f"CALLBACKS {after}")):
+            assert not sellers.done(), sellers.exception()
+        rows += await manager.listing(f"CALLBACKS {after}")
+    print(f"dealt the callbacks in {time.monotonic() - started:.1f} s")
+
+    assert [int(row.split()[0]) for row in rows] == list(range(1002, 2002))
+    takers = [row.split()[1] for row in rows[1:-1]]
+    assert takers[0::2] == takers[1::2], "two callbacks from one company got different owners"
+    points, _ = await books()
+    assert sum(int(it.removeprefix("points=")) for it in points) == 52 * (2 * COMPANIES + 1)
+    assert await manager.ask("DONE 2001") == "OK"
+    assert await manager.ask("READ 2001") == f"OK {CONTACT}"
+    sellers.cancel()
+    await asyncio.gather(sellers, return_exceptions=True)
+    assert await (await dial(0)).ask("CONTACT 555 0100") == "OK"  # Accepted ones don't count.
+
+
 def run(work):
     return asyncio.run(asyncio.wait_for(work, 200))
 
@@ -147,6 +197,10 @@ try:
     server.wait()
     server = start_server()
     assert run(books()) == saved
+    run(busy_night())
+    server.wait()
+    server = start_server()
+    run(next_morning())
     server.terminate()
     assert server.wait(20) == 0
 finally:
