@@ -63,6 +63,13 @@ pub data SavedCall {
   has_been_new: Bool,
 }
 
+spec fn SavedCall.is_copy_of(self, call: Call) -> Bool {
+  @enquiry == call.enquiry
+    and @called_at == call.called_at
+    and identical(@ended_offers, call.ended_offers)
+    and @has_been_new == call.has_been_new
+}
+
 fn Call.to_saved(self) -> SavedCall {
   SavedCall {
     enquiry: @enquiry,
@@ -104,6 +111,19 @@ pub Calls is store.Tables
 
 pub fn Calls.new() -> Calls { Calls {} }
 
+// Each saved call is in the line, and a restart would cost it only its connection and its offer.
+pub spec fn Calls.copies_are_current(self) -> Bool {
+  every id: LeadId {
+    if @saved.row(id) is some(saved) { @waiting.row(id) is some(call) and saved.is_copy_of(call) }
+  }
+}
+
+// The same calls are saved, and their copies have been kept up to date.
+pub spec fn Calls.keeps_saved(self, was: Calls) -> Bool {
+  (every id: LeadId { (@saved.row(id) is none) == (was.saved.row(id) is none) })
+    and if was.copies_are_current() { @copies_are_current() }
+}
+
 // Puts a call in line, behind the other live ones.
 pub fn Calls.add(edit self, take call: Call) {
   proved require call.offer is none  // Only dispatch.stet makes offers.
@@ -123,7 +143,25 @@ pub fn Calls.save(edit self, id: LeadId) {
 
 // After a restart the line is empty, and each saved call comes back as a callback.
 pub fn Calls.restore(edit self) {
-  for (id, saved) in @saved.all().to_list() { @waiting.insert(id, saved.to_callback()) }
+  claim every id: LeadId { @is_restored(old self, id) }
+
+  rows = @saved.all().to_list()
+  for done, (id, saved) in rows {
+    invariant every i in 0..done { @is_restored(old self, rows[i].0) }
+    invariant every other: LeadId {
+      if @saved.row(other) is none { @is_restored(old self, other) }
+    }
+
+    @waiting.insert(id, saved.to_callback())
+  }
+}
+
+spec fn Calls.is_restored(self, was: Calls, id: LeadId) -> Bool {
+  if was.saved.row(id) is some(saved) {
+    @waiting.row(id) is some(call) and call.session is none and saved.is_copy_of(call)
+  } else {
+    identical(@waiting.row(id), was.waiting.row(id))
+  }
 }
 
 // Callbacks stand behind every live call.
@@ -134,6 +172,8 @@ pub fn Calls.in_line_order(self) -> List<(LeadId, Call)> {
 }
 
 pub fn Calls.of_session(self, session: SessionId) -> LeadId? {
+  claim if result is some(id) { @waiting.row(id)?.session == some(session) }
+
   @waiting.all_with_key(it => it.session, session).keys().first()
 }
 

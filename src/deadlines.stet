@@ -26,8 +26,13 @@ pub fn expire(edit state: State, now: Moment, gives_up: Bool) {
     state.desks.row(name)?.session == (old state).desks.row(name)?.session
   }
 
+  claim state.calls.keeps_saved((old state).calls)
+
   holders = holders_of_saved_offers(state)  // Marking one of them away would end that offer.
-  for (id, call) in state.calls.waiting.all().to_list() {
+  for id in state.calls.waiting.all().keys() {
+    invariant state.calls.keeps_saved((old state).calls)
+
+    call = state.calls.call(id)
     if not is_overdue(call, now) or (gives_up and state.calls.saved.has(id)) { continue }
     if call.offer is some(offer) {
       dispatch.withdraw(edit state, id, :no_answer)

@@ -53,6 +53,7 @@ pub fn run(edit state: State, now: Moment) {
 
 spec fn has_same_callers(state: State, was: State) -> Bool {
   identical(state, State { ..was, calls: state.calls, outboxes: state.outboxes })
+    and state.calls.keeps_saved(was.calls)
     and every id: LeadId {
       state.calls.waiting.row(id)?.enquiry == was.calls.waiting.row(id)?.enquiry
         and state.calls.waiting.row(id)?.session == was.calls.waiting.row(id)?.session

@@ -102,6 +102,31 @@ pub fn handle(edit state: State, event: Event, now: Moment) -> Text {
     }
   }
 
+  // **Callbacks.** CONTACT saves the text with the sender's own call, and tells nobody.
+  claim if event is :leave_contact(session, text) and succeeds {
+    result == "OK" and contacts.has_only_left(state, old state, session, text)
+  }
+
+  // From then on the contact stays, and so does its lead, unless a manager discards it.
+  claim every id: LeadId {
+    state.contacts.text_of(id) == (old state).contacts.text_of(id)
+      or may_change_contact(event, old state, id, state.contacts.text_of(id))
+  }
+
+  claim if succeeds and contacts.no_lead_is_lost(old state) { contacts.no_lead_is_lost(state) }
+
+  // **Contacts.** Only READ looks at one, and only for a manager or whoever accepted that lead.
+  claim if event is not :staff_request(_, _, :read_contact(_)) { contacts.read never called }
+  claim if event is :staff_request(_, staff, :read_contact(id)) {
+    may_read = staff.role is :manager or state.leads.rows.row(id)?.taker == some(staff.name)
+    identical(state, old state)
+      and if may_read and state.contacts.text_of(id) is some(text) {
+        succeeds and result == "OK {text}"
+      } else {
+        fails
+      }
+  }
+
   // A live call stays with the connection that dialed, and a desk with the one that signed in.
   claim calls_stay_put(state, old state, event) and desks_stay_put(state, old state, event)
 
@@ -121,6 +146,20 @@ pub fn start(edit state: State, salespeople: [Name], now: Moment) {
       and chats.are_staffed(state)
   }
 
+  // **Callbacks.** Each call that was saved is back in line as it was, with no connection.
+  claim if succeeds and is_just_loaded(old state) {
+    state.calls.copies_are_current() and every id: LeadId {
+      state.calls.waiting.row(id)?.enquiry == (old state).calls.saved.row(id)?.enquiry
+        and state.calls.waiting.row(id)?.session is none
+    }
+  }
+
+  claim if succeeds {
+    identical(state.contacts, (old state).contacts) and every id: LeadId {
+      (state.calls.saved.row(id) is none) == ((old state).calls.saved.row(id) is none)
+    }
+  }
+
   state.team.set_roster(salespeople)
   state.calls.restore()
   dispatch.run(edit state, now)
@@ -134,6 +173,15 @@ spec fn is_just_loaded(state: State) -> Bool {
 
 spec fn is_from_manager(event: Event) -> Bool {
   event is :staff_request(_, staff, _) and staff.role is :manager
+}
+
+spec fn may_change_contact(event: Event, was: State, id: LeadId, text: Text?) -> Bool {
+  was.calls.waiting.row(id) is some(call) and match event {
+    :leave_contact(session, given) => call.session == some(session) and text == some(given)
+    :staff_request(_, staff, :manage(:discard(discarded))) =>
+      staff.role is :manager and discarded == id and call.session is none and text is none
+    else => false
+  }
 }
 
 spec fn begins_chat(event: Event, was: State, id: LeadId, chat: Chat) -> Bool {
@@ -179,6 +227,13 @@ fn apply(edit state: State, event: Event, now: Moment) -> Text {
       call.has_been_new == ((old state).calls.waiting.row(id)?.has_been_new == some(true))
     }
   }
+
+  claim every id: LeadId {
+    state.contacts.text_of(id) == (old state).contacts.text_of(id)
+      or may_change_contact(event, old state, id, state.contacts.text_of(id))
+  }
+
+  claim if succeeds and contacts.no_lead_is_lost(old state) { contacts.no_lead_is_lost(state) }
 
   match event {
     :sign_in(session, staff) => {

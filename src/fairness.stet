@@ -29,8 +29,10 @@ pub spec fn is_deciding(calls: Calls, name: Name) -> Bool {
   any id: LeadId { decider(calls.waiting.row(id)) == some(name) }
 }
 
+// A pass counts only while the call is live.
 spec fn is_willing(state: State, name: Name, call: Call) -> Bool {
-  is_ready(state, name) and call.ended_offers.get(name)?.ending != some(:passed)
+  is_ready(state, name)
+    and (call.session is none or call.ended_offers.get(name)?.ending != some(:passed))
 }
 
 pub spec fn is_available(state: State, name: Name, call: Call) -> Bool {

@@ -10,6 +10,7 @@ import server/rules
 import server/saved_state
 import ./calls
 import ./changes
+import ./contacts
 import ./dispatch
 import ./events
 import ./outboxes
@@ -22,6 +23,9 @@ claim never uses calls.Calls.set_offer except [dispatch.send_offer]
 
 // A notice's text is read only to send it, so no reply or report can show what was said in a chat.
 claim never uses outboxes.Outboxes.read_after except [talk.send_notices]
+
+// Nor is a contact read outside of an event, where the claims on `events.handle` cover it.
+claim never uses contacts.read except [events.handle]
 
 data Options is cli.Cli {
   listen: net.Address,  // where prospects and staff connect

@@ -2,6 +2,7 @@
 import ./accounts { Account, AccountId }
 import ./callbacks
 import ./calls { LeadId }
+import ./contacts
 import ./leads { Ruling }
 import ./protocol { ManagerCommand }
 import ./refusal { Refusal }
@@ -29,6 +30,8 @@ pub spec fn decisions_stand(state: State, was: State) -> Bool {
 
 // Returns the reply.
 pub fn run(edit state: State, manager: Name, command: ManagerCommand, now: Moment) -> Text {
+  claim if succeeds and contacts.no_lead_is_lost(old state) { contacts.no_lead_is_lost(state) }
+
   match command {
     :set_leave(name, is_on_leave) => state.team.set_leave(name, is_on_leave)
     :set_cover(name, cover) => {

@@ -2,6 +2,7 @@
 import ./accounts { Account }
 import ./calls { LeadId }
 import ./chats { Chat }
+import ./contacts
 import ./desks
 import ./leads { Assignment, Lead }
 import ./managing
@@ -51,6 +52,11 @@ fn accept(edit state: State, taker: Name, id: LeadId, now: Moment) {
       or identical(state.calls.waiting.row(other), (old state).calls.waiting.row(other))
   }
 
+  // It can't be offered again, even after a restart.
+  claim if succeeds {
+    state.calls.waiting.row(id) is none and state.calls.saved.row(id) is none
+  }
+
   // A live call becomes a chat with the taker, and a callback doesn't.
   claim if succeeds {
     if (old state).calls.waiting.row(id)?.session is some(prospect) {
@@ -61,6 +67,7 @@ fn accept(edit state: State, taker: Name, id: LeadId, now: Moment) {
     }
   }
 
+  claim if succeeds and contacts.no_lead_is_lost(old state) { contacts.no_lead_is_lost(state) }
   claim managing.decisions_stand(state, old state)
 
   offer = state.calls.offer_to(id, taker)
