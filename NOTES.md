@@ -1,5 +1,9 @@
 # Notes
 
+## Open questions
+- Should AWAY be a way out of a callback? PASS is refused, but AWAY or signing out still moves the
+  offer on, as for any call, so a salesperson can dodge one while a colleague is ready. WHY shows it.
+
 ## Rules that must always hold
 1. A known company's call goes to its owner or the named backup, and never to anyone else.
 2. Two callers from one new company get the same owner, even if they call at the same moment.
@@ -66,6 +70,7 @@
 **Callbacks**
 - A call with a contact that ends unaccepted, in any way, becomes a callback with the same number.
   Until then CALLBACKS doesn't list it and DISCARD doesn't apply, though a manager can READ it.
+- CONTACT has the same limit on its line as any request, so its text can be 1,016 bytes.
 - At most 1,000 contacts are unaccepted at once, counting those of live calls. Replacing one is
   always allowed. Callbacks don't count among the 1,000 waiting prospects.
 - A callback counts as a waiting caller in the rules above, across restarts too, but it waits until
@@ -108,4 +113,5 @@
 - With the disk full, or memory too short to move an offer on, a call that has a contact can outlast
   its five minutes or a hang-up, and its offer the 30 seconds, until there's room. Whoever has that
   offer isn't marked away meanwhile. Other calls still run out on time.
+- If there's too little memory to put the callbacks back in line, the relay doesn't start.
 - A message to someone who has 256 notices unsent is refused.

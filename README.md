@@ -2,7 +2,7 @@
 
 A live chat relay over TCP. It sends a prospect to the salesperson who owns their company, offers a
 new company to whoever is furthest behind their fair share, carries the chat, and can explain every
-assignment. NOTES.md has the finer rules.
+assignment. A prospect whom nobody answers can be called back. NOTES.md has the finer rules.
 
 ## Running it
 
@@ -14,7 +14,9 @@ assignment. NOTES.md has the finer rules.
 The names in SALES_TOKENS are the team. For real use, make each token from 16 random bytes, and put
 the relay behind TLS, since it speaks plain text. That proxy has to limit each address, since the
 relay can't see past it. The books are saved in the data folder and held in memory, at about 200
-bytes a lead for each member of the team.
+bytes a lead for each member of the team. Give the relay at least 512 MB: each event works on a copy
+of the line, and with less, a long one may not fit once the books have filled the memory. Contacts
+are saved as plain text, and one that's replaced or discarded can stay in the files for a day.
 
 Now connect twice, as with `nc 127.0.0.1 7000`. The lines marked `>` are the ones that you type.
 
@@ -51,6 +53,7 @@ Notices arrive between replies. `BYE reason` is the last line of a connection th
 | Who | Request | What it does |
 |-|-|-|
 | A prospect | `CALL domain employees budget timing company name` | Dials in, as the first line. The budget is in dollars, and the timing is `now`, `quarter`, `year` or `browsing` |
+| | `CONTACT text` | Says how to reach them, before `HELLO`. If the call then ends unaccepted, it becomes a callback, and after five minutes they get `BYE will_call_back` |
 | | `SAY text` | Chats, after `HELLO`. To hang up, close the connection |
 | Staff | `LOGIN token` | Signs in, as the first line |
 | | `TEAM` | Lists everyone's points, and how far behind they are among those not on leave |
@@ -58,20 +61,24 @@ Notices arrive between replies. `BYE reason` is the last line of a connection th
 | | `FIND domain company name` | Says which account such a caller would match |
 | | `WHY lead` | Explains an assignment, with the facts as they were |
 | | `SHARED` | Lists the domains that are marked as shared |
+| | `CALLBACKS [after]` | Lists 100 open callbacks, each as `lead taker called domain employees budget timing company name`. The taker is `-` until it's accepted. A salesperson sees only those that they accepted |
+| | `READ lead` | Gives the contact, to a manager or to whoever accepted that lead |
+| | `DONE lead` | Closes an accepted callback, from its taker or a manager |
 | A salesperson | `READY`, `AWAY` | Start and stop offers |
-| | `ACCEPT lead`, `PASS lead` | Answer an offer |
+| | `ACCEPT lead`, `PASS lead` | Answer an offer. A callback can't be passed, and accepting it starts no chat |
 | | `SAY lead text`, `END lead` | Chat, and end a chat |
 | A manager | `ACCOUNT owner domain company name` | Adds a known company |
 | | `OWNER account name` | Gives a company to someone |
 | | `BACKUP account name`, `COVER owner name` | Name the backup for one company, or for all of an owner's. `-` names nobody |
 | | `LEAVE name`, `RETURN name` | Begin and end leave |
 | | `JUNK lead` | Rules a lead junk, and replies with the points refunded |
+| | `DISCARD lead` | Removes an unaccepted callback and its contact |
 | | `SHARE domain`, `UNSHARE domain` | Mark a domain as shared by unrelated companies, and take the mark off. The reply names it as it was reduced, so `SHARE leeds.nhs.uk` gets `OK nhs.uk` |
 
 | To | Notice |
 |-|-|
 | A prospect | `HELLO name`, `SAID name text` |
-| A salesperson | `OFFER lead new\|owner\|backup score domain employees budget timing company name`, `WITHDRAWN lead reason`, `SAID lead text`, `ENDED lead`, and `AWAY` after a missed offer |
+| A salesperson | `OFFER lead new\|owner\|backup score domain employees budget timing company name`, `CALLBACK` with the same fields, `WITHDRAWN lead reason`, `SAID lead text`, `ENDED lead`, and `AWAY` after a missed offer |
 
 ## What's fair
 
@@ -99,11 +106,24 @@ compared only on the leads that were dealt while both were on the team and neith
     JUNK undoes that too, unless a manager has moved the account or a genuine lead has given that
     domain. Then OWNER gives the whole account to the right person.
 
+## The limits of callbacks
+
+- **A callback for an absent owner with no backup can wait for that whole absence.** If its company
+  was new at any time since it dialed in, it also holds back the new callers who are linked to it,
+  for just as long, and across restarts. Live ones among them run out their five minutes.
+  - *To see it,* look in CALLBACKS for an old one whose taker is `-`. FIND with its domain and name
+    gives its account, its owner and `backup=-`, and TEAM says where that owner is.
+  - *To end it,* name someone who is there, with BACKUP, COVER or OWNER. The hold ends when they
+    accept the callback. DISCARD ends it at once, but loses the lead, so READ the contact first.
+- **At most 1,000 contacts can be unaccepted,** and none expires. Then CONTACT gets
+  `ERR callbacks_full` until some are accepted or discarded, even if the rest are false.
+
 ## What's proved, checked and tested
 
 **Proved,** for requests that finish, and taking the store's word for what its tables do. The proofs
 end at the tables and each connection's outbox. They begin at a parsed request, except that it's
 only tested that JUNK, LEAVE, RETURN and ACCEPT hand the right lead or person to the proved code.
+The rules on calls cover callbacks too.
 - *Matching.* A caller is known just when an account that isn't forgotten, or a lead that isn't
   junk, has their name or their unmarked domain. The domain comes first, then accounts before leads,
   then the oldest. Reducing a domain or a name to the key that's compared is only tested, and so is
@@ -113,9 +133,9 @@ only tested that JUNK, LEAVE, RETURN and ACCEPT hand the right lead or person to
   a marked domain links no callers, and that ACCOUNT ignores it.
 - *Offers.* A known company is offered to its owner if they're available, and otherwise only to the
   backup. A new one is offered to whoever is furthest behind among all who are available: signed in,
-  READY, not on leave, not deciding on another new company, and not having passed this call. That
-  person alone is sent the offer. Its wording, ties, the order of the line and remembering a pass
-  are only tested.
+  READY, not on leave, not deciding on another new company, and not having passed this call, if it's
+  live. That person alone is sent the offer. Its wording, ties, the order of the line and
+  remembering a pass are only tested.
 - After every event, whoever has an offer is still ready, and it's for a company that's still new or
   that they own or back up. A known company's call always has an offer if its owner or backup is
   available.
@@ -141,6 +161,12 @@ only tested that JUNK, LEAVE, RETURN and ACCEPT hand the right lead or person to
   outbox's text is read only to send it, and has no other connection's notices. That each connection
   uses its own outbox, that each notice is sent once and in order, and that no message is logged,
   are only tested.
+- *Callbacks.* A CONTACT that gets `OK` is recorded for the sender's own call, and tells nobody. Only
+  that caller can replace it, and only a manager's DISCARD of that callback removes it. Until then
+  its lead is either accepted, or in the line with an up-to-date saved copy, which a start puts back
+  in line. Accepting a lead takes it out of both.
+- *Contacts.* READ gives a lead's contact just if there is one and the sender is a manager or
+  accepted that lead. No other request looks at a contact. That none is logged is only tested.
 - A lead's score is above 0 and at most 100, and better answers never lower it.
 
 **Checked on every change,** which isn't saved if one is broken
@@ -149,13 +175,14 @@ only tested that JUNK, LEAVE, RETURN and ACCEPT hand the right lead or person to
   company up for itself, though by the same keys, marks and indexes.
 - Nobody takes a lead while on leave.
 - Everyone's points are the cost of their leads that aren't junk.
-- A lead is saved with its explanation, and only a junk ruling changes it.
+- A lead is saved with its explanation, and only a junk ruling changes it, so none is accepted twice.
 
 **Only tested** is the rest. That includes that a fair request is accepted, parsing, deadlines, the
-limits on sign-ins and calls, what WHY says, and surviving crashes, a bad disk and low memory.
-src/events.tests compares offers, charges and every notice with the plain model in src/model.tests,
-and src/main.tests has the races and faults. test/run.py runs a team of 200 against 1,000 waiting
-prospects, and test/low_memory.py fills the relay's memory.
+limits on sign-ins, calls and contacts, what WHY and CALLBACKS say, closing a callback, refusing to
+pass one, and surviving crashes, a bad disk and low memory. src/events.tests compares offers, charges
+and every notice with the plain model in src/model.tests, and src/main.tests has the races and
+faults. test/run.py runs a team of 200 against 1,000 waiting prospects and 1,000 callbacks.
+test/low_memory.py fills the relay's memory, and slow/full_line.sh does so with 1,000 callbacks.
 
 ## How it's built
 
@@ -164,3 +191,7 @@ carries it out as one change to the tables in state.stet. After it, dispatch.ste
 up to date, using matching.stet to find the account, links.stet to group the callers and
 routing.stet to choose the salesperson. team.stet keeps the books, and marks.stet the shared
 domains. The claims about every event are on `events.handle`, and fairness.stet defines their terms.
+
+An unaccepted callback is a call in the line that has no connection. The line isn't saved, so
+calls.stet keeps a saved copy of each call that has a contact. contacts.stet keeps the texts to
+itself, and callbacks.stet lists and closes the open callbacks.

@@ -84,3 +84,31 @@ test "accepted and unaccepted callbacks are listed together by number, 100 at a 
   expect listed(edit relay, "ann", "CALLBACKS") == own[..100]
   expect listed(edit relay, "ann", "CALLBACKS {own[99]}") == own[100..]
 }
+
+// This follows README.md's steps.
+test "a manager can see and end the hold by a callback whose owner is absent" {
+  var relay = Relay()
+  for call in ["gmail.com 1 1 now Acme", acme] { relay.leave_callback(call) }
+  relay.make_ready("ann")
+  expect relay.send("ann", "ACCEPT 1") == "OK"
+  relay.manage(["LEAVE ann"])
+  relay.wait(240h)
+  relay.crash()
+  relay.make_ready("bob")
+  relay.dial_small("pat", "acme.com", "Acme Europe")
+  expect relay.offers().is_empty()
+
+  expect relay.send("meg", "CALLBACKS 1") == "OK 1\n2 - {time} {acme}"
+  expect relay.send("meg", "FIND acme.com Acme") == "OK known account=1 by=name owner=ann backup=-"
+  expect relay.send("meg", "TEAM").contains("\nann on_leave ")
+  (line, offer) = each(
+    ("COVER ann bob", "2 bob"),
+    ("BACKUP 1 bob", "2 bob"),
+    ("OWNER 1 bob", "2 bob"),
+    ("DISCARD 2", "3 bob"),
+  )
+  relay.manage([line])
+  expect relay.offers() == [offer]
+  if offer == "2 bob" { expect relay.send("bob", "ACCEPT 2") == "OK" }
+  expect relay.send("bob", "ACCEPT 3") == "OK" and relay.notices("pat") == "HELLO bob"
+}
