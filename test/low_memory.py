@@ -12,8 +12,12 @@ import subprocess
 import time
 
 PORT = int(os.environ["PORT"])
+
+# slow/full_line.sh sets these, to try the most callbacks that there can be.
 MEMORY = os.environ.get("MEMORY", "32M")
-CALLBACKS = int(os.environ.get("CALLBACKS", 50))  # slow/full_line.sh has 1,000, in more memory.
+CALLBACKS = int(os.environ.get("CALLBACKS", 50))
+EARLY_ACCOUNTS = int(os.environ.get("EARLY_ACCOUNTS", 0))  # They're quicker while nobody waits.
+
 account_numbers = itertools.count()
 
 
@@ -42,9 +46,14 @@ class Client:
         self.socket.close()
 
 
+def add_account(manager):
+    n = next(account_numbers)
+    return manager.ask(f"ACCOUNT ann {'d' * 230}{n}.com {'n' * 180}{n}")
+
+
 def fill_memory(manager):
-    for n in itertools.islice(account_numbers, 1_000_000):
-        reply = manager.ask(f"ACCOUNT ann {'d' * 230}{n}.com {'n' * 180}{n}")
+    for _ in range(100_000):
+        reply = add_account(manager)
         if reply == "ERR down":
             return
         assert reply.startswith("OK"), reply
@@ -62,6 +71,9 @@ def leave_callbacks(manager):
 
 def check_endings():
     meg, ann, bob = (Client(f"LOGIN {token(name)}") for name in ["meg", "ann", "bob"])
+    for _ in range(EARLY_ACCOUNTS):
+        assert add_account(meg).startswith("OK")
+
     assert ann.ask("READY") == "OK"
     pat = Client("CALL acme.com 1 1 now Acme")
     assert ann.read().startswith("OFFER 1 ") and ann.ask("ACCEPT 1") == "OK"
