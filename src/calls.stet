@@ -147,6 +147,7 @@ pub fn Calls.restore(edit self) {
 
   rows = @saved.all().to_list()
   for done, (id, saved) in rows {
+    // The calls so far are back in line, and one that was never saved is left alone.
     invariant every i in 0..done { @is_restored(old self, rows[i].0) }
     invariant every other: LeadId {
       if @saved.row(other) is none { @is_restored(old self, other) }
