@@ -1,19 +1,20 @@
 # Notes
 
 ## Open questions
-- Should AWAY be a way out of a callback? PASS is refused, but AWAY or signing out still moves the
-  offer on, as for any call, so a salesperson can dodge one while a colleague is ready. WHY shows it.
+- What should RESCORE do to a lead that's already junk? Any accepted lead can be corrected, but moving
+  points after the refund would break rule 5. So it gets `OK 0` and a line in WHY with `cost=0`, and
+  moves no points. LEADS still shows the cost that was refunded.
 
 ## Rules that must always hold
 1. A known company's call goes to its owner or the named backup, and never to anyone else.
 2. Two callers from one new company get the same owner, even if they call at the same moment.
 3. A new company is offered to the available salesperson who is furthest behind their fair share.
 4. Time on leave earns no catch-up claim.
-5. Ruling a lead junk refunds exactly the points it cost, and only once.
+5. Ruling a lead junk refunds exactly the points it cost, as last corrected, and only once.
 6. Every assignment can be explained, and none that was confirmed is lost or rewritten.
 7. What's said in a chat reaches the other person in that chat, and nobody else.
-8. Only a manager can rule a lead junk, record leave, move a company, name a backup, discard a
-   callback or change which domains are marked as shared.
+8. Only a manager can correct a lead, rule one junk, record leave, move a company, name a backup,
+   discard a callback or change which domains are marked as shared.
 9. No call waits for a caller who was known from the start and is on offer to nobody.
 10. A marked domain never matches an account or links two callers.
 11. Once a prospect's CONTACT gets `OK`, their lead is never lost unless a manager discards it, and
@@ -22,6 +23,7 @@
     listing, explanation or log.
 13. Callbacks keep the rules on owners and backups, one owner for a new company, fair shares, leave
     and refunds.
+14. A correction changes no owner, and nobody's points but those of whoever accepted that lead.
 
 ## Other rules
 **Matching**
@@ -88,6 +90,10 @@
 - A known company's call costs nothing. A company is paid for once, by the lead that won it.
 - Time away that isn't leave is caught up. Someone who is signed out, away or passing falls behind.
 - A junk ruling can't be undone. All staff can read the books.
+- A correction counts against those who were working when the lead was accepted, as a refund does,
+  whoever has gone on leave, come back or been hired since.
+- In WHY, the `score` and `accepted` lines stay as they were. Corrections and a junk ruling follow in
+  the order that they were made. A correction that's sent twice is listed twice.
 - A new hire starts level with everyone. Someone whose token is removed is put on leave at the next
   start, and keeps their companies until a manager moves them.
 - Moving a company moves no points. A company that a manager added or moved is never forgotten.
