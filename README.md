@@ -117,6 +117,13 @@ compared only on the leads that were dealt while both were on the team and neith
     accept the callback. DISCARD ends it at once, but loses the lead, so READ the contact first.
 - **At most 1,000 contacts can be unaccepted,** and none expires. Then CONTACT gets
   `ERR callbacks_full` until some are accepted or discarded, even if the rest are false.
+- **A salesperson can dodge a callback by AWAY or by signing out.** Either moves the offer on, since
+  the relay can't tell a dodge from a real absence.
+  - *To see it,* read the lead's WHY once it's accepted. It has `offered name time unavailable`, with
+    the time of the offer. Going on leave gives the same line, and letting the offer run out gives
+    `no_answer`. Only each person's latest ended offer is shown.
+- **Whoever is READY first can take all of the night's new companies.** The others catch up
+  afterwards, since new companies then go to whoever is furthest behind.
 
 ## What's proved, checked and tested
 

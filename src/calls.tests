@@ -129,3 +129,23 @@ test "a callback's explanation has the live call's offers too" {
     accepted ann 1970-01-01T00:00:40.000Z cost=80
     """
 }
+
+test "going away or signing out moves a callback on, and its explanation shows that" {
+  var relay = Relay()
+  relay.leave_callback(acme)
+  for name in ["ann", "bob"] { relay.make_ready(name) }
+  if each(true, false) { expect relay.send("ann", "AWAY") == "OK" } else { relay.sign_out("ann") }
+  relay.make_ready("ann")
+  expect relay.send("bob", "ACCEPT 1") == "OK"
+  expect relay.send("meg", "WHY 1").contains("\noffered ann {relay.now} unavailable\n")
+}
+
+test "whoever is ready first can take all of the night's new companies, and the others catch up" {
+  var relay = Relay()
+  for n in 1..=3 { relay.leave_callback("c{n}.com 1 1 now Company {n}") }
+  relay.make_ready("ann")
+  for n in 1..=3 { expect relay.send("ann", "ACCEPT {n}") == "OK" }
+  relay.make_ready("bob")
+  for n in 4..=6 { expect relay.deal("c{n}.com 1 1 now Company {n}") == "bob" }
+  expect relay.deal(acme) == "ann"
+}
