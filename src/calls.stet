@@ -16,10 +16,7 @@ pub type LeadId = distinct Int  // They count from 1, in the order that prospect
 pub data Enquiry { company: Company, answers: Answers }
 
 // In the order that CALL has them.
-pub fn Enquiry.text(self) -> Text {
-  answers = "{@answers.employees} {@answers.budget} {@answers.timing.name}"
-  "{@company.domain} {answers} {@company.name}"
-}
+pub fn Enquiry.text(self) -> Text { "{@company.domain} {@answers.text()} {@company.name}" }
 
 // `statuses` has the whole team, as it was when the offer was made.
 pub data Offer { choice: Choice, made_at: Moment, statuses: Map<Name, Status> }

@@ -217,6 +217,7 @@ fn can_move_calls(event: Event) -> Bool {
     | :leave_contact(_, _)
     | :notices_sent(_, _)
     | :staff_request(_, _, :query(_) | :read_contact(_) | :mark_done(_) | :sell(:say(_, _)))
+    | :staff_request(_, _, :manage(:rescore(_, _)))
 }
 
 fn apply(edit state: State, event: Event, now: Moment) -> Text {

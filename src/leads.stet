@@ -1,10 +1,10 @@
-// The leads that have been accepted, and the record of how each was assigned.
+// The leads that have been accepted, and the record of how each was assigned and corrected.
 import server/store
 import ./accounts { AccountId }
 import ./calls { EndedOffer, Enquiry, LeadId, Offer }
 import ./company { Company }
 import ./refusal { Refusal }
-import ./scoring { Estimate, Points }
+import ./scoring { Answers, Estimate, Points }
 import ./team { Charge, Name }
 
 pub data Ruling { manager: Name, at: Moment }
@@ -13,7 +13,7 @@ pub data Lead {
   enquiry: Enquiry,
   account: AccountId,
   taker: Name,
-  charge: Charge?,  // Only the lead that won its company costs anything.
+  charge: Charge?,  // Only the lead that won its company costs anything. It's as last corrected.
   junk: Ruling? = none,
 }
 
@@ -29,6 +29,14 @@ pub data Assignment {
   accepted_at: Moment,
   mark: Text? = none,  // The shared domain that the caller's was under when it was accepted.
   is_callback: Bool = false,
+}
+
+// The answers that a manager gave in place of the prospect's.
+pub data Correction {
+  ruling: Ruling,
+  answers: Answers,
+  cost: Points,        // What the lead cost from then on.
+  follows_junk: Bool,  // The lead had already been ruled junk.
 }
 
 pub data LeadIndexes {
@@ -49,6 +57,9 @@ LeadIndexes is store.Indexes<LeadId, Lead> {
 pub type Leads {
   pub readonly rows: store.Table<LeadId, Lead, store.InMemory, LeadIndexes> = store.Table(),
   pub readonly assignments: store.Table<LeadId, Assignment> = store.Table(),
+
+  // Each lead's are numbered from 1.
+  pub readonly corrections: store.Table<(LeadId, Int), Correction> = store.Table(),
 }
 
 pub Leads is store.Tables
@@ -67,6 +78,14 @@ pub fn Leads.mark_junk(edit self, id: LeadId, ruling: Ruling) -> Lead {
   if lead.junk is not none { fail Refusal.already_junk }
   @rows.put(id, Lead { ..lead, junk: ruling })
   lead
+}
+
+pub fn Leads.set_charge(edit self, id: LeadId, take charge: Charge) {
+  @rows.put(id, Lead { ..@get(id), charge })
+}
+
+pub fn Leads.add_correction(edit self, id: LeadId, take correction: Correction) {
+  @corrections.insert((id, @corrections.count_under(id) + 1), correction)
 }
 
 // How each of an account's leads that aren't junk described their company, earliest first.

@@ -3,9 +3,10 @@ import ./accounts { Account, AccountId }
 import ./callbacks
 import ./calls { LeadId }
 import ./contacts
-import ./leads { Ruling }
+import ./leads { Correction, Ruling }
 import ./protocol { ManagerCommand }
 import ./refusal { Refusal }
+import ./scoring { Answers, Points }
 import ./state { State }
 import ./team { Name }
 
@@ -51,6 +52,8 @@ pub fn run(edit state: State, manager: Name, command: ManagerCommand, now: Momen
       state.accounts.set_backup(id, backup)
     }
     :rule_junk(id) => return "OK {rule_junk(edit state, id, Ruling { manager, at: now })}"
+    :rescore(id, answers) =>
+      return "OK {rescore(edit state, id, answers, Ruling { manager, at: now })}"
     :set_shared(domain_key, is_shared) => {
       state.marks.set(domain_key, is_shared)
       return "OK {domain_key}"
@@ -82,6 +85,20 @@ fn rule_junk(edit state: State, id: LeadId, ruling: Ruling) -> Int {
   state.accounts.drop_junk(lead.account, state.leads.genuine_companies(lead.account))
   state.callbacks.close(id)
   lead.cost()
+}
+
+// Returns what the lead now costs. A junk lead has been refunded, so it still costs nothing.
+fn rescore(edit state: State, id: LeadId, answers: Answers, ruling: Ruling) -> Points {
+  lead = state.leads.get(id)
+  follows_junk = lead.junk is not none
+  var cost: Points = 0
+  if lead.charge is some(charge) and not follows_junk {
+    cost = answers.score()
+    state.leads.set_charge(id, state.team.recharge(lead.taker, charge, cost))
+  }
+
+  state.leads.add_correction(id, Correction { ruling, answers, cost, follows_junk })
+  cost
 }
 
 fn check_on_team(state: State, person: Name?) {

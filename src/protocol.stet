@@ -42,6 +42,7 @@ pub type ManagerCommand =
   | set_owner(id: AccountId, owner: Name)
   | set_backup(id: AccountId, backup: Name?)
   | rule_junk(LeadId)
+  | rescore(id: LeadId, answers: Answers)
   | set_shared(domain_key: Text, is_shared: Bool)
   | discard(LeadId)
 
@@ -51,11 +52,7 @@ pub fn parse_greeting(line: [u8]) -> Greeting {
     ["LOGIN", token] => :login(token)
     ["CALL", domain, employees, budget, timing, ..] => :call(Enquiry {
       company: Company.parse(domain, after_words(text, 5)),
-      answers: Answers {
-        employees: parse_number(employees),
-        budget: parse_number(budget),
-        timing: Timing.from_name(timing) else fail Refusal.bad_timing,
-      },
+      answers: parse_answers(employees, budget, timing),
     })
     else => fail Refusal.unknown_command
   }
@@ -88,6 +85,8 @@ pub fn parse_staff_request(line: [u8]) -> StaffRequest {
     ["ACCOUNT", owner, domain, ..] =>
       :manage(:add_account(Company.parse(domain, after_words(text, 3)), parse_name(owner)))
     ["JUNK", id] => :manage(:rule_junk(parse_lead_id(id)))
+    ["RESCORE", id, employees, budget, timing] =>
+      :manage(:rescore(parse_lead_id(id), parse_answers(employees, budget, timing)))
     ["OWNER", id, owner] => :manage(:set_owner(parse_account_id(id), parse_name(owner)))
     ["BACKUP", id, backup] =>
       :manage(:set_backup(parse_account_id(id), parse_optional_name(backup)))
@@ -122,6 +121,14 @@ fn after_words(text: Str, count: Int) -> Str {
   var rest = text.trim()
   for _ in 0..count { rest = (rest.cut(' ').1 else "").trim_start() }
   rest
+}
+
+fn parse_answers(employees: Str, budget: Str, timing: Str) -> Answers {
+  Answers {
+    employees: parse_number(employees),
+    budget: parse_number(budget),
+    timing: Timing.from_name(timing) else fail Refusal.bad_timing,
+  }
 }
 
 fn parse_number(word: Str) -> Count { word.parse_digits(10) else fail Refusal.bad_number }

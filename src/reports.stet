@@ -3,6 +3,7 @@ import ./accounts { AccountId }
 import ./callbacks
 import ./calls { LeadId }
 import ./desks
+import ./leads { Correction, Lead }
 import ./matching { Match }
 import ./protocol { Query }
 import ./sign_in { Staff }
@@ -99,9 +100,21 @@ fn explanation(state: State, id: LeadId) -> List<Text> {
     lines.push("team {name} {status.name} behind={behind_text(standings, name)}")
   }
 
-  lines.push("accepted {lead.taker} {assignment.accepted_at} cost={lead.cost()}")
+  first_cost = if lead.charge is none { 0 } else { assignment.score }
+  lines.push("accepted {lead.taker} {assignment.accepted_at} cost={first_cost}")
+  lines.append(ruling_lines(lead, state.leads.corrections.all().under(id).values()))
+  lines
+}
+
+// What managers have ruled since the lead was accepted, oldest first.
+fn ruling_lines(lead: Lead, corrections: [Correction]) -> List<Text> {
+  var lines = corrections.map(it => {
+    "rescored {it.ruling.manager} {it.ruling.at} {it.answers.text()} cost={it.cost}"
+  })
+
   if lead.junk is some(ruling) {
-    lines.push("junk {ruling.manager} {ruling.at} refund={lead.cost()}")
+    place = corrections.count(it => not it.follows_junk)
+    lines.insert(place, "junk {ruling.manager} {ruling.at} refund={lead.cost()}")
   }
 
   lines

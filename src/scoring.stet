@@ -15,6 +15,9 @@ pub table Timing | factor: Int {
 
 pub data Answers { employees: Count, budget: Count, timing: Timing }
 
+// In the order that CALL has them.
+pub fn Answers.text(self) -> Text { "{@employees} {@budget} {@timing.name}" }
+
 table size_points(employees: Count) -> Int {
   0..=9     => 1
   10..=49   => 2

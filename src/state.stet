@@ -3,7 +3,7 @@ import server/saved_state
 import server/store
 import ./accounts { AccountId, Accounts }
 import ./callbacks { Callbacks }
-import ./calls { Calls }
+import ./calls { Calls, LeadId }
 import ./chats { Chats }
 import ./company { Company }
 import ./contacts { Contacts }
@@ -11,7 +11,7 @@ import ./desks { Desk }
 import ./leads { Lead, Leads }
 import ./marks { Marks }
 import ./outboxes { Outboxes }
-import ./team { Name, Team }
+import ./team { Charge, Name, Team }
 
 pub data State {
   team: Team = Team.new(),
@@ -56,16 +56,32 @@ pub State is saved_state.Stored {
     leads_are_kept = after.leads.rows.all_changes(before.leads.rows, (id, was, now) => {
       match (was, now) {
         (none, _) => after.leads.assignments.has(id)
-        (some(old_lead), some(lead)) => old_lead == Lead { ..lead, junk: none }
+        (some(old_lead), some(lead)) =>
+          old_lead == Lead { ..lead, junk: none } or corrected(before, after, id) == some(lead)
         (some(_), none) => false
       }
     })
 
     tx.guard_rule(
-      "a lead is saved with its explanation, and only a junk ruling changes either",
-      leads_are_kept and after.leads.assignments.all_old_rows(before.leads.assignments, _ => false),
+      "a lead is saved with its explanation, and only a junk ruling or a correction changes it",
+      leads_are_kept,
+    )
+
+    tx.guard_rule(
+      "no assignment or correction is lost or rewritten",
+      after.leads.assignments.all_old_rows(before.leads.assignments, _ => false)
+        and after.leads.corrections.all_old_rows(before.leads.corrections, _ => false),
     )
   }
+}
+
+// What the lead should now be, if this change saves a correction that may alter its charge.
+fn corrected(before: State, after: State, id: LeadId) -> Lead? {
+  lead = try before.leads.rows.get(id)
+  if lead.junk is not none { return none }
+  charge = try lead.charge
+  correction = try after.leads.corrections.get((id, before.leads.corrections.count_under(id) + 1))
+  Lead { ..lead, charge: Charge { ..charge, points: correction.answers.score() } }
 }
 
 fn all_new_leads(before: State, after: State, rule: fn(Lead) -> Bool) -> Bool {

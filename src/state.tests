@@ -1,7 +1,7 @@
 // These tests break each rule in `State.rules` on purpose, which the commands never do.
 import ./accounts { Account }
 import ./calls { LeadId }
-import ./leads { Ruling }
+import ./leads { Correction, Ruling }
 import ./refusal { Refusal }
 import ./relay { Relay }
 import ./scoring
@@ -121,4 +121,46 @@ test "a lead and its explanation can't be lost" {
     state.leads = Leads.new()
     state.team.refund("ann", team.Charge { points: 8, colleagues: [] })
   })
+}
+
+// These answers score 2.
+fn add_correction(edit state: State) {
+  state.leads.add_correction(LeadId(1), Correction {
+    ruling: Ruling { manager: "meg", at: Moment.epoch() },
+    answers: scoring.Answers { employees: 1, budget: 1, timing: :browsing },
+    cost: 2,
+    follows_junk: false,
+  })
+}
+
+fn may_recharge(earlier: Str, is_recorded: Bool, points: scoring.Points, drops_cy: Bool) -> Bool {
+  var relay = Relay.with_ready(["ann"]), tx = saved_state.fake_tx("", Moment.epoch())
+  expect relay.deal("acme.com 1 1 now Acme") == "ann"
+  relay.manage([earlier])
+  var after = copy relay.state
+  lead = after.leads.get(LeadId(1))
+  var charge = lead.charge else panic("lead 1 won its company")
+  if lead.junk is none { _ = after.team.recharge("ann", charge, points) }
+  if drops_cy { charge.colleagues = ["ann", "bob"] }
+  after.leads.set_charge(LeadId(1), Charge { ..charge, points })
+  if is_recorded { add_correction(edit after) }
+  saved_state.run_rules(relay.state, after, edit tx)
+  tx.broken_rule is none
+}
+
+test may_recharge {
+  "TEAM", true, 2, false                => true
+  "TEAM", false, 2, false               => false
+  "TEAM", true, 3, false                => false
+  "TEAM", true, 2, true                 => false
+  "RESCORE 1 1 1 year", true, 2, false  => true
+  "RESCORE 1 1 1 year", false, 2, false => false
+  "JUNK 1", true, 2, false              => false
+}
+
+test "a correction can't be lost" {
+  var before = State {}, tx = saved_state.fake_tx("", Moment.epoch())
+  add_correction(edit before)
+  saved_state.run_rules(before, State {}, edit tx)
+  expect tx.broken_rule is not none
 }

@@ -143,6 +143,12 @@ pub fn Team.refund(edit self, taker: Name, charge: Charge) {
   @move(taker, -charge.points, charge.colleagues)
 }
 
+// Makes a charge one of `points` instead, against the same colleagues, and returns it.
+pub fn Team.recharge(edit self, taker: Name, charge: Charge, points: Points) -> Charge {
+  @move(taker, points - charge.points, charge.colleagues)
+  Charge { ..charge, points }
+}
+
 // The taker's total and their tallies against the colleagues moved by `amount`, and no others did.
 pub spec fn Team.has_moved(self, was: Team, taker: Name, amount: Int, colleagues: [Name]) -> Bool {
   every name: Name, other: Name {
