@@ -29,12 +29,18 @@ fn spell(firm: Firm) -> (Text, Text) {
   (domain, "Firm {firm.name}{sim.one_of(["", ", Inc.", " LTD"])}")
 }
 
+// Returns them with their score.
+fn draw_answers() -> (Text, Int) {
+  (answers, score) = sim.one_of([("1 1 year", 4), ("1 1 now", 8), ("300 20000 now", 52)])
+  (answers, score)
+}
+
 // ## Prospects and salespeople
 
 fn dial(edit relay: Relay, edit model: Model) {
   firm = draw_firm()
   (domain, name) = spell(firm)
-  (answers, points) = sim.one_of([("1 1 year", 4), ("1 1 now", 8), ("300 20000 now", 52)])
+  (answers, points) = draw_answers()
   model.call_count += 1
   expect relay.dial(prospect(model.call_count), "{domain} {answers} {name}") == "OK waiting"
   words = "{domain.lower_ascii()} {answers} {name}"
@@ -109,6 +115,7 @@ fn pose_as_manager(edit relay: Relay, name: Text, id: Int) {
   other = draw_person()
   lines: List<Text> = [
     "JUNK {id}",
+    "RESCORE {id} 1 1 browsing",
     "DISCARD {id}",
     "LEAVE {other}",
     "RETURN {other}",
@@ -214,6 +221,19 @@ fn rule_junk(edit relay: Relay, edit model: Model) {
   model.rule_junk(at)
 }
 
+fn rescore(edit relay: Relay, edit model: Model) {
+  id = Sim.below(model.call_count + 1)
+  (answers, score) = draw_answers()
+  reply = relay.send("meg", "RESCORE {id} {answers}")
+  if model.deals.find_where(deal => deal.id == id) is some(at) {
+    cost = model.rescore(at, score)
+    expect reply == "OK {cost}"
+    expect relay.send("meg", "WHY {id}").ends_with(" {answers} cost={cost}")
+  } else {
+    expect reply == "ERR no_such_lead"
+  }
+}
+
 fn add_account(edit relay: Relay, edit model: Model, owner: Text) {
   firm = draw_firm()
   (domain, name) = spell(firm)
@@ -281,7 +301,7 @@ fn manage(edit relay: Relay, edit model: Model, name: Text) {
 
 fn take_random_step(edit relay: Relay, edit model: Model) {
   name = draw_person()
-  match Sim.below(31) {
+  match Sim.below(33) {
     0..=5 => dial(edit relay, edit model)
     6..=12 => answer_offer(edit relay, edit model, name, accepts: true)
     13 => answer_offer(edit relay, edit model, name, accepts: false)
@@ -302,6 +322,7 @@ fn take_random_step(edit relay: Relay, edit model: Model) {
     20..=26 => manage(edit relay, edit model, name)
     27 => find(edit relay, model, name)
     28 | 29 => change_mark(edit relay, edit model)
+    30 | 31 => rescore(edit relay, edit model)
     else => {
       is_waiting = not model.line.is_empty() and Sim.below(3) > 0
       id = if is_waiting { model.line[Sim.below(model.line.size)].id } else { draw_lead(model) }

@@ -19,6 +19,7 @@ pub data Deal {
   firm: Firm,
   account: Int,
   taker: Text,
+  won_company: Bool,
   cost: Int,
   on_leave: Set<Text>,
   is_junk: Bool = false,
@@ -263,12 +264,20 @@ pub fn Model.accept(edit self, at: Int, taker: Text) -> Int {
     firm: caller.firm,
     account,
     taker,
+    won_company: known is none,
     cost,
     on_leave: @on_leave,
     is_open_callback: caller.is_callback,
   })
 
   cost
+}
+
+// Returns what the lead now costs.
+pub fn Model.rescore(edit self, at: Int, score: Int) -> Int {
+  if @deals[at].is_junk or not @deals[at].won_company { return 0 }
+  @deals[at].cost = score
+  score
 }
 
 pub fn Model.rule_junk(edit self, at: Int) {
