@@ -14,9 +14,9 @@ import time
 PORT = int(os.environ["PORT"])
 
 # slow/full_line.sh sets these, to try the most callbacks that there can be.
-MEMORY = os.environ.get("MEMORY", "32M")
+MEMORY = os.environ.get("MEMORY", "48M")
 CALLBACKS = int(os.environ.get("CALLBACKS", 50))
-EARLY_ACCOUNTS = int(os.environ.get("EARLY_ACCOUNTS", 0))  # They're quicker while nobody waits.
+EARLY_ACCOUNTS = int(os.environ.get("EARLY_ACCOUNTS", 12_000))  # Quicker while nobody waits.
 
 account_numbers = itertools.count()
 
