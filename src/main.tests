@@ -210,6 +210,7 @@ test "it's the token that makes a manager, and not the name or any other kind of
       "COVER ann bob",
       "BACKUP 1 bob",
       "OWNER 1 bob",
+      "RESCORE 1 1 1 now",
       "JUNK 1",
       "ACCOUNT bob globex.com Globex",
       "SHARE nhs.uk",
@@ -313,6 +314,28 @@ test "when a lead is ruled junk on several connections at once, it's refunded on
     replies = simulate(only: [], () => tasks.map_index(3, i => send("meg-{i}", "JUNK 1")))
     expect replies.sorted() == ["ERR already_junk", "ERR already_junk", "OK 52"]
     expect send("ann", "TEAM").contains("ann ready points=0 behind=0.00")
+  })
+}
+
+test "however corrections and a junk ruling race, the refund is what the lead then cost" {
+  with_server(() => {
+    begin_chat()
+    lines = ["JUNK 1", "RESCORE 1 1 1 now", "RESCORE 1 1000 250000 now"]
+    for line in lines {
+      expect send(line, "LOGIN {token("meg")}") == "OK manager meg"
+    }
+
+    replies = simulate(only: [], () => tasks.map(lines, line => send(line, line)))
+    expect send("ann", "TEAM").count("points=0 behind=0.00") == 3
+
+    // These are the acceptance and the three rulings, each of which ends with its points.
+    explanation = send("ann", "WHY 1")
+    history = explanation.lines().last_items(4).map(line => copy line)
+    points = history.map(line => "OK {line.cut('=').1 else ""}")
+    junk = history.find_where(line => line.starts_with("junk ")) else panic("it was ruled junk")
+    expect points[0] == "OK 52" and points[1..].sorted() == replies.sorted()
+    expect points[junk] == replies[0] and points[junk - 1] == replies[0]
+    expect points[junk + 1..].all(it => it == "OK 0")
   })
 }
 
@@ -438,6 +461,23 @@ test "whatever fails, a junk ruling that's sent again is refunded once" {
     second = send("meg", "JUNK 1")
     expect second == "ERR already_junk" or (second == "OK 52" and first != "OK 52")
     expect send("meg", "TEAM").count("points=0 behind=0.00") == 3
+  })
+}
+
+test "whatever fails, a correction is saved whole or not at all, and a confirmed one is kept" {
+  with_server(() => {
+    begin_chat()
+    log_in("meg")
+    reply = simulate(() => send("meg", "RESCORE 1 40 5000 year"))
+
+    power_loss()
+    start([])
+    log_in("bob")
+    was_saved = send("bob", "WHY 1").ends_with(" 40 5000 year cost=10")
+    expect was_saved or not reply.starts_with("OK")
+    cost = if was_saved { 10 } else { 52 }
+    expect send("bob", "LEADS").contains("\n1 ann cost={cost} ")
+    expect send("bob", "TEAM").contains("\nann signed_out points={cost} ")
   })
 }
 

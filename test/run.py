@@ -1,7 +1,8 @@
 #!/usr/bin/env python3
 # Runs the built relay at its largest sizes: a team of 200, a full line of 1,000 prospects who
-# all chat, and the longest line and marked domain. Then checks that the books survive a kill, and
-# so do 1,000 callbacks beside a full line. It also tries the settings that it has to refuse.
+# all chat, and the longest line and marked domain. Then checks that the books survive a kill, with
+# 1,000 corrections of one lead, and so do 1,000 callbacks beside a full line. It also tries the
+# settings that it has to refuse.
 # The test runner sets PROGRAM and PORT.
 import asyncio
 import os
@@ -130,6 +131,21 @@ async def busy_day():
     assert sum(int(it.removeprefix("points=")) for it in points) == 52 * COMPANIES
     assert sum(line.startswith("team ") for line in explanation) == len(TEAM)
     assert await (await log_in("meg")).ask("x" * 1025) == "ERR line_too_long"
+
+
+# Lead 1 ends up costing 100.
+async def correct_often():
+    manager = await log_in("meg")
+    before = await manager.listing("WHY 1")
+    corrections = [("0 0 browsing", 2), (f"{2**63 - 1} {2**63 - 1} now", 100)] * 500
+    for answers, cost in corrections:
+        assert await manager.ask(f"RESCORE 1 {answers}") == f"OK {cost}"
+
+    points, explanation = await books()
+    assert sum(int(it.removeprefix("points=")) for it in points) == 52 * (COMPANIES - 1) + 100
+    assert explanation[: len(before)] == before
+    added = [line.split(" ", 3)[3] for line in explanation[len(before) :]]
+    assert added == [f"{answers} cost={cost}" for answers, cost in corrections]
     return points, explanation
 
 
@@ -174,7 +190,7 @@ async def next_morning():
     takers = [row.split()[1] for row in rows[1:-1]]
     assert takers[0::2] == takers[1::2], "two callbacks from one company got different owners"
     points, _ = await books()
-    assert sum(int(it.removeprefix("points=")) for it in points) == 52 * (2 * COMPANIES + 1)
+    assert sum(int(it.removeprefix("points=")) for it in points) == 52 * 2 * COMPANIES + 100
     assert await manager.ask("DONE 2001") == "OK"
     assert await manager.ask("READ 2001") == f"OK {CONTACT}"
     sellers.cancel()
@@ -192,7 +208,8 @@ check_refused(f"meg:{token(TEAM[0])}")  # A salesperson has that token too.
 check_refused(f"Meg:{token('meg')}")
 server = start_server()
 try:
-    saved = run(busy_day())
+    run(busy_day())
+    saved = run(correct_often())
     server.kill()
     server.wait()
     server = start_server()
