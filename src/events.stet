@@ -56,8 +56,8 @@ pub fn handle(edit state: State, event: Event, now: Moment) -> Text {
     fairness.remembers_new_callers(state, old state)
   }
 
-  // **Managers.** Nobody else can rule junk, record leave, mark a domain, or name an owner or a
-  // backup.
+  // **Managers.** Nobody else can correct a lead, rule junk, record leave, mark a domain, or name
+  // an owner or a backup.
   claim if not is_from_manager(event) { managing.decisions_stand(state, old state) }
 
   // **Shared domains.** A mark changes no owner, points, chat or explanation.
@@ -72,11 +72,44 @@ pub fn handle(edit state: State, event: Event, now: Moment) -> Text {
       })
   }
 
-  // **Leave.** Only a junk ruling can move someone who is on leave against any colleague.
-  claim if event is not :staff_request(_, _, :manage(:rule_junk(_)))
+  // **Corrections.** A manager can correct any accepted lead.
+  claim if event is :staff_request(_, staff, :manage(:rescore(id, answers))) {
+    succeeds == (staff.role is :manager and (old state).leads.rows.row(id) is not none)
+      and if succeeds { managing.has_rescored(state, old state, id, answers.score()) }
+  }
+
+  // That changes no owner, offer, chat or assignment, and tells nobody.
+  claim if event is :staff_request(_, _, :manage(:rescore(_, _))) {
+    identical(state, State { ..old state, team: state.team, leads: state.leads })
+      and identical(state.leads.assignments, (old state).leads.assignments)
+  }
+
+  // Nobody gains or loses points by another's lead, or by one that was refunded.
+  claim if event is :staff_request(_, _, :manage(:rescore(id, _))) {
+    every name: Name {
+      state.team.points_of(name) == (old state).team.points_of(name)
+        or ((old state).leads.rows.row(id) is some(lead)
+          and lead.taker == name
+          and lead.junk is none)
+    }
+  }
+
+  // **Leave.** Only a junk ruling or a correction can move someone who is on leave against any
+  // colleague.
+  claim if event is not :staff_request(_, _, :manage(:rule_junk(_) | :rescore(_, _)))
       and fairness.offers_are_current(old state) {
     every absent: Name, other: Name {
       if not (old state).team.is_working(absent) {
+        state.team.gap(absent, other) == (old state).team.gap(absent, other)
+      }
+    }
+  }
+
+  // And a correction never moves someone who wasn't working when that lead was accepted.
+  claim if event is :staff_request(_, _, :manage(:rescore(id, _)))
+      and (old state).leads.rows.row(id) is some(lead) {
+    every absent: Name, other: Name {
+      if absent != lead.taker and not (lead.charge is some(it) and it.colleagues.has(absent)) {
         state.team.gap(absent, other) == (old state).team.gap(absent, other)
       }
     }
@@ -131,6 +164,10 @@ pub fn handle(edit state: State, event: Event, now: Moment) -> Text {
   claim calls_stay_put(state, old state, event) and desks_stay_put(state, old state, event)
 
   reply = apply(edit state, event, now)
+  proof if event is :staff_request(_, _, :manage(:rescore(_, _))) {
+    fairness.open_offers_ignore_points(state, old state)
+  }
+
   if can_move_calls(event) { dispatch.run(edit state, now) }
   reply
 }

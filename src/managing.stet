@@ -3,18 +3,21 @@ import ./accounts { Account, AccountId }
 import ./callbacks
 import ./calls { LeadId }
 import ./contacts
-import ./leads { Correction, Ruling }
+import ./leads { Correction, Lead, Ruling }
+import ./matching
 import ./protocol { ManagerCommand }
 import ./refusal { Refusal }
 import ./scoring { Answers, Points }
 import ./state { State }
-import ./team { Name }
+import ./team { Charge, Name }
 
 // Nothing has changed that's a manager's to decide. An account may have been won, with no backup.
 pub spec fn decisions_stand(state: State, was: State) -> Bool {
   identical(state.marks, was.marks)
+    and identical(state.leads.corrections, was.leads.corrections)
     and (every id: LeadId {
       state.leads.rows.row(id)?.junk == was.leads.rows.row(id)?.junk
+        and if was.leads.rows.row(id) is some(lead) { state.leads.rows.row(id) == some(lead) }
     })
     and (every name: Name {
       state.team.is_working(name) == was.team.is_working(name)
@@ -26,6 +29,19 @@ pub spec fn decisions_stand(state: State, was: State) -> Bool {
         (none, some(added)) => added.tenure is :won and added.backup is none
         (before, after) => before == after
       }
+    }
+}
+
+// If the lead was paid for and not refunded, it now costs the score, and its taker has moved by the
+// difference against those who were working when it was dealt. Nothing else in the books has moved.
+pub spec fn has_rescored(state: State, was: State, id: LeadId, score: Points) -> Bool {
+  was.leads.rows.row(id) is some(lead)
+    and if lead.junk is none and lead.charge is some(charge) {
+      state.leads.rows.row(id) == some(Lead { ..lead, charge: Charge { ..charge, points: score } })
+        and state.leads.rows.differs_only_at(was.leads.rows, id)
+        and state.team.has_moved(was.team, lead.taker, score - charge.points, charge.colleagues)
+    } else {
+      identical(state.leads.rows, was.leads.rows) and identical(state.team, was.team)
     }
 }
 
@@ -89,6 +105,9 @@ fn rule_junk(edit state: State, id: LeadId, ruling: Ruling) -> Int {
 
 // Returns what the lead now costs. A junk lead has been refunded, so it still costs nothing.
 fn rescore(edit state: State, id: LeadId, answers: Answers, ruling: Ruling) -> Points {
+  claim if succeeds { has_rescored(state, old state, id, answers.score()) }
+  claim matching.only_points_differ(state, old state)
+
   lead = state.leads.get(id)
   follows_junk = lead.junk is not none
   var cost: Points = 0

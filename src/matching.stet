@@ -86,6 +86,37 @@ pub spec fn is_match(
     }
 }
 
+// Only the points, the leads' charges and the record of them may differ.
+pub spec fn only_points_differ(state: State, was: State) -> Bool {
+  identical(state, State { ..was, team: state.team, leads: state.leads })
+    and (every name: Name {
+      state.team.is_working(name) == was.team.is_working(name)
+        and state.team.members.row(name)?.cover == was.team.members.row(name)?.cover
+    })
+    and every id: LeadId {
+      (lead, before) = (state.leads.rows.row(id), was.leads.rows.row(id))
+      lead?.enquiry == before?.enquiry
+        and lead?.account == before?.account
+        and lead?.junk == before?.junk
+    }
+}
+
+pub proof fn ignores_points(state: State, was: State) {
+  require only_points_differ(state, was)
+  claim every company: Company {
+    is_known(state.accounts, state.leads, company) == is_known(was.accounts, was.leads, company)
+  }
+
+  claim every company: Company, found: Match {
+    is_match(state.accounts, state.leads, state.team, company, found)
+      == is_match(was.accounts, was.leads, was.team, company, found)
+  }
+
+  prove every id: LeadId, company: Company, clue: Clue {
+    lead_fits(state.leads, id, company, clue) == lead_fits(was.leads, id, company, clue)
+  }
+}
+
 // ## Finding the account
 
 pub fn find(state: State, company: Company) -> Match? {

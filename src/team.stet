@@ -145,6 +145,8 @@ pub fn Team.refund(edit self, taker: Name, charge: Charge) {
 
 // Makes a charge one of `points` instead, against the same colleagues, and returns it.
 pub fn Team.recharge(edit self, taker: Name, charge: Charge, points: Points) -> Charge {
+  claim @has_moved(old self, taker, points - charge.points, charge.colleagues)
+
   @move(taker, points - charge.points, charge.colleagues)
   Charge { ..charge, points }
 }
