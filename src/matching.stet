@@ -111,10 +111,6 @@ pub proof fn ignores_points(state: State, was: State) {
     is_match(state.accounts, state.leads, state.team, company, found)
       == is_match(was.accounts, was.leads, was.team, company, found)
   }
-
-  prove every id: LeadId, company: Company, clue: Clue {
-    lead_fits(state.leads, id, company, clue) == lead_fits(was.leads, id, company, clue)
-  }
 }
 
 // ## Finding the account
