@@ -71,6 +71,7 @@ Notices arrive between replies. `BYE reason` is the last line of a connection th
 | | `OWNER account name` | Gives a company to someone |
 | | `BACKUP account name`, `COVER owner name` | Name the backup for one company, or for all of an owner's. `-` names nobody |
 | | `LEAVE name`, `RETURN name` | Begin and end leave |
+| | `RESCORE lead employees budget timing` | Corrects an accepted lead's answers, and replies with what it now costs |
 | | `JUNK lead` | Rules a lead junk, and replies with the points refunded |
 | | `DISCARD lead` | Removes an unaccepted callback and its contact |
 | | `SHARE domain`, `UNSHARE domain` | Mark a domain as shared by unrelated companies, and take the mark off. The reply names it as it was reduced, so `SHARE leeds.nhs.uk` gets `OK nhs.uk` |
@@ -86,6 +87,12 @@ A lead scores from 2 to 100 points, by the bands in src/scoring.stet. Accepting 
 its score, and makes you its owner. Your fair share is the average of those who are available for
 the lead, so if nobody has had leave, it goes to whoever has the fewest points. Any two people are
 compared only on the leads that were dealt while both were on the team and neither was on leave.
+
+If a prospect misstated their answers, a manager can RESCORE the lead, as often as needed. One that
+won its company then costs the new score, and whoever accepted it moves by the difference at once.
+Open offers stand, and nobody is told. A known company's lead still costs nothing, and so does a junk
+one, though LEADS shows what that was refunded. LEADS and CALLBACKS keep the prospect's own answers,
+and each correction adds `rescored manager time employees budget timing cost=N` to the end of WHY.
 
 ## The limits of matching
 
@@ -154,15 +161,20 @@ The rules on calls cover callbacks too.
   offer or has come to match an account since dialing in. So callers who were known from the start
   and are on offer to nobody are never all that it waits for. That the call that it waits for is
   linked to it is only tested.
-- *Leave.* No event but a junk ruling moves the standing of someone on leave against any colleague.
-  Nor does going on leave, or coming back.
+- *Leave.* No event but a junk ruling or a correction moves the standing of someone on leave against
+  any colleague. Nor does going on leave, or coming back. A correction never moves someone who wasn't
+  working when that lead was accepted.
 - *Charges.* Only whoever has an offer can accept it. That charges them the lead's score or nothing,
   charges nobody else, and records the charge on the lead.
 - *Junk.* An accepted lead can be ruled junk exactly once. That gives whoever paid exactly the
   recorded charge, in their total and against each colleague, and changes nobody else's points.
-- *Managers.* No event but a manager's request rules a lead junk, lowers anyone's points, begins or
-  ends leave, names a backup, changes an account or changes the marks. A start also puts those who
-  have left on leave. Telling a manager by their token is only tested.
+- *Corrections.* RESCORE succeeds just if a manager sends it for an accepted lead. If that lead was
+  charged for and isn't junk, its recorded charge becomes the new score, and its taker moves by
+  exactly the difference. No other points or lead change, nor does any owner, offer or chat, and
+  nobody gets a notice. Its reply and its line in WHY are only tested.
+- *Managers.* No event but a manager's request corrects a lead, rules one junk, lowers anyone's
+  points, begins or ends leave, names a backup, changes an account or changes the marks. A start also
+  puts those who have left on leave. Telling a manager by their token is only tested.
 - *Chats.* A chat joins the connection that dialed to the one that accepted its offer, for as long
   as it lasts. A message that's taken goes into the other one's outbox, and changes nothing else. An
   outbox's text is read only to send it, and has no other connection's notices. That each connection
@@ -182,7 +194,8 @@ The rules on calls cover callbacks too.
   company up for itself, though by the same keys, marks and indexes.
 - Nobody takes a lead while on leave.
 - Everyone's points are the cost of their leads that aren't junk.
-- A lead is saved with its explanation, and only a junk ruling changes it, so none is accepted twice.
+- A lead is saved with its explanation, and only a junk ruling or a recorded correction changes it,
+  so none is accepted twice. No assignment or correction is lost or rewritten.
 
 **Only tested** is the rest. That includes that a fair request is accepted, parsing, deadlines, the
 limits on sign-ins, calls and contacts, what WHY and CALLBACKS say, closing a callback, refusing to
