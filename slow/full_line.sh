@@ -8,5 +8,5 @@ trap 'rm -r "$folder"' EXIT
 cd "$folder"
 
 # About 355,000 accounts fit, and the last of them have to be added before an offer runs out.
-export MEMORY=512M CALLBACKS=1000 EARLY_ACCOUNTS=350000
+export MEMORY=512M CALLBACKS=1000 EARLY_ACCOUNTS=353800
 PROGRAM="$top/tmp/main" PORT="${PORT:-7411}" "$top/test/low_memory.py"
