@@ -134,44 +134,51 @@ and each correction adds `rescored manager time employees budget timing cost=N` 
 
 ## What's proved, checked and tested
 
-**Proved,** for requests that finish, and taking the store's word for what its tables do. The proofs
-end at the tables and each connection's outbox. They begin at a parsed request, except that it's
-only tested that JUNK, LEAVE, RETURN and ACCEPT hand the right lead or person to the proved code.
-The rules on calls cover callbacks too.
-- *Matching.* A caller is known just when an account that isn't forgotten, or a lead that isn't
-  junk, has their name or their unmarked domain. The domain comes first, then accounts before leads,
-  then the oldest. Reducing a domain or a name to the key that's compared is only tested, and so is
-  what an account loses when a lead is ruled junk.
+**Proved.** The rules on calls cover callbacks too. All of these proofs share some limits:
+- They cover requests that finish, and take the store's word for what its tables do. The store may
+  still turn a request away, with `ERR down`.
+- They begin at a parsed request, and end at the tables and at each connection's outbox, where its
+  notices wait to be sent.
+- They go by what the tables hold. It's only tested that CALL, READY, AWAY, PASS, ACCOUNT, OWNER,
+  BACKUP and COVER record what was asked, and that ACCEPT, JUNK, LEAVE and RETURN act on the lead or
+  person that was named.
+
+The rules are:
+- *Matching.* A caller is known exactly when their name or their unmarked domain is on record, for an
+  account that isn't forgotten or for a lead that isn't junk. If several match, a domain beats a
+  name, then an account beats a lead, and then the oldest wins. Which spellings count as the same
+  is only tested. So is what an account keeps on record after a junk ruling, which isn't always what
+  ACCOUNTS shows (see REVIEWS.md).
 - *Shared domains.* A marked domain never matches an account. SHARE and UNSHARE change that one mark,
-  and no account, points, chat or explanation. It's only tested that a mark covers subdomains, that
-  a marked domain links no callers, and that ACCOUNT ignores it.
+  and no account, points, chat or explanation. It's only tested that a mark covers its subdomains
+  and no other domain, that a marked domain links no callers, and that ACCOUNT ignores it.
 - *Offers.* A known company is offered to its owner if they're available, and otherwise only to the
-  backup. A new one is offered to whoever is furthest behind among all who are available: signed in,
-  READY, not on leave, not deciding on another new company, and not having passed this call, if it's
-  live. That person alone is sent the offer. Its wording, ties, the order of the line and
-  remembering a pass are only tested.
-- After every event, whoever has an offer is still ready, and it's for a company that's still new or
-  that they own or back up. A known company's call always has an offer if its owner or backup is
-  available.
-- *One owner.* While a company is on offer as new, no waiting caller who is linked to it, through
-  any chain of names and unmarked domains, has an offer, or has come to match an account since
-  dialing in. Once it's won, the first check below sends those who match it to its owner. One who
-  is only linked to it may get another owner if the link hangs up, or was known from the start.
-- *Waiting.* A new company that somebody is available for has an offer, unless some other call is on
-  offer or has come to match an account since dialing in. So callers who were known from the start
-  and are on offer to nobody are never all that it waits for. That the call that it waits for is
-  linked to it is only tested.
-- *Leave.* No event but a junk ruling or a correction moves the standing of someone on leave against
-  any colleague. Nor does going on leave, or coming back. A correction never moves someone who wasn't
-  working when that lead was accepted.
+  backup. Available means signed in, READY, not on leave and, for a live call, not having passed it.
+  A new company is offered to whoever is furthest behind, of those who are available and aren't
+  deciding on another new one. That person alone is sent the offer. Its wording, ties and the order
+  of the line are only tested.
+- *Open offers.* Whoever has an offer is still signed in, READY and not on leave, and the company is
+  still new, or is one that they own or back up. A known company's call always has an offer if its
+  owner or backup is available.
+- *One owner.* Waiting callers are linked if they share a name or an unmarked domain, directly or
+  through other waiting callers. While one is on offer as a new company, no caller who is linked to
+  them has an offer, or has gone from new to known while waiting. What happens once the company is
+  won isn't proved. The first check below covers the callers who then match it. One who is only
+  linked to it may get another owner, if the caller between them hangs up or was known all along.
+- *Waiting.* If somebody is free to take a new company, it has an offer, unless some other caller has
+  one or has gone from new to known while waiting. So a caller who was known all along, and has no
+  offer, can't hold it up alone. That it waits only for callers who are linked to it is only tested.
+- *Leave.* While someone is on leave, only a junk ruling or a correction changes how far behind each
+  colleague they are. Going on leave and coming back don't change it. A correction never changes it
+  for someone who wasn't working when that lead was accepted.
 - *Charges.* Only whoever has an offer can accept it. That charges them the lead's score or nothing,
   charges nobody else, and records the charge on the lead.
 - *Junk.* An accepted lead can be ruled junk exactly once. That gives whoever paid exactly the
   recorded charge, in their total and against each colleague, and changes nobody else's points.
-- *Corrections.* RESCORE succeeds just if a manager sends it for an accepted lead. If that lead was
-  charged for and isn't junk, its recorded charge becomes the new score, and its taker moves by
-  exactly the difference. No other points or lead change, nor does any owner, offer or chat, and
-  nobody gets a notice. Its reply and its line in WHY are only tested.
+- *Corrections.* Only a manager can RESCORE a lead, and they can correct any accepted one. If that
+  lead was charged for and isn't junk, its recorded charge becomes the new score, and the points of
+  whoever accepted it move by exactly the difference. No other points or lead change, nor does any
+  owner, offer or chat, and nobody gets a notice. The reply and the line in WHY are only tested.
 - *Managers.* No event but a manager's request corrects a lead, rules one junk, lowers anyone's
   points, begins or ends leave, names a backup, changes an account or changes the marks. A start also
   puts those who have left on leave. Telling a manager by their token is only tested.
@@ -184,16 +191,19 @@ The rules on calls cover callbacks too.
   that caller can replace it, and only a manager's DISCARD of that callback removes it. Until then
   its lead is either accepted, or in the line with an up-to-date saved copy, which a start puts back
   in line. Accepting a lead takes it out of both.
-- *Contacts.* READ gives a lead's contact just if there is one and the sender is a manager or
-  accepted that lead. No other request looks at a contact. That none is logged is only tested.
-- A lead's score is above 0 and at most 100, and better answers never lower it.
+- *Contacts.* READ gives a lead's contact to a manager or to whoever accepted that lead, and to
+  nobody else. No other request looks at a contact. That none is logged is only tested.
+- *Scores.* A lead's score is above 0 and at most 100, and better answers never lower it. The points
+  for each answer are only tested.
 
 **Checked on every change,** which isn't saved if one is broken
 - A company that matches an account is taken only by its owner or backup, at no cost, so it's never
   won twice. One that matches none is paid for, and then belongs to its taker. This check looks the
   company up for itself, though by the same keys, marks and indexes.
 - Nobody takes a lead while on leave.
-- Everyone's points are the cost of their leads that aren't junk.
+- Everyone's points are the cost of their leads that aren't junk. This doesn't cover how far behind
+  they are, which is counted apart. For someone who is working, it's only tested that nothing but a
+  charge, a refund or a correction changes that count.
 - A lead is saved with its explanation, and only a junk ruling or a recorded correction changes it,
   so none is accepted twice. No assignment or correction is lost or rewritten.
 
