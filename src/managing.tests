@@ -171,3 +171,52 @@ fn deal_and_rule_junk() {
     }
   }
 }
+
+// ## What ACCOUNTS lists
+
+// Ann accepts a call from each domain and name in turn.
+fn after_calls(callers: [(Str, Str)]) -> Relay {
+  var relay = Relay.with_ready(["ann"])
+  for (domain, name) in callers { expect relay.deal("{domain} 300 20000 now {name}") == "ann" }
+  relay
+}
+
+test "a moved company keeps its listed domain and name, whatever is ruled junk later" {
+  var relay = after_calls([("acme.io", "Acme Labs"), ("acme.io", "Acme"), ("acme.com", "Acme")])
+  relay.manage(["JUNK 1", "JUNK 2", "OWNER 1 bob", "JUNK 3"])
+  expect relay.send("meg", "ACCOUNTS") == "OK 1\n1 owner=bob backup=- acme.com Acme"
+  for (company, clue) in [("acme.com Acme Labs", "domain"), ("gmail.com Acme", "name")] {
+    expect relay.send("meg", "FIND {company}") == "OK known account=1 by={clue} owner=bob backup=-"
+  }
+
+  expect relay.send("meg", "FIND acme.io Acme Labs") == "OK new"
+  relay.make_ready("bob")
+  expect relay.dial("pat", "acme.com 300 20000 now Acme") == "OK waiting"
+  expect relay.notices("bob") == "OFFER 4 owner 52 acme.com 300 20000 now Acme"
+  expect relay.send("bob", "ACCEPT 4") == "OK" and relay.points("bob") == 0
+}
+
+test "each junk ruling brings a won company's listing up to date, and it can't be added again" {
+  var relay =
+    after_calls(["prank.com", "bigco.com", "acme.com", "gmail.com"].map(it => (it, "Acme")))
+  relay.manage(["JUNK 1", "JUNK 2"])
+  expect relay.send("meg", "ACCOUNTS") == "OK 1\n1 owner=ann backup=- acme.com Acme"
+  expect relay.send("meg", "FIND bigco.com BigCo") == "OK new"
+  expect relay.send("meg", "ACCOUNT bob acme.com Acme") == "ERR exists"
+}
+
+test "a listing takes no caller from another account" {
+  var relay = after_calls([("acme.com", "Prank")])
+  relay.manage(["ACCOUNT cy globex.com Globex"])
+  expect relay.deal("acme.com 300 20000 now Globex") == "ann"
+  for line in ["JUNK 1", "OWNER 1 bob", "JUNK 2"] {
+    relay.manage([line])
+    expect relay.send("meg", "FIND gmail.com Globex")
+      == "OK known account=2 by=name owner=cy backup=-"
+  }
+}
+
+test "a domain that isn't listed can be given an account of its own" {
+  var relay = after_calls([("acme.com", "Acme"), ("bigco.com", "Acme")])
+  expect relay.send("meg", "ACCOUNT bob bigco.com BigCo") == "OK 2"
+}
