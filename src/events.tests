@@ -12,7 +12,7 @@ fn draw_person() -> Text { people[Sim.below(people.size)] }
 fn draw_firm() -> Firm {
   name = Sim.below(company_count)
   match Sim.below(4) {
-    0 => Firm { domain: none, name }
+    0 => Firm { domain: none, name, provider: sim.one_of(["gmail.com", "yahoo.co.uk"]) }
     1 => Firm { domain: name + 1, name }
     else => Firm { domain: name, name }
   }
@@ -23,7 +23,7 @@ fn spell(firm: Firm) -> (Text, Text) {
   domain: Text = if firm.domain is some(number) {
     "{sim.one_of(["", "eu.", "US."])}c{number}.com"
   } else {
-    sim.one_of(["gmail.com", "yahoo.co.uk"])
+    firm.provider else panic("a personal domain has one")
   }
 
   (domain, "Firm {firm.name}{sim.one_of(["", ", Inc.", " LTD"])}")
@@ -212,6 +212,21 @@ fn take_callback_step(edit relay: Relay, edit model: Model) {
 
 // ## The manager
 
+fn list_accounts(edit relay: Relay, model: Model) {
+  firms = model.accounts.filter(it => not it.is_forgotten).map(it => it.listed)
+  listing = relay.send("meg", "ACCOUNTS")
+  expect listing.lines()[0] == "OK {firms.size}"
+  for at, line in listing.lines()[1..] {
+    [_, _, _, domain, _, name, ..] = line.words().list() else panic("a name has two words or more")
+    expect name.trim_suffix(",") == "{firms[at].name}"
+    expect if firms[at].domain is some(number) {
+      domain.ends_with("c{number}.com")
+    } else {
+      firms[at].provider == some(domain)
+    }
+  }
+}
+
 fn rule_junk(edit relay: Relay, edit model: Model) {
   if model.deals.is_empty() { return }
   at = Sim.below(model.deals.size)
@@ -219,6 +234,7 @@ fn rule_junk(edit relay: Relay, edit model: Model) {
   reply: Text = if deal.is_junk { "ERR already_junk" } else { "OK {deal.cost}" }
   expect relay.send("meg", "JUNK {deal.id}") == reply
   model.rule_junk(at)
+  list_accounts(edit relay, model)
 }
 
 fn rescore(edit relay: Relay, edit model: Model) {
@@ -241,7 +257,7 @@ fn add_account(edit relay: Relay, edit model: Model, owner: Text) {
   if model.has_twin(firm) {
     expect reply == "ERR exists"
   } else {
-    model.accounts.push(Account { firm, owner, is_given: true })
+    model.accounts.push(Account { firm, listed: firm, owner, is_given: true })
     expect reply == "OK {model.accounts.size}"
   }
 }

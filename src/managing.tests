@@ -220,3 +220,67 @@ test "a domain that isn't listed can be given an account of its own" {
   var relay = after_calls([("acme.com", "Acme"), ("bigco.com", "Acme")])
   expect relay.send("meg", "ACCOUNT bob bigco.com BigCo") == "OK 2"
 }
+
+test "a personal domain stays listed only if it won the company, and a genuine lead gave it" {
+  (last, listed) = each(("gmail.com", "gmail.com"), ("yahoo.com", "acme.com"))
+  var relay = after_calls(["gmail.com", "acme.com", last].map(it => (it, "Acme")))
+  relay.manage(["JUNK 1"])
+  expect relay.send("meg", "ACCOUNTS") == "OK 1\n1 owner=ann backup=- {listed} Acme"
+
+  relay = after_calls(["prank.com", "gmail.com", "acme.com", last].map(it => (it, "Acme")))
+  relay.manage(["JUNK 1", "JUNK 2"])
+  expect relay.send("meg", "ACCOUNTS") == "OK 1\n1 owner=ann backup=- acme.com Acme"
+}
+
+// Each account's domain and name, by its number.
+fn listings(edit relay: Relay) -> Map<Text, (Text, Text)> {
+  var listed = Map<Text, (Text, Text)>()
+  for line in relay.send("meg", "ACCOUNTS").lines()[1..] {
+    [id, _, _, domain, name] = line.words().list() else panic("each name is one word")
+    listed[id] = (domain, name)
+  }
+
+  listed
+}
+
+// The account that each possible caller would match.
+fn destinations(edit relay: Relay) -> List<Text> {
+  var found = List<Text>()
+  for domain in Domain.all {
+    for firm in Firm.all {
+      found.push(relay.send("meg", "FIND {domain.name}.com {firm.name}").cut_text(" owner=").0)
+    }
+  }
+
+  found
+}
+
+test "whatever is dealt, moved or ruled junk, a listed company is known and can't be added again" {
+  simulate(() => {
+    var relay = Relay.with_ready(["ann", "bob"]), genuine = List<Int>(), calls = 0
+    var moved = Map<Text, (Text, Text)>()
+    for _ in 0..30 {
+      if Sim.below(7) < genuine.size {
+        relay.manage(["JUNK {genuine.remove(Sim.below(min(genuine.size, 2)))}"])
+      } else if Sim.below(5) == 0 and listings(edit relay).entry_list().last() is some(newest) {
+        before = destinations(edit relay)
+        relay.manage(["OWNER {newest.key} bob"])
+        expect destinations(edit relay) == before
+        moved[newest.key] = newest.value
+      } else {
+        _ = relay.deal("{sim.one_of(Domain.all).name}.com 1 1 now {sim.one_of(Firm.all).name}")
+        calls += 1
+        genuine.push(calls)
+      }
+
+      listed = listings(edit relay)
+      for id, company in moved { expect listed.get(id) == some(company) }
+      for _, (domain, name) in listed {
+        expect relay.send("meg", "FIND other.com {name}") != "OK new"
+        expect domain == "gmail.com" or relay.send("meg", "FIND {domain} Other") != "OK new"
+        expect relay.send("meg", "ACCOUNT cy {domain} {name}") == "ERR exists"
+        expect relay.send("meg", "ACCOUNT cy gmail.com {name}") == "ERR exists"
+      }
+    }
+  })
+}

@@ -3,11 +3,12 @@
 
 pub const people: List<Text> = ["ann", "bob", "cy"]
 
-// A company's domain and name, each as a number. A personal domain is none.
-pub data Firm { domain: Int?, name: Int }
+// A company's domain and name, each as a number. A personal domain is none, and has a `provider`.
+pub data Firm { domain: Int?, name: Int, provider: Text? = none }
 
 pub data Account {
   firm: Firm,
+  listed: Firm,  // What ACCOUNTS shows.
   owner: Text,
   backup: Text? = none,
   is_given: Bool,
@@ -87,15 +88,16 @@ fn Model.known_by(self, fits: fn(Firm) -> Bool) -> Int? {
     else @deals
       .filter(deal => not deal.is_junk and fits(deal.firm))
       .min_by(deal => deal.id)?.account
+    else @accounts.find_where(it => not it.is_forgotten and fits(it.listed))
 }
 
 // Whether a manager is refused an account for this company.
 pub fn Model.has_twin(self, firm: Firm) -> Bool {
   @accounts.any(it => {
     is_same = if @is_personal(firm) {
-      it.firm.name == firm.name
+      it.listed.name == firm.name
     } else {
-      @have_one_domain(it.firm, firm)
+      @have_one_domain(it.listed, firm)
     }
 
     is_same and not it.is_forgotten
@@ -254,7 +256,12 @@ pub fn Model.accept(edit self, at: Int, taker: Text) -> Int {
 
   known = @account_of(caller.firm)
   if known is none {
-    @accounts.push(Account { firm: caller.firm, owner: taker, is_given: false })
+    @accounts.push(Account {
+      firm: caller.firm,
+      listed: caller.firm,
+      owner: taker,
+      is_given: false,
+    })
   }
 
   cost = if known is none { caller.points } else { 0 }
@@ -285,9 +292,17 @@ pub fn Model.rule_junk(edit self, at: Int) {
   @deals[at].is_open_callback = false
   account = @deals[at].account
   if @accounts[account].is_given { return }
-  firms = @deals.filter(deal => deal.account == account and not deal.is_junk).map(deal => deal.firm)
+  genuine = @deals.filter(deal => deal.account == account and not deal.is_junk)
+  firms = genuine.sorted_by(deal => deal.id).map(deal => deal.firm)
   edit won = @accounts[account]
   won.is_forgotten = firms.is_empty()
   if firms.all(firm => firm.domain != won.firm.domain) { won.firm.domain = none }
   if firms.all(firm => firm.name != won.firm.name) { won.firm.name = -1 }  // Nobody has that name.
+
+  first = firms.first() else return
+  keeps_provider = won.firm.provider is not none
+    and won.listed.provider == won.firm.provider
+    and firms.any(firm => firm.provider == won.firm.provider)
+  won.listed = if won.firm.domain is not none or keeps_provider { won.firm } else { first }
+  won.listed.name = if won.firm.name == -1 { first.name } else { won.firm.name }
 }
