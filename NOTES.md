@@ -24,6 +24,8 @@
 13. Callbacks keep the rules on owners and backups, one owner for a new company, fair shares, leave
     and refunds.
 14. A correction changes no owner, and nobody's points but those of whoever accepted that lead.
+15. A company that ACCOUNTS lists is never dealt as new to a caller who gives its listed domain and
+    name.
 
 ## Other rules
 **Matching**
@@ -46,7 +48,11 @@
 - A company that was won is forgotten once all of its leads are junk. With a later genuine lead, its
   owner keeps both it and the refund.
 - An account that was won loses its own domain or name once only junk leads have given it. ACCOUNTS
-  then shows that of its earliest genuine lead.
+  then shows that of its earliest genuine lead, as of the latest junk ruling on any of its leads.
+- A moved company keeps the domain and name that ACCOUNTS showed at the move, whatever is ruled junk
+  later. One that it had from a later lead matches only if no other account or genuine lead has it.
+- ACCOUNT gets `ERR exists` for a domain that ACCOUNTS lists. Given a personal or marked one, it goes
+  by the listed names.
 - Nothing that a prospect says is verified.
 
 **Offers**

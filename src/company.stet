@@ -52,6 +52,16 @@ pub fn Company.parse(domain: Str, name: Str) -> Company {
   Company { name, domain: lower_domain, name_key: key, domain_key: domain_key(lower_domain) }
 }
 
+// An account that has lost its own domain or name has no key for it, and is listed by one that's
+// borrowed from a lead. These give the key of what it has borrowed.
+pub fn Company.borrowed_domain_key(self) -> Text? {
+  if @domain_key is none { domain_key(@domain) } else { none }
+}
+
+pub fn Company.borrowed_name_key(self) -> Text? {
+  if @name_key == no_name_key { name_key(@name) } else { none }
+}
+
 pub fn parse_domain_key(domain: Str) -> Text {
   domain_key(parse_domain(domain)) else fail Refusal.personal_domain
 }

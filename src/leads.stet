@@ -43,10 +43,12 @@ pub data LeadIndexes {
   domain: store.Index<Text>,
   name: store.Index<Text>,
   account: store.Index<AccountId>,
+  won: store.Index<AccountId>,
 }
 
 LeadIndexes is store.Indexes<LeadId, Lead> {
   fn add_keys(edit self, _id: LeadId, lead: Lead) {
+    if lead.charge is not none { @won.add(lead.account) }
     if lead.junk is not none { return }  // A junk lead says nothing about any company.
     @account.add(lead.account)
     if lead.enquiry.company.domain_key is some(key) { @domain.add(key) }
@@ -91,6 +93,12 @@ pub fn Leads.add_correction(edit self, id: LeadId, take correction: Correction) 
 // How each of an account's leads that aren't junk described their company, earliest first.
 pub fn Leads.genuine_companies(self, account: AccountId) -> List<Company> {
   @rows.all_with_key(it => it.account, account).map(row => row.value().enquiry.company)
+}
+
+// The domain of the lead that won an account, even if it's junk.
+pub fn Leads.winning_domain(self, account: AccountId) -> Text? {
+  id = try @rows.all_with_key(it => it.won, account).keys().first()
+  @rows.read(id, lead => lead.enquiry.company.domain)
 }
 
 // The account of the earliest lead that gave this domain.

@@ -57,7 +57,8 @@ pub fn run(edit state: State, manager: Name, command: ManagerCommand, now: Momen
     }
     :add_account(company, owner) => {
       check_on_team(state, owner)
-      return "OK {state.accounts.add(Account { company, owner, tenure: :given }, state.marks)}"
+      if state.accounts.lists(company, state.marks) { fail Refusal.exists }
+      return "OK {state.accounts.add(Account { company, owner, tenure: :given })}"
     }
     :set_owner(id, owner) => {
       check_on_team(state, owner)
@@ -98,7 +99,8 @@ fn rule_junk(edit state: State, id: LeadId, ruling: Ruling) -> Int {
 
   lead = state.leads.mark_junk(id, ruling)
   if lead.charge is some(charge) { state.team.refund(lead.taker, charge) }
-  state.accounts.drop_junk(lead.account, state.leads.genuine_companies(lead.account))
+  genuine = state.leads.genuine_companies(lead.account)
+  state.accounts.drop_junk(lead.account, state.leads.winning_domain(lead.account), genuine)
   state.callbacks.close(id)
   lead.cost()
 }

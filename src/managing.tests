@@ -1,4 +1,5 @@
 import sim
+import ./company { Company }
 import ./relay { Relay }
 
 test "a company is matched by its domain first, and then by its name" {
@@ -230,6 +231,21 @@ test "a personal domain stays listed only if it won the company, and a genuine l
   relay = after_calls(["prank.com", "gmail.com", "acme.com", last].map(it => (it, "Acme")))
   relay.manage(["JUNK 1", "JUNK 2"])
   expect relay.send("meg", "ACCOUNTS") == "OK 1\n1 owner=ann backup=- acme.com Acme"
+}
+
+test "a domain that a moved company kept still comes before a name" {
+  var relay = after_calls([("gmail.com", "Acme"), ("acme.com", "Acme")])
+  for line in ["ACCOUNT cy globex.com Globex", "JUNK 1", "OWNER 1 bob", "JUNK 2"] {
+    relay.manage([line])
+    expect relay.send("meg", "FIND acme.com Globex").starts_with("OK known account=1 by=domain ")
+  }
+}
+
+test "a junk lead's domain that older data still lists matches nobody, and can be won" {
+  var relay = Relay.with_ready(["bob"])
+  listed = Company { ..Company.parse("bigco.com", "Acme"), domain_key: none }
+  _ = relay.state.accounts.add(Account { company: listed, owner: "ann", tenure: :won })
+  expect relay.deal("bigco.com 1 1 now BigCo") == "bob" and relay.points("bob") == 8
 }
 
 // Each account's domain and name, by its number.

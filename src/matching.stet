@@ -32,12 +32,23 @@ spec fn lead_fits(leads: Leads, id: LeadId, company: Company, clue: Clue) -> Boo
     and is_alike(lead.enquiry.company, company, clue)
 }
 
+// A manager moved the account while it was listed by a lead's domain or name.
+spec fn listing_fits(accounts: Accounts, id: AccountId, company: Company, clue: Clue) -> Bool {
+  accounts.rows.row(id) is some(account) and account.tenure is :given and match clue {
+    :domain =>
+      company.domain_key is not none and account.company.borrowed_domain_key() == company.domain_key
+    :name => account.company.borrowed_name_key() == some(company.name_key)
+  }
+}
+
 spec fn is_known_by(accounts: Accounts, leads: Leads, company: Company, clue: Clue) -> Bool {
   (any id: AccountId { account_fits(accounts, id, company, clue) })
     or (any id: LeadId { lead_fits(leads, id, company, clue) })
+    or (any id: AccountId { listing_fits(accounts, id, company, clue) })
 }
 
-// It's the oldest account that fits, or if none does, the account of the earliest lead that fits.
+// It's the oldest account that fits, or else the account of the earliest lead that fits, or else
+// the oldest whose listing does.
 spec fn points_to(
   accounts: Accounts,
   leads: Leads,
@@ -49,13 +60,17 @@ spec fn points_to(
     account_fits(accounts, found, company, clue) and every id: AccountId {
       if account_fits(accounts, id, company, clue) { found <= id }
     }
-  } else {
+  } else if any id: LeadId { lead_fits(leads, id, company, clue) } {
     any first: LeadId {
       lead_fits(leads, first, company, clue)
         and leads.rows.row(first)?.account == some(found)
         and every id: LeadId {
           if lead_fits(leads, id, company, clue) { first <= id }
         }
+    }
+  } else {
+    listing_fits(accounts, found, company, clue) and every id: AccountId {
+      if listing_fits(accounts, id, company, clue) { found <= id }
     }
   }
 }
@@ -131,7 +146,8 @@ pub fn find(state: State, company: Company) -> Match? {
 }
 
 // The domain comes first, since a name is more often shared or misspelled. An account is also
-// known by the other domains and names that its accepted leads gave.
+// known by the other domains and names that its accepted leads gave. What it kept at a move counts
+// last, so that it outranks no other account's lead.
 fn find_by_keys(state: State, company: Company) -> Match? {
   claim (result is not none) == is_known(state.accounts, state.leads, company)
   claim if result is some(found) {
@@ -139,12 +155,16 @@ fn find_by_keys(state: State, company: Company) -> Match? {
   }
 
   if company.domain_key is some(key) {
-    by_domain = state.accounts.with_domain(key) else state.leads.account_with_domain(key)
+    by_domain = state.accounts.with_domain(key)
+      else state.leads.account_with_domain(key)
+      else state.accounts.keeping_domain(key)
     if by_domain is some(id) { return describe(state, id, :domain) }
   }
 
   name = company.name_key
-  by_name = state.accounts.with_name(name) else state.leads.account_with_name(name)
+  by_name = state.accounts.with_name(name)
+    else state.leads.account_with_name(name)
+    else state.accounts.keeping_name(name)
   describe(state, try by_name, :name)
 }
 

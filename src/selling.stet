@@ -76,10 +76,7 @@ fn accept(edit state: State, taker: Name, id: LeadId, now: Moment) {
   lead = if offer.choice.account() is some(found) {
     Lead { enquiry, account: found.account, taker, charge: none }
   } else {
-    account = state.accounts.add(
-      Account { company: enquiry.company, owner: taker, tenure: :won },
-      state.marks,
-    )
+    account = state.accounts.add(Account { company: enquiry.company, owner: taker, tenure: :won })
     Lead { enquiry, account, taker, charge: state.team.charge(taker, enquiry.answers.score()) }
   }
 
