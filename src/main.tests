@@ -570,6 +570,32 @@ test "however the relay stops, a callback keeps its time and its ended offers" {
   })
 }
 
+// WHY's `offered` lines, each as its name and its last word.
+fn offers_in(explanation: Str) -> List<Text> {
+  explanation.lines().filter_map(line => {
+    ["offered", name, _, outcome] = line.words().list() else return none
+    "{name} {outcome}"
+  })
+}
+
+test "a stop records nobody as having dodged a callback" {
+  with_server(() => {
+    for name in ["ann", "bob", "cy"] { make_ready(name) }
+    dial_with_contact("pat", "acme.com 300 20000 now Acme")
+    close("pat")
+    expect receive("ann").ends_with("\nCALLBACK 1 new 52 acme.com 300 20000 now Acme")
+    send_sigterm()
+
+    start([])
+    close("ann")
+    make_ready("ann")
+    expect send("ann", "ACCEPT 1") == "OK"
+    explanation = send("ann", "WHY 1")
+    expect offers_in(explanation) == ["ann hung_up", "ann furthest_behind"]
+    expect explanation.starts_with("OK 11\n")
+  })
+}
+
 test "an accepted callback stays open across a crash, and one that's done or discarded stays gone" {
   with_server(() => {
     dial_with_contact("pat", "acme.com 300 20000 now Acme")
