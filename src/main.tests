@@ -596,6 +596,35 @@ test "a stop records nobody as having dodged a callback" {
   })
 }
 
+test "whatever is open at a stop, WHY has just the offers that had ended before it" {
+  with_server(() => {
+    for name in each(["ann", "bob", "cy"], ["cy", "bob", "ann"]) { make_ready(name) }
+    dial_with_contact("pat", "acme.com 1 1 now Acme")
+    var ended = List<Text>()
+    if each(true, false) {
+      close("pat")
+      ended = ["ann hung_up"]
+    }
+
+    _ = receive("ann")
+    if each(true, false) {
+      if each(true, false) { close("ann") } else { _ = send("ann", "AWAY") }
+      ended = ["ann unavailable"]
+    }
+
+    // The open offer may be about to run out, while half a line holds the stop up.
+    wait(each(100ms, 29s))
+    _ = write_bytes("sam", "CALL", 100ms)
+    simulate(only: [], send_sigterm)
+
+    start([])
+    close("cy")
+    make_ready("cy")
+    expect send("cy", "ACCEPT 1") == "OK"
+    expect offers_in(send("cy", "WHY 1")) == ended + ["cy furthest_behind"]
+  })
+}
+
 test "an accepted callback stays open across a crash, and one that's done or discarded stays gone" {
   with_server(() => {
     dial_with_contact("pat", "acme.com 300 20000 now Acme")
