@@ -26,6 +26,7 @@
 14. A correction changes no owner, and nobody's points but those of whoever accepted that lead.
 15. A company that ACCOUNTS lists is never dealt as new to a caller who gives its listed domain and
     name.
+16. WHY never says that someone was unavailable merely because the relay stopped.
 
 ## Other rules
 **Matching**
@@ -87,7 +88,7 @@
   just to make room for a live call.
 - Whoever is offered a callback can't pass it, and anyone else's PASS gets `not_offered`. Passes of
   the live call no longer count, but WHY has its ended offers as the callback's own.
-- An offer that was still open at a crash is left out of WHY.
+- An offer that was still open at a crash or a stop is left out of WHY.
 - DONE or a junk ruling closes an accepted callback, and its contact can still be read. Moving the
   company doesn't change who may read or close it.
 - DISCARD leaves no record of the callback or its contact, but its number isn't used again.

@@ -1,6 +1,7 @@
 // Carries out each event as a change to the store, which may turn it away.
 import error
 import tasks
+import server/listener
 import server/rules
 import ./deadlines
 import ./events { Event }
@@ -50,7 +51,9 @@ pub fn submit_or_queue(event: Event) -> Bool {
 pub fn run_in_background() {
   while tasks.sleep(1s) is :woke {
     while Backlog.pop() is some(event) and submit_or_queue(event) {}
-    if not deadlines.any_due(database.state(), Clock.now()) { continue }
+
+    // During a stop, whoever has an offer has been cut off, and can't answer it.
+    if listener.is_stopping() or not deadlines.any_due(database.state(), Clock.now()) { continue }
 
     // Once its reserve of memory is gone, the store only lets removals through. Nobody could accept
     // a call then, so it's better ended than left with an offer that never runs out.

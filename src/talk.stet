@@ -48,7 +48,12 @@ pub fn handle_connection(edit connection: listener.Connection, logins: Logins) {
 }
 
 // However a connection ends, even in a panic, its Farewell is dropped and tells the relay.
-unique type Farewell { event: Event } cleanup changes.submit_or_queue(event)
+unique type Farewell { event: Event } cleanup report_ending(event)
+
+// A stop ends every connection, which is nobody's doing. So like a crash, it leaves no record.
+fn report_ending(event: Event) {
+  if not listener.is_stopping() { _ = changes.submit_or_queue(event) }
+}
 
 // Submits a session's first event, and sends the reply.
 fn begin_session(edit connection: listener.Connection, first: Event, last: Event) -> Farewell {
