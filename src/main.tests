@@ -199,6 +199,36 @@ test "a line that's too long is refused, and the chat goes on" {
   })
 }
 
+test "direction marks are dropped from a contact and from what's said" {
+  with_server(() => {
+    make_ready("ann")
+    expect send("pat", "CALL acme.com 300 20000 now Acme") == "OK waiting"
+    expect send("pat", "CONTACT \u{202d}+1 555 0100\u{202c}") == "OK"
+    _ = receive("ann")
+    expect send("ann", "ACCEPT 1\nREAD 1") == "OK\nOK +1 555 0100" and receive("pat") == "HELLO ann"
+    expect send("pat", "SAY שלום\u{200f}!") == "OK" and receive("ann") == "SAID 1 שלום!"
+    expect send("ann", "SAY 1 \u{2067}hello\u{2069}") == "OK" and receive("pat") == "SAID ann hello"
+    expect send("pat", "SAY \u{200f}") == "ERR unknown_command"
+    for unsafe in ["\t", "\u{1b}", "\u{2028}"] {
+      expect send("pat", "SAY a{unsafe}b") == "ERR bad_text"
+    }
+
+    // A mark's three bytes count toward the line's limit.
+    expect send("pat", "SAY \u{200f}{"x".repeat(1_018)}") == "ERR line_too_long"
+    expect send("pat", "SAY \u{200f}{"x".repeat(1_017)}") == "OK"
+  })
+}
+
+test "a call with direction marks reaches its company's owner without them" {
+  with_server(() => {
+    log_in("meg")
+    expect send("meg", "ACCOUNT bob teva.co.il טבע") == "OK 1"
+    make_ready("bob")
+    expect send("pat", "CALL \u{200e}teva.co.il 300 20000 now טבע\u{200f}") == "OK waiting"
+    expect receive("bob") == "OFFER 1 owner 52 teva.co.il 300 20000 now טבע"
+  })
+}
+
 test "it's the token that makes a manager, and not the name or any other kind of connection" {
   with_server(() => {
     start(["MANAGER_TOKENS=ann:{token("boss")}"])
