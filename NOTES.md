@@ -110,6 +110,8 @@
   ends, so do their chats. Leave and AWAY don't end a chat.
 - What's said isn't saved, and a restart ends every live call.
 - A refused first line closes the connection. A line with a control character, even a tab, is refused.
+- The direction marks U+061C, U+200E, U+200F, U+202A to U+202E and U+2066 to U+2069 are dropped from
+  every request before it's read. They're never saved or passed on, but count toward its 1,024 bytes.
 - A public address may try 30 wrong tokens, and then one every two seconds. A token of 16 bytes or
   more is always checked, so guessing can't lock its owner out.
 - At most 1,000 prospects wait at once, and a public address may make 30 calls in ten minutes.

@@ -107,13 +107,21 @@ pub fn parse_prospect_request(line: [u8]) -> ProspectRequest {
 }
 
 // What one client sends is shown to others, where a control character could forge a line.
-fn printable(line: [u8]) -> Str {
+fn printable(line: [u8]) -> Text {
   text = line.utf8() else fail Refusal.bad_text
+  var kept = ""
   for c in text.chars {
+    if is_direction_mark(c) { continue }
     if c.is_unsafe_to_print() { fail Refusal.bad_text }
+    kept.push_char(c)
   }
 
-  text
+  kept
+}
+
+// These come with pasted numbers, Hebrew and Arabic. The sender can't see them to take them out.
+fn is_direction_mark(c: Char) -> Bool {
+  c is '\u{61c}' | '\u{200e}' | '\u{200f}' | '\u{202a}'..='\u{202e}' | '\u{2066}'..='\u{2069}'
 }
 
 // The rest of a line, without the spaces around it.
