@@ -1038,6 +1038,26 @@ test "with no room, a missed callback isn't lost, and doesn't keep other calls f
   })
 }
 
+test "on a full disk, someone else's missed callback doesn't turn a live caller away" {
+  with_server(() => {
+    for name in ["ann", "bob", "cy"] { make_ready(name) }
+    dial_with_contact("pat", "acme.com 300 20000 now Acme")
+    close("pat")
+    wait(3s)
+    expect send("sam", "CALL globex.com 300 20000 now Globex") == "OK waiting"
+    expect receive("bob").starts_with("OFFER 2 ")
+    wait(20s)
+    set_disk_fault(:full)
+    wait(15s)
+    set_disk_fault(:ok)
+    wait(4s)
+    expect receive("sam") == ""
+    expect receive("cy") == "OFFER 2 new 52 globex.com 300 20000 now Globex"
+    expect send("cy", "ACCEPT 2") == "OK\nCALLBACK 1 new 52 acme.com 300 20000 now Acme"
+    expect send("cy", "ACCEPT 1") == "OK" and receive("sam") == "HELLO cy"
+  })
+}
+
 test "a prospect with a contact who hangs up when there's no room is a callback once there is" {
   with_server(() => {
     dial_with_contact("pat", "acme.com 1 1 now Acme")
