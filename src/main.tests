@@ -1058,6 +1058,54 @@ test "on a full disk, someone else's missed callback doesn't turn a live caller 
   })
 }
 
+test "on a full disk, whoever has a callback, a live offer moves on and the call lasts five minutes" {
+  with_server(() => {
+    for name in ["ann", "bob", "cy"] { make_ready(name) }
+    log_in("meg")
+    expect send("meg", "ACCOUNT {each("ann", "bob", "cy")} acme.com Acme") == "OK 1"
+    for prospect in each(["sam"], ["pat", "sam"], ["sam", "pat"]) {
+      if prospect == "sam" {
+        expect send("sam", "CALL globex.com 1 1 now Globex") == "OK waiting"
+      } else {
+        dial_with_contact("pat", "acme.com 1 1 now Acme")
+        if each(true, false) { close("pat") }
+      }
+
+      wait(3s)
+    }
+
+    set_disk_fault(:full, optional: true)
+    for name in ["ann", "bob", "cy"] {
+      expect receive(name).contains(" new 8 globex.com 1 1 now Globex")
+      wait(31s)
+      expect receive("sam") == "" and receive(name).ends_with("\nAWAY")
+    }
+
+    wait(198s)
+    expect receive("sam") == ""
+    wait(7s)
+    expect receive("sam") == "BYE nobody_available"
+  })
+}
+
+test "a callback's offer that ends on a full disk is still in WHY" {
+  with_server(() => {
+    make_ready("ann")
+    log_in("meg")
+    expect send("meg", "ACCOUNT ann globex.com Globex") == "OK 1"
+    dial_with_contact("pat", "acme.com 1 1 now Acme")
+    close("pat")
+    expect send("sam", "CALL globex.com 1 1 now Globex") == "OK waiting"
+    set_disk_fault(:full)
+    wait(32s)
+    expect presence_of("ann") == "away"
+    set_disk_fault(:ok)
+    make_ready("bob")
+    expect send("bob", "ACCEPT 1") == "OK"
+    expect offers_in(send("bob", "WHY 1")) == ["ann no_answer", "bob furthest_behind"]
+  })
+}
+
 test "a prospect with a contact who hangs up when there's no room is a callback once there is" {
   with_server(() => {
     dial_with_contact("pat", "acme.com 1 1 now Acme")
