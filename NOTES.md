@@ -27,6 +27,7 @@
 15. A company that ACCOUNTS lists is never dealt as new to a caller who gives its listed domain and
     name.
 16. WHY never says that someone was unavailable merely because the relay stopped.
+17. On a full disk, no callback shortens a live caller's five minutes.
 
 ## Other rules
 **Matching**
@@ -127,6 +128,9 @@
   works again.
 - With the disk full, or memory too short to move an offer on, a call that has a contact can outlast
   its five minutes or a hang-up, and its offer the 30 seconds, until there's room. Whoever has that
-  offer isn't marked away meanwhile. Other calls still run out on time.
+  offer isn't marked away for it meanwhile. Other calls still run out on time.
+- On a full disk, the offer of a call with no contact moves on as usual. Whoever missed it is marked
+  away and loses their other offers too, which WHY leaves out if the relay restarts before they're
+  accepted.
 - If there's too little memory to put the callbacks back in line, the relay doesn't start.
 - A message to someone who has 256 notices unsent is refused.

@@ -38,6 +38,7 @@ pub data Call {
   called_at: Moment,
   offer: Offer? = none,
   ended_offers: Map<Name, EndedOffer> = Map(),  // The latest for each salesperson.
+  unsaved_endings: Map<Name, EndedOffer> = Map(),  // Later ones, for which the disk had no room.
   has_been_new: Bool = false,  // At some point since dialing in, it matched no account.
 } where session is none or not is_offered_after_pass(offer, ended_offers)
 
@@ -50,6 +51,12 @@ pub fn Call.is_callback(self) -> Bool { @session is none }
 // A callback remembers the live call's passes only to explain them.
 pub fn Call.was_passed_by(self, name: Name) -> Bool {
   not @is_callback() and @ended_offers.get(name)?.ending == some(:passed)
+}
+
+pub fn Call.all_ended_offers(self) -> Map<Name, EndedOffer> {
+  var all = copy @ended_offers
+  for name, ended in @unsaved_endings { all[name] = ended }
+  all
 }
 
 // All of a call that outlasts a restart.
@@ -108,7 +115,8 @@ pub Calls is store.Tables
 
 pub fn Calls.new() -> Calls { Calls {} }
 
-// Each saved call is in the line, and a restart would cost it only its connection and its offer.
+// Each saved call is in the line, and a restart would cost it only its connection, its offer and
+// its unsaved endings.
 pub spec fn Calls.copies_are_current(self) -> Bool {
   every id: LeadId {
     if @saved.row(id) is some(saved) { @waiting.row(id) is some(call) and saved.is_copy_of(call) }
@@ -194,7 +202,17 @@ pub fn Calls.end_offer(edit self, id: LeadId, ending: Ending) -> Name? {
   var call = @call(id)
   offer = try call.offer.take()
   call.ended_offers[offer.choice.name] = EndedOffer { made_at: offer.made_at, ending }
+  _ = call.unsaved_endings.swap_remove(offer.choice.name)
   @update(id, call)
+  offer.choice.name
+}
+
+// This writes nothing to the disk, so after a restart it's as if the offer had still been open.
+pub fn Calls.end_offer_unsaved(edit self, id: LeadId, ending: Ending) -> Name {
+  var call = @call(id)
+  offer = call.offer.take() else panic("the call is on offer")
+  call.unsaved_endings[offer.choice.name] = EndedOffer { made_at: offer.made_at, ending }
+  @waiting.put(id, call)
   offer.choice.name
 }
 

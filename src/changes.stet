@@ -53,12 +53,18 @@ pub fn run_in_background() {
     while Backlog.pop() is some(event) and submit_or_queue(event) {}
 
     // During a stop, whoever has an offer has been cut off, and can't answer it.
-    if listener.is_stopping() or not deadlines.any_due(database.state(), Clock.now()) { continue }
+    if not listener.is_stopping() and deadlines.any_due(database.state(), Clock.now()) {
+      meet_deadlines() catch _ { continue }
+    }
+  }
+}
 
-    // Once its reserve of memory is gone, the store only lets removals through. Nobody could accept
-    // a call then, so it's better ended than left with an offer that never runs out.
-    _ = submit(:deadline(gives_up: false)) catch _ {
-      submit(:deadline(gives_up: true)) catch _ { continue }
+fn meet_deadlines() {
+  _ = save(:deadline(none)) catch _ {
+    save(:deadline(:disk)) catch error.Error { cause: :no_memory, .. } {
+      // Once its reserve of memory is gone, the store only lets removals through. Nobody could
+      // accept a call then, so it's better ended than left with an offer that never runs out.
+      save(:deadline(:memory))
     }
   }
 }

@@ -1,5 +1,5 @@
 // Ends the offers that nobody answers, and the live calls that nobody takes.
-import ./calls { Call }
+import ./calls { Call, Ending, LeadId }
 import ./desks
 import ./dispatch
 import ./state { State }
@@ -18,9 +18,12 @@ pub fn any_due(state: State, now: Moment) -> Bool {
   state.calls.waiting.all().any(row => is_overdue(row.value(), now))
 }
 
-// `gives_up` is for when the store has no room. An overdue offer then ends its call too, and isn't
-// made to anyone else. Saved calls are left as they are, since changing one takes room.
-pub fn expire(edit state: State, now: Moment, gives_up: Bool) {
+// What the store has run out of. Changing a saved call takes room, so its deadlines then wait.
+pub type Shortage =
+  | disk    // The other calls go on as usual.
+  | memory  // An overdue offer ends its call too, and isn't made to anyone else.
+
+pub fn expire(edit state: State, now: Moment, shortage: Shortage?) {
   // It signs nobody out.
   claim every name: Name {
     state.desks.row(name)?.session == (old state).desks.row(name)?.session
@@ -28,19 +31,26 @@ pub fn expire(edit state: State, now: Moment, gives_up: Bool) {
 
   claim state.calls.keeps_saved((old state).calls)
 
-  holders = holders_of_saved_offers(state)  // Marking one of them away would end that offer.
+  var held = saved_offers(state)  // Marking their holders away would change those calls.
   for id in state.calls.waiting.all().keys() {
     invariant state.calls.keeps_saved((old state).calls)
 
     call = state.calls.call(id)
-    if not is_overdue(call, now) or (gives_up and state.calls.saved.has(id)) { continue }
+    if not is_overdue(call, now) or (shortage is not none and state.calls.saved.has(id)) {
+      continue
+    }
+
     if call.offer is some(offer) {
       dispatch.withdraw(edit state, id, :no_answer)
       name = offer.choice.name
-      if not (gives_up and holders.has(name)) { mark_away(edit state, name) }
+      if shortage is some(:disk) and held.swap_remove(name) is some(ids) {
+        for other in ids { withdraw_unsaved(edit state, other, now) }
+      }
+
+      if shortage is none or not held.has(name) { mark_away(edit state, name) }
     }
 
-    if call.session is some(session) and (call.offer is none or gives_up) {
+    if call.session is some(session) and (call.offer is none or shortage is some(:memory)) {
       state.calls.disconnect(id)
       reason = if state.calls.saved.has(id) { "will_call_back" } else { "nobody_available" }
       state.outboxes.dismiss(session, reason)
@@ -48,8 +58,23 @@ pub fn expire(edit state: State, now: Moment, gives_up: Bool) {
   }
 }
 
-fn holders_of_saved_offers(state: State) -> Set<Name> {
-  Set.of(state.calls.saved.all().keys().filter_map(id => state.calls.call(id).offer?.choice.name))
+// The saved calls that are on offer to each person.
+fn saved_offers(state: State) -> Map<Name, List<LeadId>> {
+  var held = Map<Name, List<LeadId>>()
+  for id in state.calls.saved.all().keys() {
+    name = state.calls.call(id).offer?.choice.name else continue
+    held.get_or_insert(name, []).push(id)
+  }
+
+  held
+}
+
+fn withdraw_unsaved(edit state: State, id: LeadId, now: Moment) {
+  claim state.calls.keeps_saved((old state).calls)
+
+  ending: Ending = if is_overdue(state.calls.call(id), now) { :no_answer } else { :unavailable }
+  name = state.calls.end_offer_unsaved(id, ending)
+  desks.tell(edit state, name, "WITHDRAWN {id} {ending.name}")
 }
 
 // Otherwise an empty desk, being ever further behind, would hold up every caller in turn.

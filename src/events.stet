@@ -3,7 +3,7 @@
 import ./calls { Enquiry, LeadId }
 import ./chats { Chat }
 import ./contacts
-import ./deadlines
+import ./deadlines { Shortage }
 import ./desks
 import ./dispatch
 import ./fairness
@@ -26,7 +26,7 @@ pub type Event =
   | prospect_says(session: SessionId, text: Text)
   | leave_contact(session: SessionId, text: Text)
   | hang_up(session: SessionId)
-  | deadline(gives_up: Bool)
+  | deadline(shortage: Shortage?)
   | notices_sent(session: SessionId, through: Int)
 
 pub fn from_prospect(session: SessionId, request: ProspectRequest) -> Event {
@@ -299,7 +299,7 @@ fn apply(edit state: State, event: Event, now: Moment) -> Text {
     }
     :prospect_says(session, text) => chats.say_to_salesperson(edit state, session, text)
     :leave_contact(session, text) => prospects.leave_contact(edit state, session, text)
-    :deadline(gives_up) => deadlines.expire(edit state, now, gives_up)
+    :deadline(shortage) => deadlines.expire(edit state, now, shortage)
     :notices_sent(session, through) => state.outboxes.remove_through(session, through)
     :hang_up(session) => {
       prospects.hang_up(edit state, session)

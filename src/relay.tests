@@ -135,7 +135,7 @@ pub fn Relay.points(self, name: Name) -> Int { @state.team.known_member(name).po
 
 pub fn Relay.wait(edit self, time: Duration) {
   @now += time
-  if deadlines.any_due(@state, @now) { _ = @handle(:deadline(gives_up: false)) }
+  if deadlines.any_due(@state, @now) { _ = @handle(:deadline(shortage: none)) }
 }
 
 // Starts again with only the tables that are saved.

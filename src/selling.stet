@@ -84,7 +84,7 @@ fn accept(edit state: State, taker: Name, id: LeadId, now: Moment) {
     called_at: call.called_at,
     score: enquiry.answers.score(),
     estimate: enquiry.answers.estimate(),
-    ended_offers: call.ended_offers,
+    ended_offers: call.all_ended_offers(),
     offer,
     accepted_at: now,
     mark: state.marks.mark_on(enquiry.company),
