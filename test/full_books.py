@@ -1,7 +1,7 @@
 #!/usr/bin/env python3
 # Fills the built relay's memory with the leads of a team of 200, and offers one person 1,000
-# callbacks. A call and a sign-in then have to get a reply, even if it's `ERR down`. A scene can't
-# show this, since nothing is stopped there for using too much memory.
+# callbacks. Every kind of request then has to get a reply, even if it's `ERR down`, and a hang-up
+# has to take effect. A scene can't show this, since nothing is stopped there for using too much.
 # The test runner sets PROGRAM and PORT.
 import os
 import socket
@@ -30,9 +30,18 @@ class Client:
         assert line, "the relay closed the connection"
         return line.decode().rstrip("\n")
 
-    def ask(self, line):
+    def send(self, line):
         self.socket.sendall(f"{line}\n".encode())
+
+    def ask(self, line):
+        self.send(line)
         return self.read()
+
+    # Skips any notices, and what's left of a listing.
+    def check_answered(self):
+        while not (reply := self.read()).startswith(("OK", "ERR")):
+            pass
+        assert reply.startswith("OK") or reply == "ERR down", reply
 
     def close(self):
         self.lines.close()
@@ -70,7 +79,7 @@ def offer_callbacks():
 
     cy = log_in("cy")
     assert cy.ask("READY") == "OK"
-    while not cy.read().startswith(f"CALLBACK {LEADS + CALLBACKS} "):
+    while not cy.read().startswith(f"CALLBACK {LEADS + 1 + CALLBACKS} "):
         pass
     return cy
 
@@ -78,9 +87,32 @@ def offer_callbacks():
 def check_replies():
     meg = log_in("meg")
     assert meg.ask("ACCOUNT cy acme.com Acme") == "OK 1"
-    ann, cy = fill_books(), offer_callbacks()
+    ann = fill_books()
+    pat = dial("initech.com", "Initech")
+    assert ann.read().startswith("OFFER ") and ann.ask(f"ACCEPT {LEADS + 1}") == "OK"
+    cy = offer_callbacks()
+
+    pat.close()
+    assert ann.read() == f"ENDED {LEADS + 1}"
     assert Client().ask("CALL globex.com 300 20000 now Globex") in ("OK waiting", "ERR down")
     assert Client().ask(f"LOGIN {token('bob')}") in ("OK salesperson bob", "ERR down")
+
+    crowd = [Client() for _ in range(40)]
+    for n, client in enumerate(crowd):
+        client.send(f"CALL g{n}.com 1 1 now G{n}" if n % 2 else f"LOGIN {token(f'person{n}')}")
+    for client in crowd:
+        client.check_answered()
+
+    for client, lines in [
+        (meg, ["TEAM", "ACCOUNTS", "LEADS", "CALLBACKS", "WHY 1", f"READ {LEADS + 2}"]),
+        (meg, ["ACCOUNT bob b.com B", "OWNER 2 bob", "BACKUP 2 cy", "COVER ann bob", "LEAVE bob"]),
+        (meg, ["SHARE nhs.uk", "RESCORE 2 1 1 now", "JUNK 2", f"DISCARD {LEADS + 2}"]),
+        (ann, ["AWAY", "READY"]),
+        (cy, [f"ACCEPT {LEADS + 3}", "AWAY"]),
+    ]:
+        for line in lines:
+            client.send(line)
+            client.check_answered()
 
 
 settings = {
