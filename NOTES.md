@@ -120,9 +120,8 @@
   one, no limit on an address applies. If it's public, all callers share one limit.
 - After 20 quick lines, a prospect is slowed to two a second. Half an hour of silence ends their call.
 - The first line has to arrive within 30 seconds, and so does the rest of any line that has begun.
-- When memory is short, calls, acceptances, messages and sign-ins can get `ERR down`, but calls and
-  chats still end. If it's too short even to move a missed offer on, any request may get it, and
-  that prospect is told that nobody is available.
+- When memory is short, any request can get `ERR down`, but calls and chats still end. If it's too
+  short even to move a missed offer on, that prospect is told that nobody is available.
 - While the disk is failing, any request may get `ERR down`, but nobody who is signed in or has
   dialed in is disconnected. A hang-up or a sign-out then takes effect about a second after the disk
   works again.

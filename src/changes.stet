@@ -31,26 +31,34 @@ pub fn save(event: Event) -> Text fails Refusal | error.Error {
   }
 }
 
+// The same, for a connection. Its event is stopped if it needs more than a small share of the
+// memory that's left, and that mustn't stop the connection too.
+pub fn save_apart(event: Event) -> Text fails Refusal | error.Error {
+  tasks.isolated(() => save(event)) catch tasks.StopReport(report) {
+    if report.had_side_effect { fail error.outcome_unknown("it was stopped", :stopped, :app) }
+    fail error.failed("it was stopped", :stopped, :app)
+  }
+}
+
 // The same, with the store's failures as a client is told of them.
 pub fn submit(event: Event) -> Text fails Refusal {
-  save(event) catch error.Error(_) { fail Refusal.down }
+  save_apart(event) catch error.Error(_) { fail Refusal.down }
 }
 
 // For an event that only reports what has happened, and does no harm if it's carried out twice.
-// Returns false if it has to wait in the backlog.
-pub fn submit_or_queue(event: Event) -> Bool {
-  _ = submit(event) catch _ {
-    Backlog.push(event)
-    return false
-  }
-
-  true
+pub fn submit_or_queue(event: Event) {
+  _ = submit(event) catch _ { Backlog.push(event) }
 }
 
-// Submits the events that no connection will.
+// Saves the events that no connection will. It isn't held to a connection's share of the memory.
 pub fn run_in_background() {
   while tasks.sleep(1s) is :woke {
-    while Backlog.pop() is some(event) and submit_or_queue(event) {}
+    while Backlog.pop() is some(event) {
+      _ = save(event) catch _ {
+        Backlog.push(event)
+        break
+      }
+    }
 
     // During a stop, whoever has an offer has been cut off, and can't answer it.
     if not listener.is_stopping() and deadlines.any_due(database.state(), Clock.now()) {

@@ -33,6 +33,9 @@ pub const options: listener.Options = listener.Options {
 }
 
 pub fn handle_connection(edit connection: listener.Connection, logins: Logins) {
+  // No event runs in the connection's own task, where a want of memory would cut the client off.
+  claim never uses changes.save except [changes.save_apart]
+
   connection.mark_idle()
   line = connection.read_line(max_line_size)
   session = SessionId(codec.hex(Random.bytes(16)))
@@ -52,13 +55,13 @@ unique type Farewell { event: Event } cleanup report_ending(event)
 
 // A stop ends every connection, which is nobody's doing. So like a crash, it leaves no record.
 fn report_ending(event: Event) {
-  if not listener.is_stopping() { _ = changes.submit_or_queue(event) }
+  if not listener.is_stopping() { changes.submit_or_queue(event) }
 }
 
 // Submits a session's first event, and sends the reply.
 fn begin_session(edit connection: listener.Connection, first: Event, last: Event) -> Farewell {
   farewell = Farewell { event: last }
-  reply = changes.save(first) catch error.Error(failure) {
+  reply = changes.save_apart(first) catch error.Error(failure) {
     // Otherwise each caller who was turned away by a bad disk would add to the backlog.
     if failure.had_no_effect() { farewell.cancel_cleanup() }
     fail Refusal.down
@@ -139,7 +142,7 @@ fn send_notices(edit connection: listener.Connection, session: SessionId, edit s
   connection.send(notice.text)
   connection.flush()
   sent = last
-  _ = changes.submit_or_queue(:notices_sent(session, last))
+  changes.submit_or_queue(:notices_sent(session, last))
   not notice.is_last
 }
 
