@@ -13,7 +13,8 @@ import time
 
 PORT = int(os.environ["PORT"])
 
-# slow/full_line.sh sets these, to try the most callbacks that there can be.
+# The scripts in slow/ set these, to try the real build in 32 MB, and with the most callbacks that
+# there can be. The test runner's build needs more, since its code alone takes 8 MB.
 MEMORY = os.environ.get("MEMORY", "48M")
 CALLBACKS = int(os.environ.get("CALLBACKS", 50))
 EARLY_ACCOUNTS = int(os.environ.get("EARLY_ACCOUNTS", 12_000))  # Quicker while nobody waits.
