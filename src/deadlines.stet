@@ -29,11 +29,11 @@ pub fn expire(edit state: State, now: Moment, shortage: Shortage?) {
     state.desks.row(name)?.session == (old state).desks.row(name)?.session
   }
 
-  claim state.calls.keeps_saved((old state).calls)
+  claim state.calls.keeps_saved((old state).calls) and adds_no_caller(state, old state)
 
   var held = saved_offers(state)  // Marking their holders away would change those calls.
   for id in state.calls.waiting.all().keys() {
-    invariant state.calls.keeps_saved((old state).calls)
+    invariant state.calls.keeps_saved((old state).calls) and adds_no_caller(state, old state)
 
     call = state.calls.call(id)
     if not is_overdue(call, now) or (shortage is not none and state.calls.saved.has(id)) {
@@ -58,6 +58,17 @@ pub fn expire(edit state: State, now: Moment, shortage: Shortage?) {
   }
 }
 
+// Each call in the line was there before, though it may have lost its connection.
+spec fn adds_no_caller(state: State, was: State) -> Bool {
+  every id: LeadId {
+    if state.calls.waiting.row(id) is some(call) {
+      was.calls.waiting.row(id) is some(before)
+        and call.has_been_new == before.has_been_new
+        and (call.session is none or call.session == before.session)
+    }
+  }
+}
+
 // The saved calls that are on offer to each person.
 fn saved_offers(state: State) -> Map<Name, List<LeadId>> {
   var held = Map<Name, List<LeadId>>()
@@ -70,7 +81,7 @@ fn saved_offers(state: State) -> Map<Name, List<LeadId>> {
 }
 
 fn withdraw_unsaved(edit state: State, id: LeadId, now: Moment) {
-  claim state.calls.keeps_saved((old state).calls)
+  claim state.calls.keeps_saved((old state).calls) and adds_no_caller(state, old state)
 
   ending: Ending = if is_overdue(state.calls.call(id), now) { :no_answer } else { :unavailable }
   name = state.calls.end_offer_unsaved(id, ending)
