@@ -1,9 +1,7 @@
 # Notes
 
 ## Open questions
-- What should RESCORE do to a lead that's already junk? Any accepted lead can be corrected, but moving
-  points after the refund would break rule 5. So it gets `OK 0` and a line in WHY with `cost=0`, and
-  moves no points. LEADS still shows the cost that was refunded.
+None.
 
 ## Rules that must always hold
 1. A known company's call goes to its owner or the named backup, and never to anyone else.
@@ -96,7 +94,11 @@
 
 **The books**
 - A known company's call costs nothing. A company is paid for once, by the lead that won it.
-- Time away that isn't leave is caught up. Someone who is signed out, away or passing falls behind.
+- Someone who is signed out, away or passing falls behind, and is then offered new companies first.
+- A colleague's leave or a new hire can cut that catch-up short, and the one after a refund too.
+  Whoever wasn't working when the gap arose gets some of the leads that would have closed it.
+- RESCORE of a junk lead gets `OK 0` and a line in WHY with `cost=0`, and moves no points. LEADS still
+  shows the cost that was refunded.
 - A junk ruling can't be undone. All staff can read the books.
 - A correction counts against those who were working when the lead was accepted, as a refund does,
   whoever has gone on leave, come back or been hired since.

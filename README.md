@@ -88,6 +88,13 @@ its score, and makes you its owner. Your fair share is the average of those who 
 the lead, so if nobody has had leave, it goes to whoever has the fewest points. Any two people are
 compared only on the leads that were dealt while both were on the team and neither was on leave.
 
+**A colleague's leave or a new hire can cut someone's catch-up short.** Say that Bob falls 900 points
+behind Ann while Cy is on leave. Once Cy is back, each lead that Bob takes puts Cy behind him. So Bob
+makes up only 600, Cy gets 300, and all three then count as level. The more people were on leave or
+have been hired since, the less is made up. Refunds have the same limit: all of the points come back,
+but they may bring fewer new leads than they cost. In a simulated year of ordinary leave, this
+typically came to about 50 points in 25,000.
+
 If a prospect misstated their answers, a manager can RESCORE the lead, as often as needed. One that
 won its company then costs the new score, and whoever accepted it moves by the difference at once.
 Open offers stand, and nobody is told. A known company's lead still costs nothing, and so does a junk
@@ -129,8 +136,8 @@ and each correction adds `rescored manager time employees budget timing cost=N` 
   - *To see it,* read the lead's WHY once it's accepted. It has `offered name time unavailable`, with
     the time of the offer. Going on leave gives the same line, and letting the offer run out gives
     `no_answer`. Only each person's latest ended offer is shown.
-- **Whoever is READY first can take all of the night's new companies.** The others catch up
-  afterwards, since new companies then go to whoever is furthest behind.
+- **Whoever is READY first can take all of the night's new companies.** New companies then go to
+  whoever is furthest behind, but a colleague's leave or a new hire can cut that catch-up short.
 
 ## What's proved, checked and tested
 

@@ -76,3 +76,17 @@ test "a manager can split off a company that was matched by its name" {
   expect relay.deal("deltafaucet.com 1 1 now Delta") == "bob"
   expect relay.deal("delta.com 1 1 now Delta") == "ann"
 }
+
+test "a colleague's leave can cut someone else's catch-up short" {
+  var relay = Relay.with_ready(["ann"])
+  relay.manage(["LEAVE cy"])
+  for n in 0..9 {
+    expect relay.deal("c{n}.com 1000 250000 now Firm {n}") == "ann"
+  }
+
+  relay.manage(["RETURN cy"])
+  for name in ["bob", "cy"] { relay.make_ready(name) }
+  for n in 9..18 { _ = relay.deal("c{n}.com 1000 250000 now Firm {n}") }
+  expect relay.points("ann") == 900 and relay.points("bob") == 600
+  expect relay.send("meg", "TEAM").count("behind=0.00") == 3
+}
