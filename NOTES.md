@@ -1,7 +1,9 @@
 # Notes
 
 ## Open questions
-None.
+- Who gets a caller with a domain that a moved company kept, and another account's name? A kept domain
+  is to take no caller from another account, but a domain comes before a name. They go to the moved
+  company, as they did before the junk ruling. Otherwise one such call would take its domain away.
 
 ## Rules that must always hold
 1. A known company's call goes to its owner or the named backup, and never to anyone else.

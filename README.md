@@ -14,9 +14,10 @@ assignment. A prospect whom nobody answers can be called back. NOTES.md has the 
 The names in SALES_TOKENS are the team. For real use, make each token from 16 random bytes, and put
 the relay behind TLS, since it speaks plain text. That proxy has to limit each address, since the
 relay can't see past it. The books are saved in the data folder and held in memory, at about 200
-bytes a lead for each member of the team. Give the relay at least 512 MB: each event works on a copy
-of the line, and with less, a long one may not fit once the books have filled the memory. Contacts
-are saved as plain text, and one that's replaced or discarded can stay in the files for a day.
+bytes a lead for each member of the team. Give the relay at least 512 MB, which a team of 200 fills
+with about 14,000 leads. Each event works on a copy of the line, so as the books near that, a request
+gets `ERR down` while the line is too long to fit. Contacts are saved as plain text, and one that's
+replaced or discarded can stay in the files for a day.
 
 Now connect twice, as with `nc 127.0.0.1 7000`. The lines marked `>` are the ones that you type.
 
@@ -49,6 +50,7 @@ Now connect twice, as with `nc 127.0.0.1 7000`. The lines marked `>` are the one
 A request is one line of UTF-8, of up to 1,024 bytes. Its reply is `OK …` or `ERR word`, and
 src/refusal.stet explains each word but `line_too_long`. A listing is `OK n` and then n lines.
 Notices arrive between replies. `BYE reason` is the last line of a connection that the relay ends.
+Invisible direction marks are dropped from a request before it's read.
 
 | Who | Request | What it does |
 |-|-|-|
@@ -67,7 +69,7 @@ Notices arrive between replies. `BYE reason` is the last line of a connection th
 | A salesperson | `READY`, `AWAY` | Start and stop offers |
 | | `ACCEPT lead`, `PASS lead` | Answer an offer. A callback can't be passed, and accepting it starts no chat |
 | | `SAY lead text`, `END lead` | Chat, and end a chat |
-| A manager | `ACCOUNT owner domain company name` | Adds a known company |
+| A manager | `ACCOUNT owner domain company name` | Adds a known company, unless ACCOUNTS lists it already |
 | | `OWNER account name` | Gives a company to someone |
 | | `BACKUP account name`, `COVER owner name` | Name the backup for one company, or for all of an owner's. `-` names nobody |
 | | `LEAVE name`, `RETURN name` | Begin and end leave |
@@ -115,7 +117,7 @@ and each correction adds `rescored manager time employees budget timing cost=N` 
     bigco.com, but the `company` line has Acme's account and `by=name`. BigCo's own leads then have
     that account and `by=domain`.
   - *To undo it,* rule that lead JUNK. If other leads have given bigco.com since, they keep it
-    attached, and `ACCOUNT owner bigco.com BigCo` splits it off.
+    attached, and `ACCOUNT owner bigco.com BigCo` splits it off, unless ACCOUNTS lists that domain.
   - If its WHY says `company new`, the false call won the account, and ACCOUNT gets `ERR exists`.
     JUNK undoes that too, unless a manager has moved the account or a genuine lead has given that
     domain. Then OWNER gives the whole account to the right person.
@@ -135,7 +137,7 @@ and each correction adds `rescored manager time employees budget timing cost=N` 
   the relay can't tell a dodge from a real absence.
   - *To see it,* read the lead's WHY once it's accepted. It has `offered name time unavailable`, with
     the time of the offer. Going on leave gives the same line, and letting the offer run out gives
-    `no_answer`. Only each person's latest ended offer is shown.
+    `no_answer`. Stopping the relay adds no line. Only each person's latest ended offer is shown.
 - **Whoever is READY first can take all of the night's new companies.** New companies then go to
   whoever is furthest behind, but a colleague's leave or a new hire can cut that catch-up short.
 
@@ -152,10 +154,10 @@ and each correction adds `rescored manager time employees budget timing cost=N` 
 
 The rules are:
 - *Matching.* A caller is known exactly when their name or their unmarked domain is on record, for an
-  account that isn't forgotten or for a lead that isn't junk. If several match, a domain beats a
-  name, then an account beats a lead, and then the oldest wins. Which spellings count as the same
-  is only tested. So is what an account keeps on record after a junk ruling, which isn't always what
-  ACCOUNTS shows (see REVIEWS.md).
+  account that isn't forgotten, for a lead that isn't junk or in a moved company's listing. If several
+  match, a domain beats a name, then they count in that order, and then the oldest wins. Which
+  spellings count as the same is only tested. So is what a won account keeps on record and in its
+  listing after a junk ruling, and so that every company in ACCOUNTS is known.
 - *Shared domains.* A marked domain never matches an account. SHARE and UNSHARE change that one mark,
   and no account, points, chat or explanation. It's only tested that a mark covers its subdomains
   and no other domain, that a marked domain links no callers, and that ACCOUNT ignores it.
@@ -197,7 +199,8 @@ The rules are:
 - *Callbacks.* A CONTACT that gets `OK` is recorded for the sender's own call, and tells nobody. Only
   that caller can replace it, and only a manager's DISCARD of that callback removes it. Until then
   its lead is either accepted, or in the line with an up-to-date saved copy, which a start puts back
-  in line. Accepting a lead takes it out of both.
+  in line. That copy lacks an open offer, and any that ended while there was no room to save it.
+  Accepting a lead takes it out of both.
 - *Contacts.* READ gives a lead's contact to a manager or to whoever accepted that lead, and to
   nobody else. No other request looks at a contact. That none is logged is only tested.
 - *Scores.* A lead's score is above 0 and at most 100, and better answers never lower it. The points
@@ -216,10 +219,17 @@ The rules are:
 
 **Only tested** is the rest. That includes that a fair request is accepted, parsing, deadlines, the
 limits on sign-ins, calls and contacts, what WHY and CALLBACKS say, closing a callback, refusing to
-pass one, and surviving crashes, a bad disk and low memory. src/events.tests compares offers, charges
-and every notice with the plain model in src/model.tests, and src/main.tests has the races and
-faults. test/run.py runs a team of 200 against 1,000 waiting prospects and 1,000 callbacks.
-test/low_memory.py fills the relay's memory, and slow/full_line.sh does so with 1,000 callbacks.
+pass one, and surviving stops, crashes, a bad disk and low memory. src/events.tests compares offers,
+charges and every notice with the plain model in src/model.tests, and src/main.tests has the races
+and faults. test/run.py runs a team of 200 against 1,000 waiting prospects and 1,000 callbacks.
+
+The other scripts fill the relay's memory. Those in test/ get a development build, whose code takes
+more of it. Run those in slow/ by hand, after `stet build`.
+
+| What it checks | In test/ | On the real build |
+|-|-|-|
+| Offers move on, calls end, and the relay starts again on full data | low_memory.py, in 48 MB | slow/low_memory.sh in 32 MB, and slow/full_line.sh in 512 MB with 1,000 callbacks |
+| Requests get a reply, with a team of 200 and 1,000 callbacks on offer | full_books.py, in 128 MB | slow/full_books.sh, in 512 MB |
 
 ## How it's built
 

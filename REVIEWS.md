@@ -1,5 +1,8 @@
 # Reviews
 
+Bugs 1, 2, 3, 5 and 6 below have since been fixed, as has the gap on direction marks. The owner
+accepted bug 4 as a limit, which README.md gives, and the other gaps stay as they are.
+
 ## 2027-01-08, at db713a4
 
 Three bugs, none of them in RESCORE. All of this was tried on the built relay, over TCP:
