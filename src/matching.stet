@@ -154,10 +154,13 @@ fn find_by_keys(state: State, company: Company) -> Match? {
     is_match(state.accounts, state.leads, state.team, company, found)
   }
 
+  // The steps take one clue at a time, which keeps the proof's search short.
   if company.domain_key is some(key) {
     by_domain = state.accounts.with_domain(key)
       else state.leads.account_with_domain(key)
       else state.accounts.keeping_domain(key)
+    prove (by_domain is not none) == is_known_by(state.accounts, state.leads, company, :domain)
+    prove if by_domain is some(id) { points_to(state.accounts, state.leads, company, :domain, id) }
     if by_domain is some(id) { return describe(state, id, :domain) }
   }
 
@@ -165,6 +168,7 @@ fn find_by_keys(state: State, company: Company) -> Match? {
   by_name = state.accounts.with_name(name)
     else state.leads.account_with_name(name)
     else state.accounts.keeping_name(name)
+  prove if by_name is some(id) { points_to(state.accounts, state.leads, company, :name, id) }
   describe(state, try by_name, :name)
 }
 
