@@ -57,6 +57,22 @@ test "a bad first line closes the connection, and the lines after it aren't run"
   })
 }
 
+test "a first line that's too long closes the connection" {
+  with_server(() => {
+    reply = write_bytes("pat", "{"x".repeat(1_025)}\n", 1s)
+    expect reply.bytes() == "ERR line_too_long\n" and reply.is_closed()
+  })
+}
+
+test "a connection that sends nothing is closed after 30 seconds" {
+  with_server(() => {
+    early = write_bytes("pat", "", 29s)
+    expect early.bytes().is_empty() and not early.is_closed()
+    last = write_bytes("pat", "", 2s)
+    expect last.bytes() == "BYE idle\n" and last.is_closed()
+  })
+}
+
 test "the team follows the tokens, and anyone who has left is on leave" {
   with_server(() => {
     start(["SALES_TOKENS={tokens(["ann", "cy", "di"])}"])
@@ -68,6 +84,20 @@ test "the team follows the tokens, and anyone who has left is on leave" {
       cy signed_out points=0 behind=0.00 cover=-
       di signed_out points=0 behind=0.00 cover=-
       """
+  })
+}
+
+test "a token that's missing for one start leaves that person on leave until RETURN" {
+  with_server(() => {
+    start(["SALES_TOKENS={tokens(["ann", "bob"])}"])
+    start(["SALES_TOKENS={tokens(["ann", "bob", "cy"])}"])
+    make_ready("cy")
+    log_in("meg")
+    expect send("pat", "CALL acme.com 300 20000 now Acme") == "OK waiting"
+    expect receive("cy") == ""
+    expect send("meg", "TEAM").ends_with("\ncy on_leave points=0 behind=- cover=-")
+    expect send("meg", "RETURN cy") == "OK"
+    expect receive("cy") == "OFFER 1 new 52 acme.com 300 20000 now Acme"
   })
 }
 
@@ -271,6 +301,19 @@ test "a dropped connection ends the chat for the other side" {
   })
 }
 
+test "a dropped chat doesn't become a callback, and keeps its contact and its cost" {
+  with_server(() => {
+    make_ready("ann")
+    log_in("meg")
+    dial_with_contact("pat", "acme.com 300 20000 now Acme")
+    expect receive("ann").starts_with("OFFER 1 ") and send("ann", "ACCEPT 1") == "OK"
+    close("ann")
+    expect receive("pat") == "HELLO ann\nBYE dropped"
+    expect send("meg", "CALLBACKS\nREAD 1") == "OK 0\nOK 555 0100"
+    expect send("meg", "TEAM").contains("\nann signed_out points=52 ")
+  })
+}
+
 test "a prospect who floods is slowed down, and loses nothing" {
   with_server(() => {
     begin_chat()
@@ -443,6 +486,34 @@ test "marks, and the accounts that share a marked domain, survive a power failur
       == "OK 0\nOK known account=1 by=domain owner=ann backup=-"
     expect send("meg", "WHY 2") == explanation
   })
+}
+
+test "a moved company's listed domain gives way to another account's, and is back after a crash" {
+  with_server(() => {
+    make_ready("ann")
+    log_in("meg")
+    ann_accepts(1, "gmail.com 300 20000 now Acme")
+    ann_accepts(2, "acme.com 300 20000 now Acme")
+    expect send("meg", "JUNK 1\nOWNER 1 bob\nJUNK 2\nSHARE acme.com")
+      == "OK 52\nOK\nOK 0\nOK acme.com"
+    find = "FIND acme.com Other"
+    expect send("meg", find) == "OK new"
+    ann_accepts(3, "acme.com 300 20000 now Globex")
+    expect send("meg", "UNSHARE acme.com") == "OK acme.com"
+    expect send("meg", find) == "OK known account=2 by=domain owner=ann backup=-"
+    expect send("meg", "JUNK 3") == "OK 52"
+
+    crash_and_start()
+    close("meg")
+    log_in("meg")
+    expect send("meg", find) == "OK known account=1 by=domain owner=bob backup=-"
+    expect send("meg", "ACCOUNT cy eu.acme.com Other") == "ERR exists"
+  })
+}
+
+fn ann_accepts(id: Int, call: Str) {
+  expect send("caller-{id}", "CALL {call}") == "OK waiting"
+  expect receive("ann").starts_with("OFFER {id} ") and send("ann", "ACCEPT {id}") == "OK"
 }
 
 test "while the disk is full, chats go on and no lead is assigned" {
@@ -1102,6 +1173,45 @@ test "a callback's offer that ends on a full disk is still in WHY" {
     set_disk_fault(:ok)
     make_ready("bob")
     expect send("bob", "ACCEPT 1") == "OK"
+    expect offers_in(send("bob", "WHY 1")) == ["ann no_answer", "bob furthest_behind"]
+  })
+}
+
+test "a callback's offer that ends on a full disk is left out of WHY after a crash" {
+  with_server(() => {
+    make_ready("ann")
+    log_in("meg")
+    expect send("meg", "ACCOUNT ann globex.com Globex") == "OK 1"
+    dial_with_contact("pat", "acme.com 300 20000 now Acme")
+    close("pat")
+    expect receive("ann").ends_with("\nCALLBACK 1 new 52 acme.com 300 20000 now Acme")
+    expect send("sam", "CALL globex.com 300 20000 now Globex") == "OK waiting"
+    expect receive("ann").starts_with("OFFER 2 owner ")
+    set_disk_fault(:full)
+    wait(35s)
+    expect receive("ann") == "WITHDRAWN 2 no_answer\nWITHDRAWN 1 no_answer\nAWAY"
+    set_disk_fault(:ok)
+
+    crash_and_start()
+    make_ready("bob")
+    expect send("bob", "ACCEPT 1") == "OK"
+    expect offers_in(send("bob", "WHY 1")) == ["ann hung_up", "bob furthest_behind"]
+  })
+}
+
+test "an ACCEPT that a full disk refused can end as a missed offer" {
+  with_server(() => {
+    for name in ["ann", "bob"] { make_ready(name) }
+    expect send("pat", "CALL acme.com 300 20000 now Acme") == "OK waiting"
+    expect receive("ann").starts_with("OFFER 1 ")
+    set_disk_fault(:full)
+    wait(2s)
+    expect send("ann", "ACCEPT 1") == "ERR down"
+    wait(33s)
+    set_disk_fault(:ok)
+    wait(3s)
+    expect receive("ann") == "WITHDRAWN 1 no_answer\nAWAY"
+    expect receive("bob").starts_with("OFFER 1 ") and send("bob", "ACCEPT 1") == "OK"
     expect offers_in(send("bob", "WHY 1")) == ["ann no_answer", "bob furthest_behind"]
   })
 }

@@ -87,3 +87,12 @@ test "leads are listed 100 at a time" {
     .starts_with("OK 100\n1 ann cost=8 genuine acme.com 1 1 now Acme")
   expect relay.send("bob", "LEADS 100") == "OK 1\n101 ann cost=0 junk acme.com 1 1 now Acme"
 }
+
+test "WHY shows someone who was deciding on another new company as busy" {
+  var relay = Relay.with_ready(["ann", "bob"])
+  expect relay.dial("pat", "acme.com 300 20000 now Acme") == "OK waiting"
+  expect relay.dial("sam", "globex.com 300 20000 now Globex") == "OK waiting"
+  expect relay.offers() == ["1 ann", "2 bob"] and relay.send("bob", "ACCEPT 2") == "OK"
+  expect relay.send("meg", "WHY 2").lines().filter(line => line.starts_with("team "))
+    == ["team ann busy behind=-", "team bob available behind=0.00", "team cy signed_out behind=-"]
+}
