@@ -233,6 +233,23 @@ test "a personal domain stays listed only if it won the company, and a genuine l
   expect relay.send("meg", "ACCOUNTS") == "OK 1\n1 owner=ann backup=- acme.com Acme"
 }
 
+test "once the winning domain is listed again, it stays while a genuine lead gave it" {
+  (won, other) = each(("acme.com", "gmail.com"), ("gmail.com", "yahoo.com"))
+  var relay = after_calls([(won, "Acme"), ("prank.com", "Acme")])
+  relay.manage(["JUNK 1"])
+  relay.dial_small("pat", other, "Acme")
+  relay.dial_small("sam", won, "Acme")
+  expect relay.send("ann", "ACCEPT 4") == "OK"
+  relay.manage(["JUNK 2"])
+
+  // Lead 3 is now the earliest genuine one.
+  expect relay.send("ann", "ACCEPT 3") == "OK" and relay.deal("prank.com 1 1 now Acme") == "ann"
+  relay.manage(["JUNK 5"])
+  expect relay.send("meg", "ACCOUNTS") == "OK 1\n1 owner=ann backup=- {won} Acme"
+  relay.manage(["JUNK 4"])
+  expect relay.send("meg", "ACCOUNTS") == "OK 1\n1 owner=ann backup=- {other} Acme"
+}
+
 test "a domain that a moved company kept still comes before a name" {
   var relay = after_calls([("gmail.com", "Acme"), ("acme.com", "Acme")])
   for line in ["ACCOUNT cy globex.com Globex", "JUNK 1", "OWNER 1 bob", "JUNK 2"] {
