@@ -33,9 +33,6 @@ const country_categories: List<Text> = [
   "ac", "co", "com", "edu", "go", "gob", "gov", "ltd", "ne", "net", "or", "org", "plc",
 ]
 
-// No caller has this key, since `parse` refuses it.
-pub const no_name_key = ""
-
 pub data Company {
   name: Text,    // as it was typed
   domain: Text,  // in lower case
@@ -47,23 +44,13 @@ pub fn Company.parse(domain: Str, name: Str) -> Company {
   lower_domain = parse_domain(domain)
   if name.size > max_name_size { fail Refusal.bad_company }
 
-  key = name_key(name)
-  if key == no_name_key or placeholder_names.has(key) { fail Refusal.bad_company }
-  Company { name, domain: lower_domain, name_key: key, domain_key: domain_key(lower_domain) }
-}
-
-// An account that has lost its own domain or name has no key for it, and is listed by one that's
-// borrowed from a lead. These give the key of what it has borrowed.
-pub fn Company.borrowed_domain_key(self) -> Text? {
-  if @domain_key is none { domain_key(@domain) } else { none }
-}
-
-pub fn Company.borrowed_name_key(self) -> Text? {
-  if @name_key == no_name_key { name_key(@name) } else { none }
+  key = key_of_name(name)
+  if key.is_empty() or placeholder_names.has(key) { fail Refusal.bad_company }
+  Company { name, domain: lower_domain, name_key: key, domain_key: key_of_domain(lower_domain) }
 }
 
 pub fn parse_domain_key(domain: Str) -> Text {
-  domain_key(parse_domain(domain)) else fail Refusal.personal_domain
+  key_of_domain(parse_domain(domain)) else fail Refusal.personal_domain
 }
 
 // Returns it in lower case.
@@ -86,7 +73,7 @@ fn is_in_word(c: Char) -> Bool {
 }
 
 // The part of a domain that a company registers, so that its subdomains match one another.
-fn domain_key(domain: Str) -> Text? {
+pub fn key_of_domain(domain: Str) -> Text? {
   labels = domain.split('.').list()
   [.., second_last, last] = labels else panic("a domain has a dot")
   has_long_ending =
@@ -97,7 +84,7 @@ fn domain_key(domain: Str) -> Text? {
 }
 
 // A name without its case, accents, spacing, punctuation, opening "The" and legal form.
-fn name_key(name: Str) -> Text {
+pub fn key_of_name(name: Str) -> Text {
   var spaced = ""
   for c in text_search.fold(unicode.nfkc(name)).chars {
     if c == '&' {

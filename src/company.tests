@@ -1,4 +1,4 @@
-test name_key {
+test key_of_name {
   "Acme"                 => "acme"
   "  ACME, Inc. "        => "acme"
   "The Acme Co., Ltd."   => "acme"
@@ -16,7 +16,7 @@ test name_key {
   "株式会社トヨタ"       => "株式会社トヨタ"
 }
 
-test domain_key {
+test key_of_domain {
   "acme.com"             => some("acme.com")
   "mail.eu.acme.com"     => some("acme.com")
   "sales.acme.co.uk"     => some("acme.co.uk")

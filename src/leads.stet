@@ -95,7 +95,7 @@ pub fn Leads.genuine_companies(self, account: AccountId) -> List<Company> {
   @rows.all_with_key(it => it.account, account).map(row => row.value().enquiry.company)
 }
 
-// The domain of the lead that won an account, even if it's junk.
+// The domain of the lead that won an account, even if it's junk. Only old_accounts.stet needs it.
 pub fn Leads.winning_domain(self, account: AccountId) -> Text? {
   id = try @rows.all_with_key(it => it.won, account).keys().first()
   @rows.read(id, lead => lead.enquiry.company.domain)

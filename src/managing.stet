@@ -4,6 +4,7 @@ import ./callbacks
 import ./calls { LeadId }
 import ./contacts
 import ./leads { Correction, Lead, Ruling }
+import ./listings { Listing }
 import ./matching
 import ./protocol { ManagerCommand }
 import ./refusal { Refusal }
@@ -58,7 +59,8 @@ pub fn run(edit state: State, manager: Name, command: ManagerCommand, now: Momen
     :add_account(company, owner) => {
       check_on_team(state, owner)
       if state.accounts.lists(company, state.marks) { fail Refusal.exists }
-      return "OK {state.accounts.add(Account { company, owner, tenure: :given })}"
+      id = state.accounts.add(Account { listing: Listing(company), owner, tenure: :given })
+      return "OK {id}"
     }
     :set_owner(id, owner) => {
       check_on_team(state, owner)
@@ -99,8 +101,8 @@ fn rule_junk(edit state: State, id: LeadId, ruling: Ruling) -> Int {
 
   lead = state.leads.mark_junk(id, ruling)
   if lead.charge is some(charge) { state.team.refund(lead.taker, charge) }
-  genuine = state.leads.genuine_companies(lead.account)
-  state.accounts.drop_junk(lead.account, state.leads.winning_domain(lead.account), genuine)
+  state.accounts.recover_origin(lead.account, state.leads)
+  state.accounts.drop_junk(lead.account, state.leads.genuine_companies(lead.account))
   state.callbacks.close(id)
   lead.cost()
 }

@@ -1,5 +1,4 @@
 import sim
-import ./company { Company }
 import ./relay { Relay }
 
 test "a company is matched by its domain first, and then by its name" {
@@ -250,19 +249,12 @@ test "once the winning domain is listed again, it stays while a genuine lead gav
   expect relay.send("meg", "ACCOUNTS") == "OK 1\n1 owner=ann backup=- {other} Acme"
 }
 
-test "a domain that a moved company kept still comes before a name" {
+test "a moved company's relisted domain still comes before a name" {
   var relay = after_calls([("gmail.com", "Acme"), ("acme.com", "Acme")])
   for line in ["ACCOUNT cy globex.com Globex", "JUNK 1", "OWNER 1 bob", "JUNK 2"] {
     relay.manage([line])
     expect relay.send("meg", "FIND acme.com Globex").starts_with("OK known account=1 by=domain ")
   }
-}
-
-test "a junk lead's domain that older data still lists matches nobody, and can be won" {
-  var relay = Relay.with_ready(["bob"])
-  listed = Company { ..Company.parse("bigco.com", "Acme"), domain_key: none }
-  _ = relay.state.accounts.add(Account { company: listed, owner: "ann", tenure: :won })
-  expect relay.deal("bigco.com 1 1 now BigCo") == "bob" and relay.points("bob") == 8
 }
 
 // Each account's domain and name, by its number.

@@ -21,9 +21,11 @@ pub spec fn is_alike(a: Company, b: Company, clue: Clue) -> Bool {
 }
 
 spec fn account_fits(accounts: Accounts, id: AccountId, company: Company, clue: Clue) -> Bool {
-  accounts.rows.row(id) is some(account)
-    and account.tenure is not :forgotten
-    and is_alike(account.company, company, clue)
+  accounts.rows.row(id) is some(account) and account.tenure is not :forgotten and match clue {
+    :domain =>
+      company.domain_key is not none and account.listing.domain_origin == :own(company.domain_key)
+    :name => account.listing.name_origin == :own(company.name_key)
+  }
 }
 
 spec fn lead_fits(leads: Leads, id: LeadId, company: Company, clue: Clue) -> Bool {
@@ -32,19 +34,19 @@ spec fn lead_fits(leads: Leads, id: LeadId, company: Company, clue: Clue) -> Boo
     and is_alike(lead.enquiry.company, company, clue)
 }
 
-// A manager moved the account while it was listed by a lead's domain or name.
-spec fn listing_fits(accounts: Accounts, id: AccountId, company: Company, clue: Clue) -> Bool {
+// A manager moved the account after that domain or name was relisted.
+spec fn relisting_fits(accounts: Accounts, id: AccountId, company: Company, clue: Clue) -> Bool {
   accounts.rows.row(id) is some(account) and account.tenure is :given and match clue {
     :domain =>
-      company.domain_key is not none and account.company.borrowed_domain_key() == company.domain_key
-    :name => account.company.borrowed_name_key() == some(company.name_key)
+      company.domain_key is not none and account.listing.relisted_domain_key() == company.domain_key
+    :name => account.listing.relisted_name_key() == some(company.name_key)
   }
 }
 
 spec fn is_known_by(accounts: Accounts, leads: Leads, company: Company, clue: Clue) -> Bool {
   (any id: AccountId { account_fits(accounts, id, company, clue) })
     or (any id: LeadId { lead_fits(leads, id, company, clue) })
-    or (any id: AccountId { listing_fits(accounts, id, company, clue) })
+    or (any id: AccountId { relisting_fits(accounts, id, company, clue) })
 }
 
 // It's the oldest account that fits, or else the account of the earliest lead that fits, or else
@@ -69,8 +71,8 @@ spec fn points_to(
         }
     }
   } else {
-    listing_fits(accounts, found, company, clue) and every id: AccountId {
-      if listing_fits(accounts, id, company, clue) { found <= id }
+    relisting_fits(accounts, found, company, clue) and every id: AccountId {
+      if relisting_fits(accounts, id, company, clue) { found <= id }
     }
   }
 }
@@ -146,8 +148,8 @@ pub fn find(state: State, company: Company) -> Match? {
 }
 
 // The domain comes first, since a name is more often shared or misspelled. An account is also
-// known by the other domains and names that its accepted leads gave. What it kept at a move counts
-// last, so that it outranks no other account's lead.
+// known by the other domains and names that its accepted leads gave. What was relisted before a
+// move counts last, so that it outranks no other account's lead.
 fn find_by_keys(state: State, company: Company) -> Match? {
   claim (result is not none) == is_known(state.accounts, state.leads, company)
   claim if result is some(found) {
@@ -158,7 +160,7 @@ fn find_by_keys(state: State, company: Company) -> Match? {
   if company.domain_key is some(key) {
     by_domain = state.accounts.with_domain(key)
       else state.leads.account_with_domain(key)
-      else state.accounts.keeping_domain(key)
+      else state.accounts.moved_with_relisted_domain(key)
     prove (by_domain is not none) == is_known_by(state.accounts, state.leads, company, :domain)
     prove if by_domain is some(id) { points_to(state.accounts, state.leads, company, :domain, id) }
     if by_domain is some(id) { return describe(state, id, :domain) }
@@ -167,7 +169,7 @@ fn find_by_keys(state: State, company: Company) -> Match? {
   name = company.name_key
   by_name = state.accounts.with_name(name)
     else state.leads.account_with_name(name)
-    else state.accounts.keeping_name(name)
+    else state.accounts.moved_with_relisted_name(name)
   prove if by_name is some(id) { points_to(state.accounts, state.leads, company, :name, id) }
   describe(state, try by_name, :name)
 }

@@ -56,7 +56,7 @@ fn account_lines(state: State, after: AccountId) -> List<Text> {
     account = row.value()
     if account.tenure is :forgotten { continue }
     people = "owner={account.owner} backup={or_dash(account.backup)}"
-    lines.push("{row.key()} {people} {account.company.domain} {account.company.name}")
+    lines.push("{row.key()} {people} {account.listing.domain} {account.listing.name}")
   }
 
   lines

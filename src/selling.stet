@@ -5,6 +5,7 @@ import ./chats { Chat }
 import ./contacts
 import ./desks
 import ./leads { Assignment, Lead }
+import ./listings { Listing }
 import ./managing
 import ./protocol { SalesCommand }
 import ./refusal { Refusal }
@@ -76,7 +77,8 @@ fn accept(edit state: State, taker: Name, id: LeadId, now: Moment) {
   lead = if offer.choice.account() is some(found) {
     Lead { enquiry, account: found.account, taker, charge: none }
   } else {
-    account = state.accounts.add(Account { company: enquiry.company, owner: taker, tenure: :won })
+    listing = Listing(enquiry.company)
+    account = state.accounts.add(Account { listing, owner: taker, tenure: :won })
     Lead { enquiry, account, taker, charge: state.team.charge(taker, enquiry.answers.score()) }
   }
 

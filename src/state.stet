@@ -114,11 +114,14 @@ fn known_account(state: State, company: Company) -> AccountId? {
   if company.domain_key is some(key) and state.marks.mark_on(company) is none {
     for row in accounts.all_with_key(it => it.domain, key) { return row.key() }
     for row in leads.all_with_key(it => it.domain, key) { return row.value().account }
-    for row in accounts.all_with_key(it => it.kept_domain, key) { return row.key() }
+    for row in accounts.all_with_key(it => it.relisted_domain, (key, true)) { return row.key() }
   }
 
   for row in accounts.all_with_key(it => it.name, company.name_key) { return row.key() }
   for row in leads.all_with_key(it => it.name, company.name_key) { return row.value().account }
-  for row in accounts.all_with_key(it => it.kept_name, company.name_key) { return row.key() }
+  for row in accounts.all_with_key(it => it.relisted_name, (company.name_key, true)) {
+    return row.key()
+  }
+
   none
 }

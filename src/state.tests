@@ -2,6 +2,7 @@
 import ./accounts { Account }
 import ./calls { LeadId }
 import ./leads { Correction, Ruling }
+import ./listings { Listing }
 import ./refusal { Refusal }
 import ./relay { Relay }
 import ./scoring
@@ -28,7 +29,7 @@ fn add_lead(edit state: State, make_edit: fn(edit Lead)) {
 
 fn win(edit state: State, domain: Str, name: Str, taker: Name, owner: Name) {
   company = Company.parse(domain, name)
-  account = state.accounts.add(Account { company, owner, tenure: :won })
+  account = state.accounts.add(Account { listing: Listing(company), owner, tenure: :won })
   charge = state.team.charge(taker, 8)
   add_lead(edit state, lead => {
     lead.enquiry.company = company
