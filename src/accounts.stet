@@ -2,10 +2,9 @@
 part old_accounts
 
 import server/store
-import ./company { Company, key_of_domain }
+import ./company { Company, MatchKeys, key_of_domain }
 import ./leads { Leads }
 import ./listings { Listing }
-import ./marks { Marks }
 import ./refusal { Refusal }
 import ./team { Name }
 
@@ -74,12 +73,8 @@ pub fn Accounts.moved_with_relisted_name(self, key: Text) -> AccountId? {
 }
 
 // Whether ACCOUNTS shows the company's domain, or if that's personal or marked, its name.
-pub fn Accounts.lists(self, company: Company, marks: Marks) -> Bool {
-  if marks.apply(company).domain_key is some(key) {
-    @lists_domain(key)
-  } else {
-    @lists_name(company.name_key)
-  }
+pub fn Accounts.lists(self, keys: MatchKeys) -> Bool {
+  if keys.domain is some(key) { @lists_domain(key) } else { @lists_name(keys.name) }
 }
 
 fn Accounts.lists_domain(self, key: Text) -> Bool {

@@ -40,6 +40,9 @@ pub data Company {
   domain_key: Text?,  // none if the domain is a personal one
 }
 
+// What a company is matched and linked by just now. It has no domain if that's personal or marked.
+pub data MatchKeys { domain: Text?, name: Text }
+
 pub fn Company.parse(domain: Str, name: Str) -> Company {
   lower_domain = parse_domain(domain)
   if name.size > max_name_size { fail Refusal.bad_company }

@@ -73,8 +73,8 @@ fn read_line(state: State, ready: Set<Name>) -> Line {
   waiting = state.calls.in_line_order()
   spec rows = waiting
   var links = Links(), line = Line()
-  companies = waiting.map(((_, call)) => state.marks.apply(call.enquiry.company))
-  for company in companies { links.add(company) }
+  all_keys = waiting.map(((_, call)) => state.marks.keys_of(call.enquiry.company))
+  for keys in all_keys { links.add(keys) }
 
   for done, (id, call) in take waiting {
     invariant every i in 0..done { line.has(rows[i].0) }
@@ -86,13 +86,13 @@ fn read_line(state: State, ready: Set<Name>) -> Line {
 
     invariant every other: LeadId {
       if line.get(other) is some(entry) {
-        links.puts_in(state.marks.apply(entry.call.enquiry.company), entry.group)
+        links.puts_in(state.marks.keys_of(entry.call.enquiry.company), entry.group)
       }
     }
 
     account = matching.find(state, call.enquiry.company)
     account_holds_group = account is some(found) and holds_group(call, found, ready)
-    line[id] = Entry { account, group: links.group(companies[done]), account_holds_group, call }
+    line[id] = Entry { account, group: links.group(all_keys[done]), account_holds_group, call }
   }
 
   line

@@ -13,7 +13,7 @@ pub spec fn is_ready(state: State, name: Name) -> Bool {
 }
 
 pub spec fn is_known(state: State, call: Call) -> Bool {
-  matching.is_known(state.accounts, state.leads, state.marks.apply(call.enquiry.company))
+  matching.is_known(state.accounts, state.leads, state.marks.keys_of(call.enquiry.company))
 }
 
 // Who has been offered this call as a new company's.
@@ -44,7 +44,7 @@ pub spec fn is_match(state: State, call: Call, found: Match) -> Bool {
     state.accounts,
     state.leads,
     state.team,
-    state.marks.apply(call.enquiry.company),
+    state.marks.keys_of(call.enquiry.company),
     found,
   )
 }
@@ -101,8 +101,8 @@ pub spec fn is_entitled(state: State, call: Call, choice: Choice) -> Bool {
 pub spec fn are_colleagues(marks: Marks, a: Call?, b: Call?) -> Bool {
   a?.enquiry.company is some(one)
     and b?.enquiry.company is some(other)
-    and (matching.is_alike(marks.apply(one), marks.apply(other), :domain)
-      or matching.is_alike(one, other, :name))
+    and (one.name_key == other.name_key
+      or (marks.keys_of(one).domain is some(key) and marks.keys_of(other).domain == some(key)))
 }
 
 // Each caller in it shares an unmarked domain or a name with the one before.

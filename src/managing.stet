@@ -58,7 +58,7 @@ pub fn run(edit state: State, manager: Name, command: ManagerCommand, now: Momen
     }
     :add_account(company, owner) => {
       check_on_team(state, owner)
-      if state.accounts.lists(company, state.marks) { fail Refusal.exists }
+      if state.accounts.lists(state.marks.keys_of(company)) { fail Refusal.exists }
       id = state.accounts.add(Account { listing: Listing(company), owner, tenure: :given })
       return "OK {id}"
     }

@@ -1,6 +1,6 @@
 // The domains that a manager has marked as shared by unrelated companies.
 import server/store
-import ./company { Company }
+import ./company { Company, MatchKeys }
 
 pub type Marks { pub readonly domains: store.Table<Text, ()> = store.Table() }
 
@@ -30,11 +30,14 @@ pub fn Marks.mark_on(self, company: Company) -> Text? {
   if @domains.has(above) { above } else { none }
 }
 
-// The company as it's matched now, when a marked domain counts as a personal one. Accounts and
-// leads are saved without this, so that they match again if the mark comes off.
-pub fn Marks.apply(self, company: Company) -> Company {
-  claim result.name_key == company.name_key
-  claim result.domain_key == if @mark_on(company) is none { company.domain_key } else { none }
+// A marked domain counts as a personal one. Accounts and leads are saved with all of their keys, so
+// that they match again if the mark comes off.
+pub fn Marks.keys_of(self, company: Company) -> MatchKeys {
+  claim result.name == company.name_key
+  claim result.domain == if @mark_on(company) is none { company.domain_key } else { none }
 
-  if @mark_on(company) is none { company } else { Company { ..company, domain_key: none } }
+  MatchKeys {
+    domain: if @mark_on(company) is none { company.domain_key } else { none },
+    name: company.name_key,
+  }
 }

@@ -1,7 +1,7 @@
 // Matches a caller's company against the known accounts.
 import ./accounts { AccountId, Accounts }
 import ./calls { LeadId }
-import ./company { Company }
+import ./company { Company, MatchKeys }
 import ./leads { Leads }
 import ./state { State }
 import ./team { Name, Team }
@@ -13,40 +13,32 @@ pub data Match { account: AccountId, clue: Clue, owner: Name, backup: Name? }
 
 // ## The rule, in terms of the rows and not their indexes
 
-pub spec fn is_alike(a: Company, b: Company, clue: Clue) -> Bool {
-  match clue {
-    :domain => a.domain_key is not none and a.domain_key == b.domain_key
-    :name => a.name_key == b.name_key
-  }
-}
-
-spec fn account_fits(accounts: Accounts, id: AccountId, company: Company, clue: Clue) -> Bool {
+spec fn account_fits(accounts: Accounts, id: AccountId, keys: MatchKeys, clue: Clue) -> Bool {
   accounts.rows.row(id) is some(account) and account.tenure is not :forgotten and match clue {
-    :domain =>
-      company.domain_key is not none and account.listing.domain_origin == :own(company.domain_key)
-    :name => account.listing.name_origin == :own(company.name_key)
+    :domain => keys.domain is not none and account.listing.domain_origin == :own(keys.domain)
+    :name => account.listing.name_origin == :own(keys.name)
   }
 }
 
-spec fn lead_fits(leads: Leads, id: LeadId, company: Company, clue: Clue) -> Bool {
-  leads.rows.row(id) is some(lead)
-    and lead.junk is none
-    and is_alike(lead.enquiry.company, company, clue)
+spec fn lead_fits(leads: Leads, id: LeadId, keys: MatchKeys, clue: Clue) -> Bool {
+  leads.rows.row(id) is some(lead) and lead.junk is none and match clue {
+    :domain => keys.domain is not none and lead.enquiry.company.domain_key == keys.domain
+    :name => lead.enquiry.company.name_key == keys.name
+  }
 }
 
 // A manager moved the account after that domain or name was relisted.
-spec fn relisting_fits(accounts: Accounts, id: AccountId, company: Company, clue: Clue) -> Bool {
+spec fn relisting_fits(accounts: Accounts, id: AccountId, keys: MatchKeys, clue: Clue) -> Bool {
   accounts.rows.row(id) is some(account) and account.tenure is :given and match clue {
-    :domain =>
-      company.domain_key is not none and account.listing.relisted_domain_key() == company.domain_key
-    :name => account.listing.relisted_name_key() == some(company.name_key)
+    :domain => keys.domain is not none and account.listing.relisted_domain_key() == keys.domain
+    :name => account.listing.relisted_name_key() == some(keys.name)
   }
 }
 
-spec fn is_known_by(accounts: Accounts, leads: Leads, company: Company, clue: Clue) -> Bool {
-  (any id: AccountId { account_fits(accounts, id, company, clue) })
-    or (any id: LeadId { lead_fits(leads, id, company, clue) })
-    or (any id: AccountId { relisting_fits(accounts, id, company, clue) })
+spec fn is_known_by(accounts: Accounts, leads: Leads, keys: MatchKeys, clue: Clue) -> Bool {
+  (any id: AccountId { account_fits(accounts, id, keys, clue) })
+    or (any id: LeadId { lead_fits(leads, id, keys, clue) })
+    or (any id: AccountId { relisting_fits(accounts, id, keys, clue) })
 }
 
 // It's the oldest account that fits, or else the account of the earliest lead that fits, or else
@@ -54,32 +46,32 @@ spec fn is_known_by(accounts: Accounts, leads: Leads, company: Company, clue: Cl
 spec fn points_to(
   accounts: Accounts,
   leads: Leads,
-  company: Company,
+  keys: MatchKeys,
   clue: Clue,
   found: AccountId,
 ) -> Bool {
-  if any id: AccountId { account_fits(accounts, id, company, clue) } {
-    account_fits(accounts, found, company, clue) and every id: AccountId {
-      if account_fits(accounts, id, company, clue) { found <= id }
+  if any id: AccountId { account_fits(accounts, id, keys, clue) } {
+    account_fits(accounts, found, keys, clue) and every id: AccountId {
+      if account_fits(accounts, id, keys, clue) { found <= id }
     }
-  } else if any id: LeadId { lead_fits(leads, id, company, clue) } {
+  } else if any id: LeadId { lead_fits(leads, id, keys, clue) } {
     any first: LeadId {
-      lead_fits(leads, first, company, clue)
+      lead_fits(leads, first, keys, clue)
         and leads.rows.row(first)?.account == some(found)
         and every id: LeadId {
-          if lead_fits(leads, id, company, clue) { first <= id }
+          if lead_fits(leads, id, keys, clue) { first <= id }
         }
     }
   } else {
-    relisting_fits(accounts, found, company, clue) and every id: AccountId {
-      if relisting_fits(accounts, id, company, clue) { found <= id }
+    relisting_fits(accounts, found, keys, clue) and every id: AccountId {
+      if relisting_fits(accounts, id, keys, clue) { found <= id }
     }
   }
 }
 
-pub spec fn is_known(accounts: Accounts, leads: Leads, company: Company) -> Bool {
+pub spec fn is_known(accounts: Accounts, leads: Leads, keys: MatchKeys) -> Bool {
   opaque
-  is_known_by(accounts, leads, company, :domain) or is_known_by(accounts, leads, company, :name)
+  is_known_by(accounts, leads, keys, :domain) or is_known_by(accounts, leads, keys, :name)
 }
 
 // It's the right account, with its owner, and its backup if that's someone else, or else its
@@ -88,12 +80,12 @@ pub spec fn is_match(
   accounts: Accounts,
   leads: Leads,
   team: Team,
-  company: Company,
+  keys: MatchKeys,
   found: Match,
 ) -> Bool {
   opaque
-  (found.clue is :domain) == is_known_by(accounts, leads, company, :domain)
-    and points_to(accounts, leads, company, found.clue, found.account)
+  (found.clue is :domain) == is_known_by(accounts, leads, keys, :domain)
+    and points_to(accounts, leads, keys, found.clue, found.account)
     and accounts.rows.row(found.account) is some(account)
     and found.owner == account.owner
     and if account.backup is some(backup) and backup != account.owner {
@@ -120,13 +112,13 @@ pub spec fn only_points_differ(state: State, was: State) -> Bool {
 
 pub proof fn ignores_points(state: State, was: State) {
   require only_points_differ(state, was)
-  claim every company: Company {
-    is_known(state.accounts, state.leads, company) == is_known(was.accounts, was.leads, company)
+  claim every keys: MatchKeys {
+    is_known(state.accounts, state.leads, keys) == is_known(was.accounts, was.leads, keys)
   }
 
-  claim every company: Company, found: Match {
-    is_match(state.accounts, state.leads, state.team, company, found)
-      == is_match(was.accounts, was.leads, was.team, company, found)
+  claim every keys: MatchKeys, found: Match {
+    is_match(state.accounts, state.leads, state.team, keys, found)
+      == is_match(was.accounts, was.leads, was.team, keys, found)
   }
 }
 
@@ -134,9 +126,9 @@ pub proof fn ignores_points(state: State, was: State) {
 
 pub fn find(state: State, company: Company) -> Match? {
   // **Matching.** No known company is taken for a new one, and no new one for a known one.
-  claim (result is not none) == is_known(state.accounts, state.leads, state.marks.apply(company))
+  claim (result is not none) == is_known(state.accounts, state.leads, state.marks.keys_of(company))
   claim if result is some(found) {
-    is_match(state.accounts, state.leads, state.team, state.marks.apply(company), found)
+    is_match(state.accounts, state.leads, state.team, state.marks.keys_of(company), found)
   }
 
   // **Shared domains.** A marked domain never matches an account.
@@ -144,33 +136,33 @@ pub fn find(state: State, company: Company) -> Match? {
     result?.clue != some(:domain)
   }
 
-  find_by_keys(state, state.marks.apply(company))
+  find_by_keys(state, state.marks.keys_of(company))
 }
 
 // The domain comes first, since a name is more often shared or misspelled. An account is also
 // known by the other domains and names that its accepted leads gave. What was relisted before a
 // move counts last, so that it outranks no other account's lead.
-fn find_by_keys(state: State, company: Company) -> Match? {
-  claim (result is not none) == is_known(state.accounts, state.leads, company)
+fn find_by_keys(state: State, keys: MatchKeys) -> Match? {
+  claim (result is not none) == is_known(state.accounts, state.leads, keys)
   claim if result is some(found) {
-    is_match(state.accounts, state.leads, state.team, company, found)
+    is_match(state.accounts, state.leads, state.team, keys, found)
   }
 
   // The steps take one clue at a time, which keeps the proof's search short.
-  if company.domain_key is some(key) {
+  if keys.domain is some(key) {
     by_domain = state.accounts.with_domain(key)
       else state.leads.account_with_domain(key)
       else state.accounts.moved_with_relisted_domain(key)
-    prove (by_domain is not none) == is_known_by(state.accounts, state.leads, company, :domain)
-    prove if by_domain is some(id) { points_to(state.accounts, state.leads, company, :domain, id) }
+    prove (by_domain is not none) == is_known_by(state.accounts, state.leads, keys, :domain)
+    prove if by_domain is some(id) { points_to(state.accounts, state.leads, keys, :domain, id) }
     if by_domain is some(id) { return describe(state, id, :domain) }
   }
 
-  name = company.name_key
+  name = keys.name
   by_name = state.accounts.with_name(name)
     else state.leads.account_with_name(name)
     else state.accounts.moved_with_relisted_name(name)
-  prove if by_name is some(id) { points_to(state.accounts, state.leads, company, :name, id) }
+  prove if by_name is some(id) { points_to(state.accounts, state.leads, keys, :name, id) }
   describe(state, try by_name, :name)
 }
 
