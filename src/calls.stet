@@ -197,23 +197,22 @@ pub fn Calls.note_new(edit self, id: LeadId) {
   @update(id, Call { ..@call(id), has_been_new: true })
 }
 
-// Returns who had the offer, if there was one.
-pub fn Calls.end_offer(edit self, id: LeadId, ending: Ending) -> Name? {
+// Returns who had the offer, if there was one. Without room this writes nothing to the disk, so
+// after a restart it's as if the offer had still been open.
+pub fn Calls.end_offer(edit self, id: LeadId, ending: Ending, has_room: Bool = true) -> Name? {
   var call = @call(id)
   offer = try call.offer.take()
-  call.ended_offers[offer.choice.name] = EndedOffer { made_at: offer.made_at, ending }
-  _ = call.unsaved_endings.swap_remove(offer.choice.name)
-  @update(id, call)
-  offer.choice.name
-}
+  (name, ended) = (offer.choice.name, EndedOffer { made_at: offer.made_at, ending })
+  if has_room {
+    call.ended_offers[name] = ended
+    _ = call.unsaved_endings.swap_remove(name)
+    @update(id, call)
+  } else {
+    call.unsaved_endings[name] = ended
+    @waiting.put(id, call)
+  }
 
-// This writes nothing to the disk, so after a restart it's as if the offer had still been open.
-pub fn Calls.end_offer_unsaved(edit self, id: LeadId, ending: Ending) -> Name {
-  var call = @call(id)
-  offer = call.offer.take() else panic("the call is on offer")
-  call.unsaved_endings[offer.choice.name] = EndedOffer { made_at: offer.made_at, ending }
-  @waiting.put(id, call)
-  offer.choice.name
+  name
 }
 
 fn Calls.update(edit self, id: LeadId, take call: Call) {

@@ -18,10 +18,9 @@ pub fn any_due(state: State, now: Moment) -> Bool {
   state.calls.waiting.all().any(row => is_overdue(row.value(), now))
 }
 
-// What the store has run out of. Changing a saved call takes room, so its deadlines then wait.
-pub type Shortage =
-  | disk    // The other calls go on as usual.
-  | memory  // An overdue offer ends its call too, and isn't made to anyone else.
+// What the store has run out of. Changing a saved call takes room, so such a call's own deadlines
+// then wait. On a full disk it can still lose its offer, if that salesperson misses another.
+pub type Shortage = disk | memory
 
 pub fn expire(edit state: State, now: Moment, shortage: Shortage?) {
   // It signs nobody out.
@@ -29,38 +28,89 @@ pub fn expire(edit state: State, now: Moment, shortage: Shortage?) {
     state.desks.row(name)?.session == (old state).desks.row(name)?.session
   }
 
-  claim state.calls.keeps_saved((old state).calls) and adds_no_caller(state, old state)
+  claim keeps_line_sound(state, old state)
 
-  var held = saved_offers(state)  // Marking their holders away would change those calls.
+  match shortage {
+    none => expire_as_usual(edit state, now)
+    some(:disk) => expire_on_full_disk(edit state, now)
+    some(:memory) => expire_without_memory(edit state, now)
+  }
+}
+
+// A missed offer is withdrawn, and its call waits for the next one.
+fn expire_as_usual(edit state: State, now: Moment) {
+  claim keeps_line_sound(state, old state)
+
   for id in state.calls.waiting.all().keys() {
-    invariant state.calls.keeps_saved((old state).calls) and adds_no_caller(state, old state)
+    invariant keeps_line_sound(state, old state)
 
     call = state.calls.call(id)
-    if not is_overdue(call, now) or (shortage is not none and state.calls.saved.has(id)) {
-      continue
-    }
-
+    if not is_overdue(call, now) { continue }
     if call.offer is some(offer) {
       dispatch.withdraw(edit state, id, :no_answer)
-      name = offer.choice.name
-      if shortage is some(:disk) and held.swap_remove(name) is some(ids) {
-        for other in ids { withdraw_unsaved(edit state, other, now) }
-      }
-
-      if shortage is none or not held.has(name) { mark_away(edit state, name) }
-    }
-
-    if call.session is some(session) and (call.offer is none or shortage is some(:memory)) {
-      state.calls.disconnect(id)
-      reason = if state.calls.saved.has(id) { "will_call_back" } else { "nobody_available" }
-      state.outboxes.dismiss(session, reason)
+      mark_away(edit state, offer.choice.name)
+    } else {
+      dismiss_caller(edit state, id)
     }
   }
 }
 
-// Each call in the line was there before, though it may have lost its connection.
-spec fn adds_no_caller(state: State, was: State) -> Bool {
-  every id: LeadId {
+// Whoever is marked away loses their other offers too. Those of saved calls are withdrawn here,
+// since `dispatch.run` would write their endings to the disk.
+fn expire_on_full_disk(edit state: State, now: Moment) {
+  claim keeps_line_sound(state, old state)
+
+  var saved_offers = saved_offers_by_name(state)
+  for id in state.calls.waiting.all().keys() {
+    invariant keeps_line_sound(state, old state)
+
+    call = state.calls.call(id)
+    if not is_overdue(call, now) or state.calls.saved.has(id) { continue }
+    if call.offer is some(offer) {
+      dispatch.withdraw(edit state, id, :no_answer)
+      for other in saved_offers.swap_remove(offer.choice.name) else [] {
+        invariant keeps_line_sound(state, old state)
+
+        ending: Ending = if is_overdue(state.calls.call(other), now) {
+          :no_answer
+        } else {
+          :unavailable
+        }
+
+        dispatch.withdraw(edit state, other, ending, has_room: false)
+      }
+
+      mark_away(edit state, offer.choice.name)
+    } else {
+      dismiss_caller(edit state, id)
+    }
+  }
+}
+
+// There's no room for another offer, so a missed one ends its call. Someone who is offered a saved
+// call isn't marked away, since that would change the call.
+fn expire_without_memory(edit state: State, now: Moment) {
+  claim keeps_line_sound(state, old state)
+
+  saved_offers = saved_offers_by_name(state)
+  for id in state.calls.waiting.all().keys() {
+    invariant keeps_line_sound(state, old state)
+
+    call = state.calls.call(id)
+    if not is_overdue(call, now) or state.calls.saved.has(id) { continue }
+    if call.offer is some(offer) {
+      dispatch.withdraw(edit state, id, :no_answer)
+      if not saved_offers.has(offer.choice.name) { mark_away(edit state, offer.choice.name) }
+    }
+
+    dismiss_caller(edit state, id)
+  }
+}
+
+// The saved calls are kept, and each call in the line was there before, though it may have lost its
+// connection.
+spec fn keeps_line_sound(state: State, was: State) -> Bool {
+  state.calls.keeps_saved(was.calls) and every id: LeadId {
     if state.calls.waiting.row(id) is some(call) {
       was.calls.waiting.row(id) is some(before)
         and call.has_been_new == before.has_been_new
@@ -70,22 +120,23 @@ spec fn adds_no_caller(state: State, was: State) -> Bool {
 }
 
 // The saved calls that are on offer to each person.
-fn saved_offers(state: State) -> Map<Name, List<LeadId>> {
-  var held = Map<Name, List<LeadId>>()
+fn saved_offers_by_name(state: State) -> Map<Name, List<LeadId>> {
+  var offers = Map<Name, List<LeadId>>()
   for id in state.calls.saved.all().keys() {
     name = state.calls.call(id).offer?.choice.name else continue
-    held.get_or_insert(name, []).push(id)
+    offers.get_or_insert(name, []).push(id)
   }
 
-  held
+  offers
 }
 
-fn withdraw_unsaved(edit state: State, id: LeadId, now: Moment) {
-  claim state.calls.keeps_saved((old state).calls) and adds_no_caller(state, old state)
+fn dismiss_caller(edit state: State, id: LeadId) {
+  proved require state.calls.waiting.row(id)?.offer is none
 
-  ending: Ending = if is_overdue(state.calls.call(id), now) { :no_answer } else { :unavailable }
-  name = state.calls.end_offer_unsaved(id, ending)
-  desks.tell(edit state, name, "WITHDRAWN {id} {ending.name}")
+  session = state.calls.call(id).session else return
+  state.calls.disconnect(id)
+  reason = if state.calls.saved.has(id) { "will_call_back" } else { "nobody_available" }
+  state.outboxes.dismiss(session, reason)
 }
 
 // Otherwise an empty desk, being ever further behind, would hold up every caller in turn.

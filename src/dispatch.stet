@@ -228,7 +228,7 @@ fn withdraw_all(edit state: State, edit line: Line, stale: Map<LeadId, Ending>) 
   }
 }
 
-pub fn withdraw(edit state: State, id: LeadId, ending: Ending) {
+pub fn withdraw(edit state: State, id: LeadId, ending: Ending, has_room: Bool = true) {
   proved require ending is not :passed
   claim only_offers_changed(state, old state)
   claim state.calls.waiting.differs_only_at((old state).calls.waiting, id)
@@ -237,7 +237,7 @@ pub fn withdraw(edit state: State, id: LeadId, ending: Ending) {
     and call.offer is none
     and every name: Name { call.was_passed_by(name) == was.was_passed_by(name) }
 
-  name = state.calls.end_offer(id, ending) else return
+  name = state.calls.end_offer(id, ending, has_room) else return
   desks.tell(edit state, name, "WITHDRAWN {id} {ending.name}")
 }
 
