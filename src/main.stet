@@ -51,7 +51,7 @@ fn main() {
 
 fn run_listener(address: net.Address, logins: Logins) {
   // Once it's serving, every change is an event.
-  claim never uses saved_state.Database.change except [changes.save]
+  claim never uses saved_state.Database.change except [changes.save_inline]
 
   has_listened = listener.serve(
     address.host,

@@ -8,7 +8,7 @@ import tasks
 import server/listener
 import server/rate
 import ./calls { Enquiry }
-import ./changes { submit }
+import ./changes { save_or_refuse }
 import ./events { Event }
 import ./outboxes { SessionId }
 import ./protocol
@@ -34,7 +34,7 @@ pub const options: listener.Options = listener.Options {
 
 pub fn handle_connection(edit connection: listener.Connection, logins: Logins) {
   // No event runs in the connection's own task, where a want of memory would cut the client off.
-  claim never uses changes.save except [changes.save_apart]
+  claim never uses changes.save_inline except [changes.save_isolated]
 
   connection.mark_idle()
   line = connection.read_line(max_line_size)
@@ -55,13 +55,13 @@ unique type Farewell { event: Event } cleanup report_ending(event)
 
 // A stop ends every connection, which is nobody's doing. So like a crash, it leaves no record.
 fn report_ending(event: Event) {
-  if not listener.is_stopping() { changes.submit_or_queue(event) }
+  if not listener.is_stopping() { changes.save_or_queue(event) }
 }
 
-// Submits a session's first event, and sends the reply.
+// Saves a session's first event, and sends the reply.
 fn begin_session(edit connection: listener.Connection, first: Event, last: Event) -> Farewell {
   farewell = Farewell { event: last }
-  reply = changes.save_apart(first) catch error.Error(failure) {
+  reply = changes.save_isolated(first) catch error.Error(failure) {
     // Otherwise each caller who was turned away by a bad disk would add to the backlog.
     if failure.had_no_effect() { farewell.cancel_cleanup() }
     fail Refusal.down
@@ -76,7 +76,9 @@ fn serve_staff(edit connection: listener.Connection, session: SessionId, staff: 
   connection.idle_timeout = forever  // Staff may only listen. TCP keepalive drops a dead peer.
   var sent = 0
   while next_line(edit connection, session, edit sent) is some(line) {
-    reply = submit(:staff_request(session, staff, protocol.parse_staff_request(line))) catch e {
+    reply = save_or_refuse(
+      :staff_request(session, staff, protocol.parse_staff_request(line))
+    ) catch e {
       "ERR {e.name}"
     }
 
@@ -96,7 +98,9 @@ fn serve_prospect(edit connection: listener.Connection, session: SessionId, enqu
       if tasks.sleep(delay) is not :woke { fail listener.EndReason.aborted }
     }
 
-    reply = submit(events.from_prospect(session, protocol.parse_prospect_request(line))) catch e {
+    reply = save_or_refuse(
+      events.from_prospect(session, protocol.parse_prospect_request(line))
+    ) catch e {
       "ERR {e.name}"
     }
 
@@ -142,7 +146,7 @@ fn send_notices(edit connection: listener.Connection, session: SessionId, edit s
   connection.send(notice.text)
   connection.flush()
   sent = last
-  changes.submit_or_queue(:notices_sent(session, last))
+  changes.save_or_queue(:notices_sent(session, last))
   not notice.is_last
 }
 
