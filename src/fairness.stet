@@ -166,13 +166,18 @@ pub spec fn is_unattended(state: State, call: Call, found: Match) -> Bool {
     and if found.backup is some(backup) { not is_willing(state, backup, call) }
 }
 
+// Each of those rules that held before an event holds after it.
+pub spec fn keeps_offer_rules(state: State, was: State) -> Bool {
+  (if offers_are_current(was) { offers_are_current(state) })
+    and (if colleagues_are_held(was) { colleagues_are_held(state) })
+    and (if nobody_is_overlooked(was) { nobody_is_overlooked(state) })
+    and (if remembers_new_callers(was, was) { remembers_new_callers(state, was) })
+}
+
 // Points decide only the next offer, so a correction needn't bring the open ones up to date.
 pub proof fn open_offers_ignore_points(state: State, was: State) {
   require matching.only_points_differ(state, was)
-  claim if offers_are_current(was) { offers_are_current(state) }
-  claim if colleagues_are_held(was) { colleagues_are_held(state) }
-  claim if nobody_is_overlooked(was) { nobody_is_overlooked(state) }
-  claim if remembers_new_callers(was, was) { remembers_new_callers(state, was) }
+  claim keeps_offer_rules(state, was)
 
   matching.ignores_points(state, was)
 }
