@@ -105,8 +105,8 @@ and each correction adds `rescored manager time employees budget timing cost=N` 
 
 ## The limits of matching
 
-- **Callers at a shared domain are matched by name alone,** as those at gmail.com are. Two colleagues
-  there who give different names count as two companies, and two companies with one name count as
+- **Callers at a shared domain are matched by name alone,** as those at gmail.com are. Two callers
+  from one firm who give different names count as two companies, and two companies with one name count as
   one. Until a manager marks it with SHARE, everyone at a domain such as nhs.uk counts as one company.
   Marking it moves nothing that was already won, so then give each company its own ACCOUNT.
 - **Names have to be nearly the same.** "Pepsi Co" isn't "PepsiCo", since "Co" is dropped only as a

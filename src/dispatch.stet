@@ -29,7 +29,7 @@ pub fn run(edit state: State, now: Moment) {
   claim fairness.offers_are_current(state)
 
   // **One owner.** A new company is never on offer through two of its callers at once.
-  claim fairness.colleagues_are_held(state)
+  claim fairness.linked_callers_are_held(state)
 
   // Making no offers would keep both of those.
   claim fairness.nobody_is_overlooked(state)

@@ -189,8 +189,8 @@ test "whoever calls together, and in any order, callers with one domain or name 
   for i, (domain, firm) in crowd {
     expect greetings[i].starts_with("HELLO ")
     for j, other in crowd {
-      is_colleague = firm == other.1 or (domain == other.0 and domain is not :gmail)
-      if is_colleague { expect greetings[i] == greetings[j] }
+      are_linked = firm == other.1 or (domain == other.0 and domain is not :gmail)
+      if are_linked { expect greetings[i] == greetings[j] }
     }
   }
 }

@@ -113,7 +113,7 @@ pub fn start(edit state: State, salespeople: [Name], now: Moment) {
   // What `handle` keeps true is true to begin with.
   claim if succeeds and is_just_loaded(old state) {
     fairness.offers_are_current(state)
-      and fairness.colleagues_are_held(state)
+      and fairness.linked_callers_are_held(state)
       and fairness.nobody_is_overlooked(state)
       and fairness.remembers_new_callers(state, state)
       and chats.are_staffed(state)

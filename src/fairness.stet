@@ -1,5 +1,6 @@
-// The rules about offers, as terms for the claims in dispatch.stet. They read only the tables, and
-// call none of the code that they judge.
+// The rules about offers, as terms for claims. dispatch.stet makes them true, and events.stet
+// claims that every event keeps them. They read only the tables, and call none of the code that
+// they judge.
 import ./calls { Call, Calls, LeadId }
 import ./marks { Marks }
 import ./matching { Match }
@@ -98,7 +99,7 @@ pub spec fn is_entitled(state: State, call: Call, choice: Choice) -> Bool {
   }
 }
 
-pub spec fn are_colleagues(marks: Marks, a: Call?, b: Call?) -> Bool {
+pub spec fn are_directly_linked(marks: Marks, a: Call?, b: Call?) -> Bool {
   a?.enquiry.company is some(one)
     and b?.enquiry.company is some(other)
     and (one.name_key == other.name_key
@@ -108,7 +109,7 @@ pub spec fn are_colleagues(marks: Marks, a: Call?, b: Call?) -> Bool {
 // Each caller in it shares an unmarked domain or a name with the one before.
 pub spec fn is_chain(marks: Marks, calls: Calls, chain: [LeadId]) -> Bool {
   every i in 1..chain.size {
-    are_colleagues(marks, calls.waiting.row(chain[i - 1]), calls.waiting.row(chain[i]))
+    are_directly_linked(marks, calls.waiting.row(chain[i - 1]), calls.waiting.row(chain[i]))
   }
 }
 
@@ -129,7 +130,7 @@ pub spec fn is_spoken_for(state: State, id: LeadId) -> Bool {
 }
 
 // While a company is on offer as new, no caller who is linked to it is spoken for.
-pub spec fn colleagues_are_held(state: State) -> Bool {
+pub spec fn linked_callers_are_held(state: State) -> Bool {
   every chain: List<LeadId> {
     if chain.first() is some(first)
         and chain.last() is some(last)
@@ -169,7 +170,7 @@ pub spec fn is_unattended(state: State, call: Call, found: Match) -> Bool {
 // Each of those rules that held before an event holds after it.
 pub spec fn keeps_offer_rules(state: State, was: State) -> Bool {
   (if offers_are_current(was) { offers_are_current(state) })
-    and (if colleagues_are_held(was) { colleagues_are_held(state) })
+    and (if linked_callers_are_held(was) { linked_callers_are_held(state) })
     and (if nobody_is_overlooked(was) { nobody_is_overlooked(state) })
     and (if remembers_new_callers(was, was) { remembers_new_callers(state, was) })
 }

@@ -111,7 +111,7 @@ pub fn Model.backup_of(self, account: Int) -> Text? {
 }
 
 // The positions of the callers who are linked to this one, and then to those, and so on.
-fn Model.colleagues_of(self, start: Int) -> List<Int> {
+fn Model.linked_to(self, start: Int) -> List<Int> {
   var found: List<Int> = [start], searched = 0
   while searched < found.size {
     firm = @line[found[searched]].firm
@@ -145,7 +145,7 @@ fn Model.is_on_offer(self, at: Int) -> Bool {
 
 // Of a new company's other callers, only the first `count` in the line can hold this one back.
 fn Model.is_held(self, at: Int, count: Int) -> Bool {
-  @colleagues_of(at).any(other => {
+  @linked_to(at).any(other => {
     if @account_of(@line[other].firm) is none {
       other < count and @line[other].offer is not none
     } else {

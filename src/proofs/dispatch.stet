@@ -20,7 +20,7 @@ spec fn is_matched(state: State, entry: Entry) -> Bool {
 // Callers who share an unmarked domain or a name are in one group.
 spec fn is_grouped(marks: Marks, line: Line) -> Bool {
   every a: LeadId, b: LeadId {
-    if fairness.are_colleagues(marks, line.get(a)?.call, line.get(b)?.call) {
+    if fairness.are_directly_linked(marks, line.get(a)?.call, line.get(b)?.call) {
       line.get(a)?.group == line.get(b)?.group
     }
   }
