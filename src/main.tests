@@ -33,7 +33,29 @@ fn receive(connection: Str) -> Text {
   write_bytes(connection, "", 100ms).bytes().utf8_lossy().trim_end()
 }
 
+// Each of the staff has a connection with their name.
 fn log_in(name: Str) { expect send(name, "LOGIN {token(name)}").starts_with("OK ") }
+
+type Stop = crash | power_loss | shutdown
+
+// Stops the relay, starts it again on the same disk, and signs those staff in.
+fn restart(stop: Stop, staff: [Str] = []) {
+  match stop {
+    :crash => kill()
+    :power_loss => power_loss()
+    :shutdown => send_sigterm()
+  }
+
+  start([])
+
+  // The staff's old connections are dead. Only one that has been opened can be closed.
+  for name in ["ann", "bob", "cy", "meg"] {
+    _ = write_bytes(name, "", 1ms)
+    close(name)
+  }
+
+  for name in staff { log_in(name) }
+}
 
 test "a token says who is on the connection" {
   with_server(() => {
@@ -91,7 +113,7 @@ test "a token that's missing for one start leaves that person on leave until RET
   with_server(() => {
     start(["SALES_TOKENS={tokens(["ann", "bob"])}"])
     start(["SALES_TOKENS={tokens(["ann", "bob", "cy"])}"])
-    make_ready("cy")
+    _ = go_ready("cy")
     log_in("meg")
     expect send("pat", "CALL acme.com 300 20000 now Acme") == "OK waiting"
     expect receive("cy") == ""
@@ -136,14 +158,21 @@ test "a second connection replaces the first, whose end doesn't sign it out" {
   })
 }
 
-fn make_ready(name: Str) {
+// Signs a salesperson in and sends READY. Returns the notices that follow.
+fn go_ready(name: Str) -> Text {
   log_in(name)
-  expect send(name, "READY").starts_with("OK")
+  (reply, notices) = send(name, "READY").cut('\n')
+  expect reply == "OK"
+  notices else ""
+}
+
+fn all_go_ready(names: [Str]) {
+  for name in names { _ = go_ready(name) }
 }
 
 // Connects Pat to Ann, on lead 1.
 fn begin_chat() {
-  make_ready("ann")
+  _ = go_ready("ann")
   expect send("pat", "CALL acme.com 300 20000 now Acme") == "OK waiting"
   expect receive("ann") == "OFFER 1 new 52 acme.com 300 20000 now Acme"
   expect send("ann", "ACCEPT 1") == "OK"
@@ -164,7 +193,7 @@ test "a chat is carried both ways, and ending it closes the prospect's connectio
 
 test "when everyone talks at once, each line reaches its own chat, and no log, file or report" {
   with_server(() => {
-    for name in ["ann", "bob"] { make_ready(name) }
+    all_go_ready(["ann", "bob"])
     for name in ["cy", "meg"] { log_in(name) }
     for (prospect, company, name, id) in [
       ("pat", "acme", "ann", 1),
@@ -231,7 +260,7 @@ test "a line that's too long is refused, and the chat goes on" {
 
 test "direction marks are dropped from a contact and from what's said" {
   with_server(() => {
-    make_ready("ann")
+    _ = go_ready("ann")
     expect send("pat", "CALL acme.com 300 20000 now Acme") == "OK waiting"
     expect send("pat", "CONTACT \u{202d}+1 555 0100\u{202c}") == "OK"
     _ = receive("ann")
@@ -253,7 +282,7 @@ test "a call with direction marks reaches its company's owner without them" {
   with_server(() => {
     log_in("meg")
     expect send("meg", "ACCOUNT bob teva.co.il טבע") == "OK 1"
-    make_ready("bob")
+    _ = go_ready("bob")
     expect send("pat", "CALL \u{200e}teva.co.il 300 20000 now טבע\u{200f}") == "OK waiting"
     expect receive("bob") == "OFFER 1 owner 52 teva.co.il 300 20000 now טבע"
   })
@@ -303,7 +332,7 @@ test "a dropped connection ends the chat for the other side" {
 
 test "a dropped chat doesn't become a callback, and keeps its contact and its cost" {
   with_server(() => {
-    make_ready("ann")
+    _ = go_ready("ann")
     log_in("meg")
     dial_with_contact("pat", "acme.com 300 20000 now Acme")
     expect receive("ann").starts_with("OFFER 1 ") and send("ann", "ACCEPT 1") == "OK"
@@ -326,7 +355,7 @@ test "a prospect who floods is slowed down, and loses nothing" {
 
 test "callers from one new company who dial in at once get one owner, who pays once" {
   with_server(() => {
-    for name in ["ann", "bob", "cy"] { make_ready(name) }
+    all_go_ready(["ann", "bob", "cy"])
     calls = ["acme.com 1 1 now Acme", "eu.acme.com 1 1 now Acme Europe", "acme.com 1 1 now ACME"]
     simulate(only: [], () => {
       _ = tasks.map_index(3, i => send("caller-{i}", "CALL {calls[i]}"))
@@ -343,7 +372,7 @@ test "callers from one new company who dial in at once get one owner, who pays o
 
 test "an acceptance that races with a hang-up is either charged or refused, and never half done" {
   with_server(() => {
-    make_ready("ann")
+    _ = go_ready("ann")
     _ = send("pat", "CALL acme.com 1 1 now Acme")
     _ = receive("ann")
     (reply, _) =
@@ -358,7 +387,7 @@ test "an acceptance that races with a hang-up is either charged or refused, and 
 test "an acceptance that races with a mark is free only if it came first" {
   with_server(() => {
     begin_chat()
-    make_ready("bob")
+    _ = go_ready("bob")
     log_in("meg")
     _ = send("sam", "CALL acme.com 1 1 now Globex")
     expect receive("ann").starts_with("OFFER 2 owner ")
@@ -414,7 +443,7 @@ test "however corrections and a junk ruling race, the refund is what the lead th
 
 test "deadlines pass while nobody sends anything" {
   with_server(() => {
-    make_ready("ann")
+    _ = go_ready("ann")
     _ = send("pat", "CALL acme.com 1 1 now Acme")
     wait(32s)
     expect receive("ann").ends_with("WITHDRAWN 1 no_answer\nAWAY")
@@ -443,10 +472,7 @@ test "the books survive a power failure, and the calls that were live don't" {
     explanation = send("meg", "WHY 1")
     expect send("sam", "CALL globex.com 1 1 now Globex") == "OK waiting"
 
-    power_loss()
-    start([])
-    for name in ["ann", "meg"] { close(name) }
-    log_in("meg")
+    restart(:power_loss, staff: ["meg"])
     expect send("meg", "WHY 1") == explanation
     expect send("meg", "TEAM") == """
       OK 3
@@ -455,7 +481,7 @@ test "the books survive a power failure, and the calls that were live don't" {
       cy on_leave points=0 behind=- cover=-
       """
 
-    make_ready("bob")
+    _ = go_ready("bob")
     expect send("kim", "CALL acme.com 1 1 now Acme") == "OK waiting"
     expect receive("bob") == "OFFER 3 backup 8 acme.com 1 1 now Acme"
     expect send("meg", "JUNK 1") == "OK 52"
@@ -464,7 +490,7 @@ test "the books survive a power failure, and the calls that were live don't" {
 
 test "marks, and the accounts that share a marked domain, survive a power failure" {
   with_server(() => {
-    for name in ["ann", "bob"] { make_ready(name) }
+    all_go_ready(["ann", "bob"])
     log_in("meg")
     expect send("meg", "SHARE guys.nhs.uk") == "OK nhs.uk"
     _ = send("pat", "CALL guys.nhs.uk 5000 90000 now Guy's Hospital")
@@ -476,10 +502,7 @@ test "marks, and the accounts that share a marked domain, survive a power failur
     explanation = send("meg", "WHY 2")
     expect explanation.contains("\ncompany new account=2\nshared nhs.uk\n")
 
-    power_loss()
-    start([])
-    for name in ["ann", "meg"] { close(name) }
-    for name in ["ann", "meg"] { log_in(name) }
+    restart(:power_loss, staff: ["ann", "meg"])
     expect send("ann", "SHARED\nFIND york.nhs.uk York") == "OK 1\nnhs.uk\nOK new"
     expect send("meg", "UNSHARE nhs.uk") == "OK nhs.uk"
     expect send("ann", "SHARED\nFIND york.nhs.uk York")
@@ -490,7 +513,7 @@ test "marks, and the accounts that share a marked domain, survive a power failur
 
 test "a moved company's listed domain gives way to another account's, and is back after a crash" {
   with_server(() => {
-    make_ready("ann")
+    _ = go_ready("ann")
     log_in("meg")
     ann_accepts(1, "gmail.com 300 20000 now Acme")
     ann_accepts(2, "acme.com 300 20000 now Acme")
@@ -503,9 +526,7 @@ test "a moved company's listed domain gives way to another account's, and is bac
     expect send("meg", find) == "OK known account=2 by=domain owner=ann backup=-"
     expect send("meg", "JUNK 3") == "OK 52"
 
-    crash_and_start()
-    close("meg")
-    log_in("meg")
+    restart(:crash, staff: ["meg"])
     expect send("meg", find) == "OK known account=1 by=domain owner=bob backup=-"
     expect send("meg", "ACCOUNT cy eu.acme.com Other") == "ERR exists"
   })
@@ -538,7 +559,7 @@ test "while the disk is full, chats go on and no lead is assigned" {
 // This runs many times, with a crash, a power loss or a bad disk at each write and sync in turn.
 test "whatever fails, an assignment is saved whole or not at all, and a confirmed one is kept" {
   with_server(() => {
-    make_ready("ann")
+    _ = go_ready("ann")
     _ = send("pat", "CALL acme.com 1 1 now Acme")
     _ = receive("ann")
     (reply, greeting) = simulate(() => (send("ann", "ACCEPT 1"), receive("pat")))
@@ -571,9 +592,7 @@ test "whatever fails, a correction is saved whole or not at all, and a confirmed
     log_in("meg")
     reply = simulate(() => send("meg", "RESCORE 1 40 5000 year"))
 
-    power_loss()
-    start([])
-    log_in("bob")
+    restart(:power_loss, staff: ["bob"])
     was_saved = send("bob", "WHY 1").ends_with(" 40 5000 year cost=10")
     expect was_saved or not reply.starts_with("OK")
     cost = if was_saved { 10 } else { 52 }
@@ -587,9 +606,7 @@ test "whatever fails, a mark that was confirmed is kept" {
     log_in("meg")
     reply = simulate(() => send("meg", "SHARE nhs.uk"))
 
-    power_loss()
-    start([])
-    log_in("ann")
+    restart(:power_loss, staff: ["ann"])
     marks = send("ann", "SHARED")
     expect marks == "OK 1\nnhs.uk" or (marks == "OK 0" and not reply.starts_with("OK"))
   })
@@ -601,29 +618,15 @@ fn dial_with_contact(prospect: Str, call: Str) {
   expect send(prospect, "CALL {call}\nCONTACT 555 0100") == "OK waiting\nOK"
 }
 
-fn crash_and_start() {
-  kill()
-  start([])
-}
-
-// Returns the notices that follow.
-fn go_ready(name: Str) -> Text {
-  log_in(name)
-  (reply, notices) = send(name, "READY").cut('\n')
-  expect reply == "OK"
-  notices else ""
-}
-
 test "live calls with contacts come back from a crash as callbacks, which still get one owner" {
   with_server(() => {
     words = ["gmail.com 1 1 now Acme", "acme.com 1 1 now Acme", "acme.com 1 1 now Acme Europe"]
     for i, call in words { dial_with_contact("caller-{i}", call) }
-    crash_and_start()
+    restart(:crash)
     expect go_ready("ann") == "CALLBACK 1 new 8 {words[0]}"
     expect send("ann", "ACCEPT 1") == "OK\nCALLBACK 2 owner 8 {words[1]}"
 
-    crash_and_start()
-    close("ann")
+    restart(:crash)
     expect go_ready("bob") == ""
     expect go_ready("ann") == "CALLBACK 2 owner 8 {words[1]}"
     expect send("ann", "ACCEPT 2") == "OK\nCALLBACK 3 owner 8 {words[2]}"
@@ -643,7 +646,7 @@ test "a callback that was new for a while after its contact still holds others b
     dial_with_contact("sam", "gmail.com 1 1 now Roadrunner")
     was_new = each(true, false)
     if was_new { _ = send("meg", "SHARE acme.com\nUNSHARE acme.com") }
-    crash_and_start()
+    restart(:crash)
     expect go_ready("ann")
       == if was_new { "" } else { "CALLBACK 2 new 8 gmail.com 1 1 now Roadrunner" }
   })
@@ -651,18 +654,12 @@ test "a callback that was new for a while after its contact still holds others b
 
 test "however the relay stops, a callback keeps its time and its ended offers" {
   with_server(() => {
-    make_ready("ann")
+    _ = go_ready("ann")
     dial_with_contact("pat", "acme.com 1 1 now Acme")
     expect send("sam", "CALL globex.com 1 1 now Globex") == "OK waiting"
     expect send("ann", "PASS 1").contains("\nOK\n")
-    match each("kill", "power", "shutdown") {
-      "kill" => kill()
-      "power" => power_loss()
-      else => send_sigterm()
-    }
 
-    start([])
-    close("ann")
+    restart(each(Stop.all))
     expect go_ready("ann") == "CALLBACK 1 new 8 acme.com 1 1 now Acme"
     expect send("ann", "ACCEPT 1") == "OK"
     explanation = send("ann", "WHY 1")
@@ -681,15 +678,13 @@ fn offers_in(explanation: Str) -> List<Text> {
 
 test "a stop records nobody as having dodged a callback" {
   with_server(() => {
-    for name in ["ann", "bob", "cy"] { make_ready(name) }
+    all_go_ready(["ann", "bob", "cy"])
     dial_with_contact("pat", "acme.com 300 20000 now Acme")
     close("pat")
     expect receive("ann").ends_with("\nCALLBACK 1 new 52 acme.com 300 20000 now Acme")
-    send_sigterm()
 
-    start([])
-    close("ann")
-    make_ready("ann")
+    restart(:shutdown)
+    _ = go_ready("ann")
     expect send("ann", "ACCEPT 1") == "OK"
     explanation = send("ann", "WHY 1")
     expect offers_in(explanation) == ["ann hung_up", "ann furthest_behind"]
@@ -699,7 +694,7 @@ test "a stop records nobody as having dodged a callback" {
 
 test "whatever is open at a stop, WHY has just the offers that had ended before it" {
   with_server(() => {
-    for name in each(["ann", "bob", "cy"], ["cy", "bob", "ann"]) { make_ready(name) }
+    all_go_ready(each(["ann", "bob", "cy"], ["cy", "bob", "ann"]))
     dial_with_contact("pat", "acme.com 1 1 now Acme")
     var ended = List<Text>()
     if each(true, false) {
@@ -720,7 +715,7 @@ test "whatever is open at a stop, WHY has just the offers that had ended before 
 
     start([])
     close("cy")
-    make_ready("cy")
+    _ = go_ready("cy")
     expect send("cy", "ACCEPT 1") == "OK"
     expect offers_in(send("cy", "WHY 1")) == ended + ["cy furthest_behind"]
   })
@@ -733,19 +728,16 @@ test "an accepted callback stays open across a crash, and one that's done or dis
     for prospect in ["pat", "sam"] { close(prospect) }
     log_in("meg")
     expect send("meg", "DISCARD 2") == "OK"
-    make_ready("ann")
+    _ = go_ready("ann")
     expect send("ann", "ACCEPT 1") == "OK"
     time: Text = send("ann", "WHY 1").lines()[2].trim_prefix("called ")
 
-    crash_and_start()
-    close("ann")
+    restart(:crash)
     expect go_ready("ann") == ""
     expect send("ann", "CALLBACKS") == "OK 1\n1 ann {time} acme.com 300 20000 now Acme"
     expect send("ann", "DONE 1\nDONE 1") == "OK\nERR no_such_callback"
 
-    crash_and_start()
-    close("meg")
-    log_in("meg")
+    restart(:crash, staff: ["meg"])
     expect send("meg", "CALLBACKS\nREAD 1\nREAD 2") == "OK 0\nOK 555 0100\nERR no_contact"
     expect send("meg", "TEAM").contains("ann signed_out points=52 ")
   })
@@ -755,7 +747,7 @@ test "of an acceptance and a discard that race, just one succeeds" {
   with_server(() => {
     dial_with_contact("pat", "acme.com 1 1 now Acme")
     close("pat")
-    make_ready("ann")
+    _ = go_ready("ann")
     log_in("meg")
     (acceptance, discard) = simulate(
       only: [],
@@ -772,7 +764,7 @@ test "of an acceptance and a discard that race, just one succeeds" {
 
 test "a contact reaches no notice, report or log, and nobody but its taker and a manager" {
   with_server(() => {
-    for name in ["ann", "bob"] { make_ready(name) }
+    all_go_ready(["ann", "bob"])
     log_in("meg")
     since = checkpoint()
     _ = send("pat", "CALL acme.com 1 1 now Acme")
@@ -804,9 +796,7 @@ test "whatever fails, a contact that got OK is called back" {
     _ = send("pat", "CALL acme.com 1 1 now Acme")
     reply = simulate(() => send("pat", "CONTACT 555 0100"))
 
-    power_loss()
-    start([])
-    log_in("meg")
+    restart(:power_loss, staff: ["meg"])
     found = (send("meg", "READ 1"), go_ready("ann"))
     expect found == ("OK 555 0100", "CALLBACK 1 new 8 acme.com 1 1 now Acme")
       or (found == ("ERR no_contact", "") and not reply.starts_with("OK"))
@@ -817,7 +807,7 @@ test "whatever fails, a callback is accepted and paid for exactly once" {
   with_server(() => {
     dial_with_contact("pat", "acme.com 1 1 now Acme")
     close("pat")
-    make_ready("ann")
+    _ = go_ready("ann")
     reply = simulate(() => send("ann", "ACCEPT 1"))
 
     close("ann")
@@ -894,7 +884,7 @@ test "whatever the disk does, chats last, and each message that got OK arrives o
 
 test "nobody is charged for a prospect who hung up while the disk was failing" {
   with_server(() => {
-    make_ready("ann")
+    _ = go_ready("ann")
     expect send("pat", "CALL acme.com 1 1 now Acme") == "OK waiting"
     expect receive("ann").starts_with("OFFER 1 ")
     set_disk_fault(:error)
@@ -1000,7 +990,7 @@ fn run_short_of_memory() {
   begin_chat()
   expect send("sam", "CALL globex.com 1 1 now Globex") == "OK waiting"
   expect receive("ann").starts_with("OFFER 2 ")
-  make_ready("bob")
+  _ = go_ready("bob")
   log_in("meg")
   runtime.simulate_memory_shortage(true)
   expect send("kim", "CALL initech.com 1 1 now Initech") == "ERR down"
@@ -1097,7 +1087,7 @@ test "with no room, a missed callback isn't lost, and doesn't keep other calls f
     dial_with_contact("pat", "acme.com 1 1 now Acme")
     if each(true, false) { close("pat") }
     _ = send("sam", "CALL globex.com 1 1 now Globex")
-    for name in ["ann", "bob"] { make_ready(name) }
+    all_go_ready(["ann", "bob"])
     shortage = each(Shortage.all)
     set_shortage(shortage, true)
     wait(302s)
@@ -1111,7 +1101,7 @@ test "with no room, a missed callback isn't lost, and doesn't keep other calls f
 
 test "on a full disk, someone else's missed callback doesn't turn a live caller away" {
   with_server(() => {
-    for name in ["ann", "bob", "cy"] { make_ready(name) }
+    all_go_ready(["ann", "bob", "cy"])
     dial_with_contact("pat", "acme.com 300 20000 now Acme")
     close("pat")
     wait(3s)
@@ -1131,7 +1121,7 @@ test "on a full disk, someone else's missed callback doesn't turn a live caller 
 
 test "on a full disk, whoever has a callback, a live offer moves on and the call lasts five minutes" {
   with_server(() => {
-    for name in ["ann", "bob", "cy"] { make_ready(name) }
+    all_go_ready(["ann", "bob", "cy"])
     log_in("meg")
     expect send("meg", "ACCOUNT {each("ann", "bob", "cy")} acme.com Acme") == "OK 1"
     for prospect in each(["sam"], ["pat", "sam"], ["sam", "pat"]) {
@@ -1161,7 +1151,7 @@ test "on a full disk, whoever has a callback, a live offer moves on and the call
 
 test "a callback's offer that ends on a full disk is still in WHY" {
   with_server(() => {
-    make_ready("ann")
+    _ = go_ready("ann")
     log_in("meg")
     expect send("meg", "ACCOUNT ann globex.com Globex") == "OK 1"
     dial_with_contact("pat", "acme.com 1 1 now Acme")
@@ -1171,7 +1161,7 @@ test "a callback's offer that ends on a full disk is still in WHY" {
     wait(32s)
     expect presence_of("ann") == "away"
     set_disk_fault(:ok)
-    make_ready("bob")
+    _ = go_ready("bob")
     expect send("bob", "ACCEPT 1") == "OK"
     expect offers_in(send("bob", "WHY 1")) == ["ann no_answer", "bob furthest_behind"]
   })
@@ -1179,7 +1169,7 @@ test "a callback's offer that ends on a full disk is still in WHY" {
 
 test "a callback's offer that ends on a full disk is left out of WHY after a crash" {
   with_server(() => {
-    make_ready("ann")
+    _ = go_ready("ann")
     log_in("meg")
     expect send("meg", "ACCOUNT ann globex.com Globex") == "OK 1"
     dial_with_contact("pat", "acme.com 300 20000 now Acme")
@@ -1192,8 +1182,8 @@ test "a callback's offer that ends on a full disk is left out of WHY after a cra
     expect receive("ann") == "WITHDRAWN 2 no_answer\nWITHDRAWN 1 no_answer\nAWAY"
     set_disk_fault(:ok)
 
-    crash_and_start()
-    make_ready("bob")
+    restart(:crash)
+    _ = go_ready("bob")
     expect send("bob", "ACCEPT 1") == "OK"
     expect offers_in(send("bob", "WHY 1")) == ["ann hung_up", "bob furthest_behind"]
   })
@@ -1201,7 +1191,7 @@ test "a callback's offer that ends on a full disk is left out of WHY after a cra
 
 test "an ACCEPT that a full disk refused can end as a missed offer" {
   with_server(() => {
-    for name in ["ann", "bob"] { make_ready(name) }
+    all_go_ready(["ann", "bob"])
     expect send("pat", "CALL acme.com 300 20000 now Acme") == "OK waiting"
     expect receive("ann").starts_with("OFFER 1 ")
     set_disk_fault(:full)
@@ -1219,7 +1209,7 @@ test "an ACCEPT that a full disk refused can end as a missed offer" {
 test "a prospect with a contact who hangs up when there's no room is a callback once there is" {
   with_server(() => {
     dial_with_contact("pat", "acme.com 1 1 now Acme")
-    make_ready("ann")
+    _ = go_ready("ann")
     shortage = each(Shortage.all)
     set_shortage(shortage, true)
     close("pat")
@@ -1233,14 +1223,13 @@ test "a prospect with a contact who hangs up when there's no room is a callback 
 test "whatever the disk does, a hang-up and an acceptance leave one lead or one callback" {
   with_server(() => {
     dial_with_contact("pat", "acme.com 1 1 now Acme")
-    make_ready("ann")
+    _ = go_ready("ann")
     log_in("meg")
     (reply, _) = on_bad_disk(() => tasks.all(() => send("ann", "ACCEPT 1"), () => close("pat")))
     was_accepted = "{reply}\n{receive("ann")}".lines().has("OK")
     expect send("ann", "ACCEPT 1") == if was_accepted { "ERR not_offered" } else { "OK" }
 
-    crash_and_start()
-    close("ann")
+    restart(:crash)
     expect go_ready("ann") == ""
     expect send("ann", "LEADS\nREAD 1")
       == "OK 1\n1 ann cost=8 genuine acme.com 1 1 now Acme\nOK 555 0100"
