@@ -220,7 +220,7 @@ The rules are:
 **Only tested** is the rest. That includes that a fair request is accepted, parsing, deadlines, the
 limits on sign-ins, calls and contacts, what WHY and CALLBACKS say, closing a callback, refusing to
 pass one, and surviving stops, crashes, a bad disk and low memory. src/events.tests compares offers,
-charges and every notice with the plain model in src/model.tests, and src/main.tests has the races
+charges and every notice with the plain model in src/model.tests, and src/scenes/ has the races
 and faults. test/run.py runs a team of 200 against 1,000 waiting prospects and 1,000 callbacks.
 
 The other scripts fill the relay's memory. Those in test/ get a development build, whose code takes
