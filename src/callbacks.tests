@@ -1,6 +1,5 @@
-import ./relay { Relay }
+import ./relay { Relay, acme }
 
-const acme = "acme.com 300 20000 now Acme"
 const time = "1970-01-01T00:00:00.000Z"
 
 fn listed(edit relay: Relay, name: Name, line: Str) -> List<Int> {

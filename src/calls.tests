@@ -1,8 +1,5 @@
 // How a call becomes a callback, and how that's dealt.
-import ./relay { Relay }
-
-const acme = "acme.com 300 20000 now Acme"
-const globex = "globex.com 5000 90000 now Globex"
+import ./relay { Relay, acme, globex }
 
 // What the store reads back after a restart.
 pub fn as_loaded(take calls: Calls) -> Calls { Calls { ..calls, waiting: store.Table() } }

@@ -5,20 +5,16 @@ fn two_chats() -> Relay {
   var relay = Relay.with_ready(["ann", "bob"])
   for name in ["pat", "sam"] { relay.dial_small(name, "{name}.com", name) }
   expect relay.send("ann", "ACCEPT 1") == "OK" and relay.send("bob", "ACCEPT 2") == "OK"
-  _ = all_notices(edit relay)
+  _ = relay.all_notices()
   relay
-}
-
-fn all_notices(edit relay: Relay) -> List<Text> {
-  ["ann", "bob", "pat", "sam"].map(person => relay.notices(person))
 }
 
 test "a message reaches the other person in the chat, and nobody else" {
   var relay = two_chats()
   expect relay.say("pat", "How  much?") == "OK" and relay.say("pat", "Grüße") == "OK"
-  expect all_notices(edit relay) == ["SAID 1 How  much?\nSAID 1 Grüße", "", "", ""]
+  expect relay.all_notices() == Map.of_pairs([("ann", ["SAID 1 How  much?", "SAID 1 Grüße"])])
   expect relay.send("bob", "SAY 2 Hello") == "OK"
-  expect all_notices(edit relay) == ["", "", "", "SAID bob Hello"]
+  expect relay.all_notices() == Map.of_pairs([("sam", ["SAID bob Hello"])])
 }
 
 test "nobody can speak in a chat that isn't theirs, or end it" {
@@ -26,7 +22,7 @@ test "nobody can speak in a chat that isn't theirs, or end it" {
   line = each("SAY 1 Buy from me", "END 1")
   expect relay.send("bob", line) == "ERR not_in_chat"
   expect relay.send("meg", line) == "ERR sales_only"
-  expect all_notices(edit relay) == ["", "", "", ""]
+  expect relay.all_notices().is_empty()
 }
 
 test "a prospect can't speak before being accepted, or forge a line" {
@@ -40,7 +36,7 @@ test "each side is told when the other goes" {
   var relay = two_chats()
   relay.hang_up("pat")
   expect relay.send("bob", "END 2") == "OK"
-  expect all_notices(edit relay) == ["ENDED 1", "", "", "BYE ended"]
+  expect relay.all_notices() == Map.of_pairs([("ann", ["ENDED 1"]), ("sam", ["BYE ended"])])
   expect relay.send("ann", "SAY 1 Hello?") == "ERR not_in_chat"
   expect relay.say("sam", "Hello?") == "ERR not_in_chat"
 }
@@ -50,7 +46,8 @@ test "signing out drops a chat, but going away or on leave doesn't" {
   relay.sign_out("ann")
   relay.manage(["LEAVE bob"])
   expect relay.send("bob", "AWAY") == "OK" and relay.send("bob", "SAY 2 Still here") == "OK"
-  expect all_notices(edit relay) == ["", "", "BYE dropped", "SAID bob Still here"]
+  expect relay.all_notices()
+    == Map.of_pairs([("pat", ["BYE dropped"]), ("sam", ["SAID bob Still here"])])
 }
 
 test "a message to someone who isn't reading is refused, and not lost" {

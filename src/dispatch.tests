@@ -1,5 +1,5 @@
 import sim
-import ./relay { Relay }
+import ./relay { Domain, FirmName, Relay }
 
 test "a call is offered to one salesperson at a time, until each has passed" {
   var relay = Relay.with_ready(["ann", "bob"])
@@ -161,9 +161,7 @@ test "a caller who was new on dialing in holds others back, even with no offer" 
   expect relay.points("ann") == 8 and relay.points("bob") == 0
 }
 
-type Domain = gmail | red | green | blue
-type Firm = oak | elm | ash | fir
-type Crowd = List<(Domain, Firm)> where it.size <= 7
+type Crowd = List<(Domain, FirmName)> where it.size <= 7
 
 // Everyone accepts but the passer.
 fn answer_any_offer(edit relay: Relay, passer: Text?) {
@@ -197,7 +195,7 @@ test "whoever calls together, and in any order, callers with one domain or name 
 
 test "whoever calls for an owner who takes no calls, all the other callers are served" (
   crowd: Crowd,
-  owned: (Domain, Firm),
+  owned: (Domain, FirmName),
 ) {
   var relay = Relay.with_ready(["ann", "bob", "cy"])
   relay.manage(["ACCOUNT cy {owned.0.name}.com {owned.1.name}"])

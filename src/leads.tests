@@ -1,8 +1,6 @@
 // How a manager corrects a lead.
-import ./relay { Relay }
+import ./relay { Relay, acme, globex }
 
-const globex = "globex.com 5000 90000 now Globex"
-const acme = "acme.com 300 20000 now Acme"
 const initech = "initech.com 1 1 now Initech"
 const time = "1970-01-01T00:01:00.000Z"
 

@@ -1,5 +1,5 @@
 import sim
-import ./relay { Relay }
+import ./relay { Domain, FirmName, Relay }
 
 test "a company is matched by its domain first, and then by its name" {
   var relay = Relay()
@@ -139,22 +139,19 @@ test "the junk lead that won an account no longer sends another company to its o
   expect relay.send("meg", "ACCOUNT bob globex.com Globex") == "OK 2"
 }
 
-type Domain = gmail | red | green | blue
-type Firm = oak | elm | ash | fir
-
 test "unless a manager says so, a domain or a name is known just if a genuine lead gave it" {
   simulate(deal_and_rule_junk)
 }
 
 fn deal_and_rule_junk() {
-  var relay = Relay.with_ready(["ann", "bob"]), genuine = Map<Int, (Domain, Firm)>(), calls = 0
+  var relay = Relay.with_ready(["ann", "bob"]), genuine = Map<Int, (Domain, FirmName)>(), calls = 0
   for _ in 0..20 {
     if Sim.below(5) < genuine.size {
       id = genuine.keys()[Sim.below(genuine.size)]
       relay.manage(["JUNK {id}"])
       _ = genuine.swap_remove(id)
     } else {
-      lead = (sim.one_of(Domain.all), sim.one_of(Firm.all))
+      lead = (sim.one_of(Domain.all), sim.one_of(FirmName.all))
       _ = relay.deal("{lead.0.name}.com 1 1 now {lead.1.name}")
       calls += 1
       genuine[calls] = lead
@@ -165,7 +162,7 @@ fn deal_and_rule_junk() {
       expect is_known == (domain is not :gmail and genuine.any((_, lead) => lead.0 == domain))
     }
 
-    for firm in Firm.all {
+    for firm in FirmName.all {
       is_known = relay.send("meg", "FIND other.com {firm.name}") != "OK new"
       expect is_known == genuine.any((_, lead) => lead.1 == firm)
     }
@@ -272,7 +269,7 @@ fn listings(edit relay: Relay) -> Map<Text, (Text, Text)> {
 fn destinations(edit relay: Relay) -> List<Text> {
   var found = List<Text>()
   for domain in Domain.all {
-    for firm in Firm.all {
+    for firm in FirmName.all {
       found.push(relay.send("meg", "FIND {domain.name}.com {firm.name}").cut_text(" owner=").0)
     }
   }
@@ -293,7 +290,7 @@ test "whatever is dealt, moved or ruled junk, a listed company is known and can'
         expect destinations(edit relay) == before
         moved[newest.key] = newest.value
       } else {
-        _ = relay.deal("{sim.one_of(Domain.all).name}.com 1 1 now {sim.one_of(Firm.all).name}")
+        _ = relay.deal("{sim.one_of(Domain.all).name}.com 1 1 now {sim.one_of(FirmName.all).name}")
         calls += 1
         genuine.push(calls)
       }

@@ -1,5 +1,5 @@
 import sim
-import ./relay { Relay }
+import ./relay { FirmName, Relay }
 
 test "a domain is marked as a caller's is reduced, and the marks are listed in order" {
   var relay = Relay()
@@ -118,7 +118,6 @@ test "a caller whom a mark made new for a while is no longer known from the star
 }
 
 type Site = shared | red | green
-type Firm = oak | elm | ash | fir
 
 // Takes the same steps on two relays. Where one is given the marked domain, the other gets
 // gmail.com.
@@ -127,7 +126,7 @@ fn follow_personal_twin(mark: Str, domains: [Text]) {
   marked.manage(["SHARE {mark}"])
   var calls = 0
   for _ in 0..30 {
-    (site, firm) = (sim.one_of(Site.all), sim.one_of(Firm.all).name)
+    (site, firm) = (sim.one_of(Site.all), sim.one_of(FirmName.all).name)
     (domain, twin_domain): (Text, Text) = if site is :shared {
       (domains[Sim.below(domains.size)], "gmail.com")
     } else {

@@ -9,6 +9,14 @@ import ./sign_in { Staff }
 import ./state { State }
 import ./team { Name }
 
+// What follows CALL, for 52 points and for 80.
+pub const acme = "acme.com 300 20000 now Acme"
+pub const globex = "globex.com 5000 90000 now Globex"
+
+// With so few domains and names, random callers often share one.
+pub type Domain = gmail | red | green | blue
+pub type FirmName = oak | elm | ash | fir
+
 pub data Relay {
   state: State,
   now: Moment = Moment.epoch(),

@@ -1,4 +1,4 @@
-import ./relay { Relay }
+import ./relay { Relay, acme }
 
 test "a deal is explained by the score and by where everyone stood at the time" {
   var relay = Relay.with_ready(["ann", "bob", "cy"])
@@ -90,7 +90,7 @@ test "leads are listed 100 at a time" {
 
 test "WHY shows someone who was deciding on another new company as busy" {
   var relay = Relay.with_ready(["ann", "bob"])
-  expect relay.dial("pat", "acme.com 300 20000 now Acme") == "OK waiting"
+  expect relay.dial("pat", acme) == "OK waiting"
   expect relay.dial("sam", "globex.com 300 20000 now Globex") == "OK waiting"
   expect relay.offers() == ["1 ann", "2 bob"] and relay.send("bob", "ACCEPT 2") == "OK"
   expect relay.send("meg", "WHY 2").lines().filter(line => line.starts_with("team "))

@@ -7,16 +7,24 @@ import ./refusal { Refusal }
 import ./relay { Relay }
 import ./scoring
 
-// Ann has won Acme with lead 1, and Bob is her cover.
-fn is_allowed(make_edit: fn(edit State) fails Refusal) -> Bool {
+// Whether the store would save that edit.
+fn rules_allow(before: State, make_edit: fn(edit State) fails Refusal) -> Bool {
+  var after = copy before, tx = saved_state.fake_tx("", Moment.epoch())
+  make_edit(edit after)
+  saved_state.run_rules(before, after, edit tx)
+  tx.broken_rule is none
+}
+
+// Ann has won Acme with lead 1, and then the manager has sent that line.
+fn acme_won(line: Str) -> State {
   var relay = Relay.with_ready(["ann"])
   expect relay.deal("acme.com 1 1 now Acme") == "ann"
-  relay.manage(["COVER ann bob"])
+  relay.manage([line])
+  relay.state
+}
 
-  var after = copy relay.state, tx = saved_state.fake_tx("", Moment.epoch())
-  make_edit(edit after)
-  saved_state.run_rules(relay.state, after, edit tx)
-  tx.broken_rule is none
+fn is_allowed(make_edit: fn(edit State) fails Refusal) -> Bool {
+  rules_allow(acme_won("COVER ann bob"), make_edit)
 }
 
 // Saves another lead like the first, but with these differences.
@@ -51,37 +59,25 @@ test "a company can't be won twice, or for someone else" {
 }
 
 test "a company at a marked domain goes by its name alone" {
-  var relay = Relay.with_ready(["ann"]), tx = saved_state.fake_tx("", Moment.epoch())
-  expect relay.deal("acme.com 1 1 now Acme") == "ann"
-  relay.manage(["SHARE acme.com"])
-  var after = copy relay.state
-  is_dealt = each(true, false)
-  if is_dealt {
-    win(edit after, "acme.com", "Globex", "cy", "cy")
-  } else {
-    add_lead(edit after, lead => { lead.enquiry.company = Company.parse("acme.com", "Globex") })
-  }
-
-  saved_state.run_rules(relay.state, after, edit tx)
-  expect (tx.broken_rule is none) == is_dealt
+  marked = acme_won("SHARE acme.com")
+  expect rules_allow(marked, state => win(edit state, "acme.com", "Globex", "cy", "cy"))
+  expect not rules_allow(marked, state => {
+    add_lead(edit state, lead => { lead.enquiry.company = Company.parse("acme.com", "Globex") })
+  })
 }
 
 // Bob has Globex, with Cy for its backup. Ann's Acme is also known as acme.de and Roadrunner.
 fn may_take(domain: Str, name: Str, account: Int, taker: Name) -> Bool {
-  var relay = Relay.with_ready(["ann"]), tx = saved_state.fake_tx("", Moment.epoch())
+  var relay = Relay.with_ready(["ann"])
   for call in ["acme.com 1 1 now Acme", "acme.de 1 1 now Acme", "acme.de 1 1 now Roadrunner"] {
     expect relay.deal(call) == "ann"
   }
 
   relay.manage(["ACCOUNT bob globex.com Globex", "BACKUP 2 cy", "COVER bob ann"])
-  var after = copy relay.state
-  add_lead(edit after, lead => {
+  rules_allow(relay.state, state => add_lead(edit state, lead => {
     lead.enquiry.company = Company.parse(domain, name)
     lead = Lead { ..lead, account: AccountId(account), taker }
-  })
-
-  saved_state.run_rules(relay.state, after, edit tx)
-  tx.broken_rule is none
+  }))
 }
 
 test may_take {
@@ -97,13 +93,7 @@ test may_take {
 }
 
 test "someone on leave can't take a lead" {
-  var relay = Relay.with_ready(["ann"]), tx = saved_state.fake_tx("", Moment.epoch())
-  _ = relay.deal("acme.com 1 1 now Acme")
-  relay.manage(["LEAVE ann"])
-  var after = copy relay.state
-  add_lead(edit after, _ => {})
-  saved_state.run_rules(relay.state, after, edit tx)
-  expect tx.broken_rule is not none
+  expect not rules_allow(acme_won("LEAVE ann"), state => add_lead(edit state, _ => {}))
 }
 
 fn rule_junk(edit state: State, refund: scoring.Points) {
@@ -135,18 +125,14 @@ fn add_correction(edit state: State) {
 }
 
 fn may_recharge(earlier: Str, is_recorded: Bool, points: scoring.Points, drops_cy: Bool) -> Bool {
-  var relay = Relay.with_ready(["ann"]), tx = saved_state.fake_tx("", Moment.epoch())
-  expect relay.deal("acme.com 1 1 now Acme") == "ann"
-  relay.manage([earlier])
-  var after = copy relay.state
-  lead = after.leads.get(LeadId(1))
-  var charge = lead.charge else panic("lead 1 won its company")
-  if lead.junk is none { _ = after.team.recharge("ann", charge, points) }
-  if drops_cy { charge.colleagues = ["ann", "bob"] }
-  after.leads.set_charge(LeadId(1), Charge { ..charge, points })
-  if is_recorded { add_correction(edit after) }
-  saved_state.run_rules(relay.state, after, edit tx)
-  tx.broken_rule is none
+  rules_allow(acme_won(earlier), state => {
+    lead = state.leads.get(LeadId(1))
+    var charge = lead.charge else panic("lead 1 won its company")
+    if lead.junk is none { _ = state.team.recharge("ann", charge, points) }
+    if drops_cy { charge.colleagues = ["ann", "bob"] }
+    state.leads.set_charge(LeadId(1), Charge { ..charge, points })
+    if is_recorded { add_correction(edit state) }
+  })
 }
 
 test may_recharge {
@@ -160,8 +146,7 @@ test may_recharge {
 }
 
 test "a correction can't be lost" {
-  var before = State {}, tx = saved_state.fake_tx("", Moment.epoch())
+  var before = State {}
   add_correction(edit before)
-  saved_state.run_rules(before, State {}, edit tx)
-  expect tx.broken_rule is not none
+  expect not rules_allow(before, state => { state = State {} })
 }
