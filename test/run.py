@@ -3,14 +3,12 @@
 # all chat, and the longest line and marked domain. Then checks that the books survive a kill, with
 # 1,000 corrections of one lead, and so do 1,000 callbacks beside a full line. It also tries the
 # settings that it has to refuse.
-# The test runner sets PROGRAM and PORT.
 import asyncio
-import os
 import resource
-import subprocess
 import time
 
-PORT = int(os.environ["PORT"])
+from harness import Client, dial, launch, log_in, serve, token
+
 TEAM = [f"rep{n:03}" for n in range(200)]
 COMPANIES = 500  # Each has two callers.
 MESSAGE = "x" * 1000
@@ -18,65 +16,13 @@ CONTACT = "x" * 1016
 SHARED = [f"c{n}.com" for n in range(0, COMPANIES, 2)] + ["x" * 249 + ".com"]
 
 
-def token(name):
-    return f"{name}-0123456789abcdef"
-
-
-def launch(manager_tokens):
-    settings = {
-        "SALES_TOKENS": ",".join(f"{name}:{token(name)}" for name in TEAM),
-        "MANAGER_TOKENS": manager_tokens,
-    }
-    command = [os.environ["PROGRAM"], "--listen", f"127.0.0.1:{PORT}"]
-    return subprocess.Popen(command, env=os.environ | settings, stdout=subprocess.PIPE)
-
-
 def check_refused(manager_tokens):
-    server = launch(manager_tokens)
-    try:
-        assert server.wait(20) == 2, manager_tokens
-    finally:
-        server.kill()
+    with launch(TEAM, MANAGER_TOKENS=manager_tokens) as relay:
+        assert relay.wait(20) == 2, manager_tokens
 
 
-def start_server():
-    server = launch(f"meg:{token('meg')}")
-    assert server.stdout.readline().startswith(b"listening")
-    return server
-
-
-class Client:
-    @classmethod
-    async def open(cls, first_line, expected):
-        client = cls()
-        client.reader, client.writer = await asyncio.open_connection("127.0.0.1", PORT)
-        reply = await client.ask(first_line)
-        assert reply.startswith(expected), reply
-        return client
-
-    def send(self, line):
-        self.writer.write(f"{line}\n".encode())
-
-    async def read(self):
-        line = await self.reader.readline()
-        assert line, "the relay closed the connection"
-        return line.decode().rstrip("\n")
-
-    async def ask(self, line):
-        self.send(line)
-        return await self.read()
-
-    async def listing(self, line):
-        count = int((await self.ask(line)).removeprefix("OK "))
-        return [await self.read() for _ in range(count)]
-
-
-def log_in(name):
-    return Client.open(f"LOGIN {token(name)}", "OK")
-
-
-def dial(company, expected="OK waiting"):
-    return Client.open(f"CALL c{company}.com 300 20000 now Company {company}", expected)
+def dial_from(company, expected="OK waiting"):
+    return dial(f"c{company}.com", f"Company {company}", expected=expected)
 
 
 # Accepts every offer, and echoes every message.
@@ -96,7 +42,7 @@ async def chat(number, prospect):
     name = (await prospect.read()).removeprefix("HELLO ")
     assert await prospect.ask(f"SAY {number} {MESSAGE}") == "OK"
     assert await prospect.read() == f"SAID {name} {number} {MESSAGE}"
-    prospect.writer.close()
+    prospect.close()
     return name
 
 
@@ -109,8 +55,8 @@ async def books():
 
 async def busy_day():
     started = time.monotonic()
-    prospects = [await dial(n // 2) for n in range(2 * COMPANIES)]
-    await dial(COMPANIES, "ERR line_full")
+    prospects = [await dial_from(n // 2) for n in range(2 * COMPANIES)]
+    await dial_from(COMPANIES, "ERR line_full")
     print(f"filled the line in {time.monotonic() - started:.1f} s")
 
     manager = await log_in("meg")
@@ -154,15 +100,15 @@ async def listed(manager, after):
 
 
 # The day's calls took the numbers up to 1,000.
-async def busy_night():
+async def busy_night(relay):
     started = time.monotonic()
     for n in range(1000):
-        prospect = await dial(COMPANIES + n // 2)
+        prospect = await dial_from(COMPANIES + n // 2)
         assert await prospect.ask(f"CONTACT {CONTACT}") == "OK"
-        prospect.writer.close()
+        prospect.close()
 
-    live = [await dial(2 * COMPANIES + n) for n in range(1000)]
-    await dial(0, "ERR line_full")
+    live = [await dial_from(2 * COMPANIES + n) for n in range(1000)]
+    await dial_from(0, "ERR line_full")
     manager = await log_in("meg")
     assert await live[0].ask("CONTACT 555 0100") == "ERR callbacks_full"
     assert await manager.ask("DISCARD 1001") == "OK"
@@ -172,7 +118,7 @@ async def busy_night():
     assert await listed(manager, "") == list(range(1002, 1102))
     assert await listed(manager, 1999) == [2000]
     print(f"filled the callbacks and the line in {time.monotonic() - started:.1f} s")
-    server.kill()
+    relay.kill()  # The live callers are still connected.
 
 
 async def next_morning():
@@ -195,30 +141,27 @@ async def next_morning():
     assert await manager.ask("READ 2001") == f"OK {CONTACT}"
     sellers.cancel()
     await asyncio.gather(sellers, return_exceptions=True)
-    assert await (await dial(0)).ask("CONTACT 555 0100") == "OK"  # Accepted ones don't count.
+    assert await (await dial_from(0)).ask("CONTACT 555 0100") == "OK"  # Accepted ones don't count.
 
 
 def run(work):
     return asyncio.run(asyncio.wait_for(work, 200))
 
 
+Client.read_timeout = None  # A prospect may wait all day, so only `run` has a time limit.
 _, max_files = resource.getrlimit(resource.RLIMIT_NOFILE)
 resource.setrlimit(resource.RLIMIT_NOFILE, (min(max_files, 8192), max_files))
 check_refused(f"meg:{token(TEAM[0])}")  # A salesperson has that token too.
 check_refused(f"Meg:{token('meg')}")
-server = start_server()
-try:
+with serve(TEAM):
     run(busy_day())
     saved = run(correct_often())
-    server.kill()
-    server.wait()
-    server = start_server()
+
+with serve(TEAM) as relay:
     assert run(books()) == saved
-    run(busy_night())
-    server.wait()
-    server = start_server()
+    run(busy_night(relay))
+
+with serve(TEAM) as relay:
     run(next_morning())
-    server.terminate()
-    assert server.wait(20) == 0
-finally:
-    server.kill()
+    relay.terminate()
+    assert relay.wait(20) == 0
