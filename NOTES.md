@@ -51,11 +51,10 @@ These are the ones that neither SPEC.md nor README.md gives.
 **Offers**
 - A salesperson can be available however many chats they have.
 - A company's own backup comes before its owner's, unless that person now owns it.
-- A link lasts only while the caller who makes it waits. Companies that already have different owners
-  aren't merged: a caller who is linked to both goes by their domain.
+- Companies that already have different owners aren't merged: a caller who is linked to both goes by
+  their domain.
 - A tie goes to the name that sorts first.
-- A new company's offer is withdrawn once it has to wait for a caller who is linked to it. Of two
-  offers of new companies that become linked, the one ahead in line stands.
+- Of two offers of new companies that become linked, the one ahead in line stands.
 - The line has the live calls by number, and then the callbacks by number.
 - An offer isn't withdrawn just because the owner or someone further behind becomes available, or to
   make room for a live call.
@@ -71,8 +70,8 @@ These are the ones that neither SPEC.md nor README.md gives.
   always allowed. Callbacks don't count among the 1,000 waiting prospects.
 - PASS of a callback gets `cannot_pass` from whoever is offered it, and `not_offered` from anyone
   else. Passes of the live call no longer count, but WHY has its ended offers as the callback's own.
-- DONE or a junk ruling closes an accepted callback, and its contact can still be read. Moving the
-  company doesn't change who may read or close it.
+- A discarded callback's number isn't used again.
+- DONE or a junk ruling closes an accepted callback, and its contact can still be read.
 
 **The books**
 - Someone who is signed out, away or passing falls behind, and is then offered new companies first.
@@ -81,13 +80,12 @@ These are the ones that neither SPEC.md nor README.md gives.
   whoever has gone on leave, come back or been hired since.
 - WHY lists corrections and a junk ruling in the order that they were made. A correction that's sent
   twice is listed twice.
-- A new hire starts level with everyone. Someone whose token is removed is put on leave at the next
-  start, and keeps their companies until a manager moves them.
+- A new hire starts level with everyone. Someone whose token is removed keeps their companies until a
+  manager moves them.
 - Moving a company moves no points.
 
 **Connections**
-- A salesperson starts out away. A second sign-in replaces their first, and when their connection
-  ends, so do their chats. Leave and AWAY don't end a chat.
+- A salesperson starts out away. Leave and AWAY don't end a chat.
 - What's said isn't saved, and a restart ends every live call.
 - A refused first line closes the connection. A line with a control character, even a tab, is refused.
 - The direction marks that are dropped are U+061C, U+200E, U+200F, U+202A to U+202E and U+2066 to
@@ -97,8 +95,7 @@ These are the ones that neither SPEC.md nor README.md gives.
 - At most 1,000 prospects wait at once, and a public address may make 30 calls in ten minutes.
 - No limit on an address applies behind a proxy that has a private one. If the proxy's is public, all
   callers share one limit.
-- After 20 quick lines, a prospect is slowed to two a second. Half an hour of silence ends their call.
-- The first line has to arrive within 30 seconds, and so does the rest of any line that has begun.
+- After 20 quick lines, a prospect is slowed to two a second.
 - A message to someone who has 256 notices unsent is refused.
 
 **A bad disk or short memory**
