@@ -158,6 +158,7 @@ fn can_move_calls(event: Event) -> Bool {
 fn apply(edit state: State, event: Event, now: Moment) -> Text {
   claim calls_stay_put(state, old state, event)
   claim desks_stay_put(state, old state, event)
+  claim if succeeds and chats.are_staffed(old state) { chats.are_staffed(state) }
   claim every id: LeadId {
     if state.calls.waiting.row(id) is some(call) {
       call.has_been_new == ((old state).calls.waiting.row(id)?.has_been_new == some(true))
