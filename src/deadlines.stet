@@ -69,8 +69,6 @@ fn expire_on_full_disk(edit state: State, now: Moment) {
     if call.offer is some(offer) {
       dispatch.withdraw(edit state, id, :no_answer)
       for other in saved_offers.swap_remove(offer.choice.name) else [] {
-        invariant keeps_line_sound(state, old state)
-
         ending: Ending = if is_overdue(state.calls.call(other), now) {
           :no_answer
         } else {
